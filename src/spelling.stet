@@ -1,0 +1,115 @@
+// Decides when two spellings are the same word. The words of posts and of rules both come here.
+import unicode
+
+// Returns a word in lower case, with plain letters in place of styled ones and look-alikes, and
+// without accents, apostrophes or invisible characters.
+pub fn normalize(word: Str) -> Text {
+  if word.bytes.all(byte => byte.is_letter() or byte.is_digit()) { return word.lower_ascii() }
+
+  // Decomposing can reveal a capital, and folding can make a letter that decomposes.
+  folded = unicode.nfkd(unicode.fold_full(unicode.nfkd(word)))
+  var plain = ""
+  for character in folded.chars {
+    if not is_ignored(character) and not is_apostrophe(character) {
+      plain.push_char(latin_look_alike(character))
+    }
+  }
+
+  plain
+}
+
+pub fn is_apostrophe(character: Char) -> Bool { character is '\'' | '’' | 'ʼ' }
+
+// Returns whether a character is invisible, or only decorates the one before it.
+pub fn is_ignored(character: Char) -> Bool {
+  match unicode.category(character) {
+    :control | :format => true
+    // A mark that belongs to one script, such as a Hindi vowel, makes a different word. So do the
+    // two voicing marks of Japanese.
+    :nonspacing_mark | :enclosing_mark if unicode.script(character) is :inherited =>
+      character is not '\u{3099}' | '\u{309a}'
+    else => is_skin_tone(character) or unicode.is_default_ignorable(character)
+  }
+}
+
+fn is_skin_tone(character: Char) -> Bool { character is '\u{1f3fb}'..='\u{1f3ff}' }
+
+// These are the Cyrillic and Greek letters that pass for Latin ones, in either case.
+table latin_look_alike(letter: Char) -> Char {
+  '\u{430}' or '\u{3b1}'              => 'a'
+  '\u{432}' or '\u{3b2}'              => 'b'
+  '\u{441}'                           => 'c'
+  '\u{501}'                           => 'd'
+  '\u{435}' or '\u{3b5}'              => 'e'
+  '\u{43d}' or '\u{4bb}'              => 'h'
+  '\u{456}' or '\u{3b9}' or '\u{131}' => 'i'
+  '\u{458}'                           => 'j'
+  '\u{43a}' or '\u{3ba}'              => 'k'
+  '\u{43c}'                           => 'm'
+  '\u{43e}' or '\u{3bf}'              => 'o'
+  '\u{440}' or '\u{3c1}'              => 'p'
+  '\u{455}'                           => 's'
+  '\u{442}' or '\u{3c4}'              => 't'
+  '\u{445}' or '\u{3c7}'              => 'x'
+  '\u{443}'                           => 'y'
+  else                                => letter
+}
+
+// The letter that a digit or a sign stands for. A 1 stands for an l as well.
+table disguised_letter(byte: u8) -> u8 {
+  '0'        => 'o'
+  '1'        => 'i'
+  '3'        => 'e'
+  '4' or '@' => 'a'
+  '5' or '$' => 's'
+  '7'        => 't'
+  else       => byte
+}
+
+fn stands_for(seen: u8, wanted: u8) -> Bool {
+  seen == wanted or disguised_letter(seen) == wanted or (seen == '1' and wanted == 'l')
+}
+
+// A letter that's typed this many times in a row has been stretched, as in "freeee".
+const stretched_run = 3
+
+// Returns whether a post's word is the word that a rule wants, perhaps in disguise. Both have been
+// normalized. A word with no letter is a number or a sign, and is only ever itself.
+pub fn reads_as(seen: Str, wanted: Str) -> Bool {
+  if seen == wanted { return true }
+  if not seen.bytes.any(byte => byte.is_letter()) { return false }
+
+  var at = 0, wanted_at = 0
+  while at < seen.size and wanted_at < wanted.size {
+    if not stands_for(seen[at], wanted[wanted_at]) { return false }
+    run = run_length(seen, at)
+    if run >= stretched_run and seen[at].is_letter() {
+      at += run
+      wanted_at += min(run, run_length(wanted, wanted_at))
+    } else {
+      at += 1
+      wanted_at += 1
+    }
+  }
+
+  at == seen.size and wanted_at == wanted.size
+}
+
+// Returns how many times a letter repeats from this position on. Anything else counts as one.
+fn run_length(word: Str, start: Int) -> Int {
+  var end = start + 1
+  while word[start].is_letter() and word.get(end) == word[start] { end += 1 }
+  end - start
+}
+
+// Returns a key for looking a normalized word up. A word has the same key as any that it reads as,
+// but so may others, so a match still has to pass `reads_as`.
+pub fn lookup_key(word: Str) -> List<u8> {
+  var key = List<u8>()
+  for byte in word.bytes {
+    letter = if byte == 'l' { 'i' } else { disguised_letter(byte) }
+    if key.last() != letter { key.push(letter) }
+  }
+
+  key
+}

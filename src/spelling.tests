@@ -1,0 +1,57 @@
+test "case, accents, styles and invisible characters make no difference" {
+  typed = each(
+    "GIFT",
+    "gíft",
+    "gi\u{301}ft",
+    "ＧＩＦＴ",
+    "𝐆𝐢𝐟𝐭",
+    "ⓖⓘⓕⓣ",
+    "gi\u{200b}f\u{ad}t",
+    "g\u{456}f\u{442}",
+    "GİFT",
+  )
+  expect normalize(typed) == "gift"
+}
+
+expect normalize("Straße") == "strasse"
+expect normalize("oﬃce") == "office"
+expect normalize("Don’t") == "dont" and normalize("don't") == "dont"
+expect normalize("👍🏽") == "👍"
+
+test "marks that make a different word are kept" {
+  expect normalize("が") != normalize("か")
+  expect normalize("कुल") != normalize("कल")
+}
+
+test "digits, signs and stretched letters are read through" {
+  expect reads_as("g1ft", "gift") and reads_as("paypa1", "paypal") and reads_as("c@$h", "cash")
+  expect reads_as("freeeee", "free") and reads_as("nooow", "now") and reads_as("fr33", "free")
+}
+
+test "different words stay different" {
+  expect not reads_as("mall", "mail") and not reads_as("good", "god") and not reads_as("of", "off")
+  expect not reads_as("cards", "card") and not reads_as("card", "cards")
+  expect not reads_as("505", "sos") and not reads_as("a1000", "a10") and not reads_as("mpe", "mp3")
+}
+
+table Key | text: Str {
+  i       | "i"
+  l       | "l"
+  one     | "1"
+  o       | "o"
+  zero    | "0"
+  long_o  | "ooo"
+}
+
+test "a lookup finds every word that reads as the wanted one" {
+  var words: List<Text> = [""]
+  for _ in 0..3 {
+    words += words.flat_map(word => Key.all.map(key => word + key.text))
+  }
+
+  for seen in words {
+    for wanted in words {
+      if reads_as(seen, wanted) { expect lookup_key(seen) == lookup_key(wanted) }
+    }
+  }
+}
