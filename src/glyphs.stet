@@ -1,0 +1,76 @@
+// Splits text into glyphs, the characters that a reader sees, and sorts them into kinds.
+import unicode
+import ./spelling
+
+// A position in the original text, counted from 0 in both units. A character is a code point.
+pub data Offset { byte: Int, character: Int }
+
+pub type Kind =
+  | letter  // A letter or a digit, which joins its neighbors in a word.
+  | sign    // A word by itself, such as an emoji or a Chinese character.
+  | punctuation
+  | space
+  | line_break
+
+// `base` is the glyph's first visible character, as it was typed.
+pub data Glyph { kind: Kind, base: Char, start: Offset, end: Offset }
+
+// Leaves out the invisible ones, so that they can't split a word or hide a punctuation mark.
+pub fn split(text: Str) -> List<Glyph> {
+  var glyphs = List<Glyph>(), start = Offset { byte: 0, character: 0 }
+  for grapheme in unicode.graphemes(text) {
+    end = Offset {
+      byte: start.byte + grapheme.size,
+      character: start.character + grapheme.char_count(),
+    }
+
+    if first_visible(grapheme) is some(base) {
+      glyphs.push(Glyph { kind: kind_of(base), base, start, end })
+    }
+
+    start = end
+  }
+
+  glyphs
+}
+
+fn first_visible(grapheme: Str) -> Char? {
+  for character in grapheme.chars {
+    if is_blank(character) or not spelling.is_ignored(character) { return character }
+  }
+
+  none
+}
+
+// The Hangul fillers and the empty Braille cell aren't spaces to Unicode, but they look like them.
+fn is_blank(character: Char) -> Bool {
+  character.is_space() or character is '\u{3164}' | '\u{ffa0}' | '\u{2800}'
+}
+
+fn kind_of(base: Char) -> Kind {
+  match base {
+    'a'..='z' | 'A'..='Z' | '0'..='9' => :letter
+    '\n' | '\r' | '\u{85}' | '\u{2028}' | '\u{2029}' => :line_break
+    '$' | '%' | '+' => :sign
+    '!'..='~' => :punctuation
+    _ if is_blank(base) => :space
+    _ if spelling.is_apostrophe(base) => :punctuation
+    else => kind_beyond_ascii(base)
+  }
+}
+
+fn kind_beyond_ascii(base: Char) -> Kind {
+  label = unicode.category(base).label
+  if label.starts_with("P") or label == "Sk" { return :punctuation }
+  if label.starts_with("S") {
+    // Unicode calls a circled or a boxed letter a symbol.
+    plain = spelling.normalize("{base}")
+    return if plain.size == 1 and plain[0].is_letter() { :letter } else { :sign }
+  }
+
+  if is_written_without_spaces(base) { :sign } else { :letter }
+}
+
+fn is_written_without_spaces(base: Char) -> Bool {
+  unicode.script(base) is :han | :hiragana | :katakana | :thai | :lao | :khmer | :myanmar
+}

@@ -1,0 +1,60 @@
+fn spellings(text: Str) -> Text { split(text).words.map(word => word.spelling).join(" ") }
+
+fn as_typed(text: Str) -> List<Text> {
+  split(text).words.map(word => "{text[word.start.byte..word.end.byte]}")
+}
+
+expect spellings("") == "" and spellings(" ... \u{200b} ") == ""
+expect spellings("Send a GIFT-card, now!") == "send a gift card now"
+expect spellings("Don't use PayPal's 'app', O'Shea") == "dont use paypal s app oshea"
+expect spellings("ca$h, US$5 or 10%") == "ca$h us $ 5 or 10 %"
+expect spellings("p@y @bob at bob@my-bank.example") == "p@y bob at bob my bank example"
+expect spellings("pay💰💰now") == "pay 💰 💰 now"
+expect spellings("请汇款") == "请 汇 款"
+expect spellings("PayPal™ ⓖⓘⓕⓣ\u{3164}card") == "paypal tm gift card"
+
+test "a word keeps its own accents and inner invisible characters, and nothing around it" {
+  expect as_typed("\u{200b}(gi\u{200b}ft)\u{200b} cafe\u{301}!") == ["gi\u{200b}ft", "cafe\u{301}"]
+}
+
+// Each of these has a different size once it's normalized.
+table Disguise | typed: Str           | plain: Str {
+  capitals     | "GIFT"               | "gift"
+  ligature     | "oﬃce"               | "office"
+  sharp_s      | "Straße"             | "strasse"
+  accent       | "cafe\u{301}"        | "cafe"
+  hidden       | "c\u{200b}a\u{ad}rd" | "card"
+  bold         | "𝐩𝐚𝐲"                | "pay"
+  dotted       | "İD"                 | "id"
+  emoji        | "👍🏽"                 | "👍"
+}
+
+table Gap   | typed: Str {
+  space     | " "
+  dash      | "—"
+  line      | "\r\n"
+  invisible | "\u{200b} \u{feff}"
+}
+
+test "each word points to the characters that were typed for it" (parts: List<(Gap, Disguise)>) {
+  var text = "", expected = List<Word>()
+  for (gap, disguise) in parts {
+    text.add(gap.typed)
+    start = Offset { byte: text.size, character: text.char_count() }
+    text.add(disguise.typed)
+    end = Offset { byte: text.size, character: text.char_count() }
+    expected.push(Word { start, end, spelling: disguise.plain })
+  }
+
+  expect split(text).words == expected
+}
+
+test "in any text, words are in order, and both of their offsets agree" (text: Text) {
+  var done = 0
+  for word in split(text).words {
+    expect done <= word.start.byte < word.end.byte
+    expect text[..word.start.byte].char_count() == word.start.character
+    expect text[..word.end.byte].char_count() == word.end.character
+    done = word.end.byte
+  }
+}
