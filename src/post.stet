@@ -1,0 +1,99 @@
+// A post, read into words, sentences and quotations.
+import ./glyphs { Offset }
+import ./quotations
+import ./span { Span }
+import ./words { Piece, Word }
+
+// The positions of the words that begin a sentence, apart from the post's first.
+pub type Breaks = List<Size> where it.is_sorted()
+
+pub type Post {
+  pub readonly text: Text,
+  pub readonly words: List<Word>,
+  pub readonly breaks: Breaks,
+  pub readonly quotations: List<Span>,
+}
+
+pub fn Post.new(text: Str) -> Post {
+  reading = words.split(text)
+  var breaks = List<Size>(), quoted = List<Span>()
+  for paragraph in paragraphs(reading.pieces) {
+    pieces = reading.pieces[paragraph.start..paragraph.end]
+    breaks.push(pieces[0].words_before)
+    for at, piece in pieces {
+      if ends_sentence(pieces, at, reading.words) { breaks.push(piece.words_before) }
+    }
+
+    quoted.append(quotations.find(pieces, reading.words))
+  }
+
+  breaks.retain(position => 0 < position < reading.words.size)
+  breaks.dedup()
+  Post { text, words: reading.words, breaks, quotations: quoted }
+}
+
+pub fn Post.sentences(self) -> List<Span> {
+  if @words.is_empty() { return [] }
+
+  var sentences = List<Span>(), start: Size = 0
+  for end in @breaks {
+    sentences.push(Span { start, end })
+    start = end
+  }
+
+  sentences.push(Span { start, end: @words.size })
+  sentences
+}
+
+// Returns where a passage starts and ends in the original text.
+pub fn Post.offsets(self, span: Span) -> (Offset, Offset) {
+  (@words[span.start].start, @words[span.end - 1].end)
+}
+
+// Returns a passage just as it was typed.
+pub fn Post.typed(self, span: Span) -> Str {
+  (start, end) = @offsets(span)
+  @text[start.byte..end.byte]
+}
+
+// A range of pieces, which begins with a visible one.
+data Paragraph { start: Size, end: Size, is_quoted: Bool }
+
+// A paragraph ends at a blank line, and where lines that begin with ">" meet lines that don't.
+fn paragraphs(pieces: [Piece]) -> List<Paragraph> {
+  var found = List<Paragraph>(), line_breaks = 0
+  for at, piece in pieces {
+    if piece.kind is :line_break { line_breaks += 1 }
+    if piece.kind is :line_break | :space { continue }
+
+    is_quoted = piece.base == '>'
+    if edit found.last() is some(current)
+        and (line_breaks == 0 or (line_breaks == 1 and current.is_quoted == is_quoted)) {
+      current.end = at + 1
+    } else {
+      found.push(Paragraph { start: at, end: at + 1, is_quoted })
+    }
+
+    line_breaks = 0
+  }
+
+  found
+}
+
+fn ends_sentence(pieces: [Piece], at: Size, all_words: [Word]) -> Bool {
+  match pieces[at].base {
+    '!' | '?' | '…' | '‼' | '⁉' | '。' | '！' | '？' | '؟' | '।' => true
+    '.' if pieces.get(at + 1)?.kind == :letter => false  // As in "3.50" or "example.com".
+    '.' if pieces.get(at - 1)?.kind == :letter =>
+      not ends_with_abbreviation(all_words[..pieces[at].words_before])
+    '.' => true
+    else => false
+  }
+}
+
+fn ends_with_abbreviation(before: [Word]) -> Bool {
+  match before.last_items(2).map(word => word.spelling[..])[..] {
+    [.., "mr" | "mrs" | "ms" | "dr" | "prof" | "vs"] | ["e", "g"] | ["i", "e"] => true
+    else => false
+  }
+}

@@ -1,0 +1,80 @@
+// Finds quoted passages. Policies use these to cancel matches, so a doubtful one doesn't count: a
+// mark that's never closed quotes nothing.
+import ./span { Span }
+import ./words { Piece, Word }
+
+// Editors curl some marks and not others, so a straight mark can close a curly one.
+table Pair     | opening: Char | closing: Char | other_closing: Char? {
+  double       | '"'           | '"'           | '”'
+  curly_double | '“'           | '”'           | '"'
+  low_double   | '„'           | '“'           | '”'
+  single       | '\''          | '\''          | '’'
+  curly_single | '‘'           | '’'           | '\''
+  angle        | '«'           | '»'           | none
+  corner       | '「'          | '」'          | none
+  white_corner | '『'          | '』'          | none
+}
+
+// A quotation that has begun. `start` is the position of its first word.
+data Open { pair: Pair, start: Size }
+
+// Returns the quotations of one paragraph, which may nest.
+pub fn find(paragraph: [Piece], all_words: [Word]) -> List<Span> {
+  var found = List<Span>(), open = List<Open>()
+  for at, piece in paragraph {
+    if piece.kind is not :punctuation { continue }
+
+    here = piece.words_before
+    if open.find_last_where(each => closes(each.pair, paragraph, at)) is some(depth) {
+      add_unless_empty(edit found, open[depth].start, here)
+      open.truncate(depth)
+    } else if Pair.all.first_where(pair => opens(pair, paragraph, at, all_words)) is some(pair) {
+      open.retain(each => each.pair != pair)  // An earlier mark of this kind was never closed.
+      open.push(Open { pair, start: here })
+    }
+  }
+
+  if paragraph is [first, .., last] and first.base == '>' {
+    end = last.words_before + if last.kind is :letter | :sign { 1 } else { 0 }
+    add_unless_empty(edit found, first.words_before, end)
+  }
+
+  found
+}
+
+fn add_unless_empty(edit found: List<Span>, start: Size, end: Size) {
+  if start < end { found.push(Span { start, end }) }
+}
+
+fn opens(pair: Pair, paragraph: [Piece], at: Size, all_words: [Word]) -> Bool {
+  if paragraph[at].base != pair.opening { return false }
+  if pair is :single | :curly_single and begins_elision(paragraph, at, all_words) { return false }
+
+  // A straight mark faces neither way, so its neighbors have to show that it opens.
+  pair is not :double | :single
+    or (paragraph.get(at - 1)?.kind != :letter and not is_gap(paragraph, at + 1))
+}
+
+fn closes(pair: Pair, paragraph: [Piece], at: Size) -> Bool {
+  mark = paragraph[at].base
+  if mark != pair.closing and mark != pair.other_closing { return false }
+  if mark is not '"' | '\'' | '’' { return true }
+
+  faces_forward = is_gap(paragraph, at - 1) and not is_gap(paragraph, at + 1)
+  not faces_forward and paragraph.get(at + 1)?.kind != :letter
+}
+
+fn is_gap(paragraph: [Piece], at: Int) -> Bool {
+  piece = paragraph.get(at) else return true
+  piece.kind is :space | :line_break
+}
+
+// Returns whether a mark stands for missing letters, as in 'em or '90s.
+fn begins_elision(paragraph: [Piece], at: Size, all_words: [Word]) -> Bool {
+  next = paragraph.get(at + 1) else return false
+  if next.kind is not :letter { return false }
+
+  next.base.is_digit()
+    or all_words[next.words_before].spelling[..] is "bout" | "cause" | "em" | "n" | "s" | "til"
+      | "tis"
+}
