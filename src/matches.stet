@@ -1,0 +1,134 @@
+// The value of an expression in a policy: the passages that it found in one post. An exception
+// marks a passage as canceled and doesn't remove it, so that a reviewer can still see it.
+import ./post { Breaks }
+import ./relation { Finder, Reach, Relation, leads_to, relates }
+import ./span { Span }
+
+// `exception` identifies an "unless" in the policy. It canceled `target` because of the passage
+// `by`. A match that depends on a canceled one has the same cause, so `target` may not be its own.
+pub data Cause { exception: Size, target: Span, by: Span }
+
+// A match with no cause is alive.
+pub data Match { span: Span, cause: Cause? = none }
+
+pub type Matches { pub readonly all: List<Match> }
+  // The passages are in reading order, and none is there twice.
+  claim every j in 0..@all.size {
+    every i in 0..j { precedes(@all[i].span, @all[j].span) }
+  }
+
+spec fn precedes(a: Span, b: Span) -> Bool {
+  a.start < b.start or (a.start == b.start and a.end < b.end)
+}
+
+pub spec fn is_alive(found: [Match], span: Span) -> Bool {
+  any each in found { each.span == span and each.cause is none }
+}
+
+pub spec fn is_listed(found: [Match], span: Span) -> Bool {
+  any each in found { each.span == span }
+}
+
+// Keeps one match for each passage. A passage is alive if any route to it is.
+pub fn Matches.new(found: [Match]) -> Matches {
+  claim every each in result.all { found.has(each) }
+  claim every each in found { is_listed(result.all, each.span) }
+  claim every each in found {
+    if each.cause is none { is_alive(result.all, each.span) }
+  }
+
+  sorted = found.sorted_by(each => (each.span.start, each.span.end, each.cause is not none))
+  var all = List<Match>()
+  for at, each in sorted {
+    invariant every j in 0..all.size {
+      every i in 0..j { precedes(all[i].span, all[j].span) }
+    }
+
+    invariant every kept in all { sorted[..at].has(kept) }
+    invariant every done in sorted[..at] {
+      any kept in all {
+        kept.span == done.span and (kept.cause is none or done.cause is not none)
+      }
+    }
+
+    if all.last()?.span != each.span { all.push(each) }
+  }
+
+  Matches { all }
+}
+
+pub fn Matches.of(spans: [Span]) -> Matches {
+  claim every span: Span { is_alive(result.all, span) == spans.has(span) }
+
+  Matches(spans.map(span => Match { span }))
+}
+
+pub fn Matches.alive(self) -> List<Span> {
+  claim every span in result { is_alive(@all, span) }
+  claim every each in @all {
+    if each.cause is none { result.has(each.span) }
+  }
+
+  @all.filter(each => each.cause is none).map(each => each.span)
+}
+
+pub fn Matches.union(self, other: Matches) -> Matches {
+  claim every span: Span {
+    is_alive(result.all, span) == (is_alive(@all, span) or is_alive(other.all, span))
+  }
+
+  claim every span: Span {
+    is_listed(result.all, span) == (is_listed(@all, span) or is_listed(other.all, span))
+  }
+
+  Matches(@all + other.all)
+}
+
+// The subject stands in the relation to a passage that's alive.
+pub spec fn has_partner(
+  subject: Span,
+  relation: Relation,
+  others: [Match],
+  breaks: [Size],
+) -> Bool {
+  any other in others {
+    other.cause is none and relates(subject, relation, other.span, breaks)
+  }
+}
+
+// Cancels each match that stands in the relation to a live one of `context`.
+pub fn Matches.unless(
+  self,
+  relation: Relation,
+  context: Matches,
+  breaks: Breaks,
+  exception: Size,
+) -> Matches {
+  // No match is lost, added or moved.
+  claim result.all.size == @all.size
+  claim every i in 0..@all.size { result.all[i].span == @all[i].span }
+
+  // A match that the exception doesn't cover is left as it was, and a canceled one stays canceled.
+  claim every i in 0..@all.size {
+    if @all[i].cause is not none or not has_partner(@all[i].span, relation, context.all, breaks) {
+      result.all[i] == @all[i]
+    } else {
+      result.all[i].cause is some(cause)
+        and cause.exception == exception
+        and cause.target == @all[i].span
+        and is_alive(context.all, cause.by)
+        and relates(cause.target, relation, cause.by, breaks)
+    }
+  }
+
+  finder = Finder(relation, context.alive())
+  all = @all.map(each => {
+    if each.cause is none and finder.find(each.span, breaks) is some(by) {
+      Match { span: each.span, cause: Cause { exception, target: each.span, by } }
+    } else {
+      each
+    }
+  })
+
+  Matches { all }
+}
