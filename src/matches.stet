@@ -132,3 +132,126 @@ pub fn Matches.unless(
 
   Matches { all }
 }
+
+// Keeps the matches that stand in the relation to one of `context`. A match that only has canceled
+// partners is canceled with them.
+pub fn Matches.keeping(self, relation: Relation, context: Matches, breaks: Breaks) -> Matches {
+  claim every span: Span {
+    is_alive(result.all, span)
+      == (is_alive(@all, span) and has_partner(span, relation, context.all, breaks))
+  }
+
+  claim every span: Span {
+    is_listed(result.all, span)
+      == (is_listed(@all, span)
+        and any other in context.all { relates(span, relation, other.span, breaks) })
+  }
+
+  partners = context.partners_of(@all, relation, breaks)
+  var kept = List<Match>()
+  for at, each in @all {
+    invariant every one in kept {
+      any i in 0..at {
+        partners[i] is some(partner) and one == @all[i].relying_on(partner)
+      }
+    }
+
+    invariant every i in 0..at {
+      if partners[i] is some(partner) { kept.has(@all[i].relying_on(partner)) }
+    }
+
+    if partners[at] is some(partner) { kept.push(each.relying_on(partner)) }
+  }
+
+  Matches(kept)
+}
+
+fn Match.relying_on(self, partner: Match) -> Match {
+  Match { span: @span, cause: @cause else partner.cause }
+}
+
+// Finds a partner for each subject that has any, and a live one wherever there's a choice.
+fn Matches.partners_of(
+  self,
+  subjects: [Match],
+  relation: Relation,
+  breaks: Breaks,
+) -> List<Match?> {
+  claim result.size == subjects.size
+  claim every i in 0..subjects.size {
+    if result[i] is some(partner) {
+      @all.has(partner)
+        and relates(subjects[i].span, relation, partner.span, breaks)
+        and (partner.cause is none) == has_partner(subjects[i].span, relation, @all, breaks)
+    } else {
+      every other in @all { not relates(subjects[i].span, relation, other.span, breaks) }
+    }
+  }
+
+  alive = Finder(relation, @alive())
+  listed = Finder(relation, @all.map(each => each.span))
+  subjects.map(subject => {
+    if alive.find(subject.span, breaks) is some(span) { return Match { span } }
+    prove not has_partner(subject.span, relation, @all, breaks)
+    listed.find(subject.span, breaks).map(span => @match_at(span))
+  })
+}
+
+fn Matches.match_at(self, span: Span) -> Match {
+  proved require is_listed(@all, span)
+  claim @all.has(result) and result.span == span
+
+  @all[@all.partition_point(each => (each.span.start, each.span.end) < (span.start, span.end))]
+}
+
+// `joined` runs from the start of `first` to the end of `second`, which follows it within reach.
+spec fn is_join(joined: Match, first: Match, second: Match, reach: Reach, breaks: [Size]) -> Bool {
+  leads_to(first.span, second.span, reach, breaks)
+    and joined.span.start == first.span.start
+    and joined.span.end == second.span.end
+    and (joined.cause is none) == (first.cause is none and second.cause is none)
+}
+
+// Joins each match to every one of `later` that follows it within reach. It isn't enough to join
+// the nearest, since an exception may cancel that pair, and mustn't take the others with it.
+pub fn Matches.then(self, later: Matches, reach: Reach, breaks: Breaks) -> Matches {
+  claim every joined in result.all {
+    any first in @all {
+      any second in later.all { is_join(joined, first, second, reach, breaks) }
+    }
+  }
+
+  claim every first in @all {
+    every second in later.all {
+      if leads_to(first.span, second.span, reach, breaks) {
+        any joined in result.all {
+          joined.span.start == first.span.start
+            and joined.span.end == second.span.end
+            and (if first.cause is none and second.cause is none { joined.cause is none })
+        }
+      }
+    }
+  }
+
+  Matches(@all.flat_map(first => later.joins_from(first, reach, breaks)))
+}
+
+fn Matches.joins_from(self, first: Match, reach: Reach, breaks: Breaks) -> List<Match> {
+  claim every joined in result {
+    any second in @all { is_join(joined, first, second, reach, breaks) }
+  }
+
+  claim every second in @all {
+    if leads_to(first.span, second.span, reach, breaks) {
+      any joined in result { is_join(joined, first, second, reach, breaks) }
+    }
+  }
+
+  following = @all[@all.partition_point(each => each.span.start < first.span.end)..]
+  in_reach =
+    following.partition_point(each => reach.bridges(breaks, first.span.end, each.span.start))
+  following[..in_reach].map(second => Match {
+    span: Span { start: first.span.start, end: second.span.end },
+    cause: first.cause else second.cause,
+  })
+}
