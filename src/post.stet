@@ -45,6 +45,10 @@ pub fn Post.sentences(self) -> List<Span> {
   sentences
 }
 
+pub fn Post.begins_sentence(self, position: Size) -> Bool {
+  position == 0 or @breaks.get(@breaks.partition_point(each => each < position)) == position
+}
+
 // Returns where a passage starts and ends in the original text.
 pub fn Post.offsets(self, span: Span) -> (Offset, Offset) {
   (@words[span.start].start, @words[span.end - 1].end)

@@ -1,0 +1,31 @@
+fn phrase(text: Str) -> Phrase { Phrase.read(text) else panic("a test's phrase has words") }
+
+fn found(wanted: Str, text: Str) -> List<Text> {
+  var book = PhraseBook()
+  list = book.add([phrase(wanted)])
+  post = Post(text)
+  book.find(post)[list].map(span => "{post.typed(span)}")
+}
+
+expect Phrase.read("") is none and Phrase.read(" ?! ") is none
+
+test "a phrase is found in any spelling, and is given back as it was typed" {
+  expect found("Gift Card", "A ＧＩＦＴ-c@rd, a g1ft\ncaaard or a gi\u{200b}ft cárd!")
+    == ["ＧＩＦＴ-c@rd", "g1ft\ncaaard", "gi\u{200b}ft cárd"]
+}
+
+expect found("gift card", "regift card, gift cards, gift").is_empty()
+expect found("ha ha", "ha ha ha") == ["ha ha", "ha ha"]
+expect found("汇款", "请汇款给我") == ["汇款"]
+
+test "a phrase stops at the end of a sentence, unless it has one there too" {
+  expect found("gift card", "What a gift. Card games are fun").is_empty()
+  expect found("St. Anne", "St. Anne or St Anne") == ["St. Anne", "St Anne"]
+}
+
+test "lists that share a phrase each find it" {
+  var book = PhraseBook()
+  _ = book.add([phrase("a"), phrase("b")])
+  _ = book.add([phrase("b")])
+  expect book.find(Post("a b")).map(spans => spans.map(span => span.start)) == [[0, 1], [1]]
+}
