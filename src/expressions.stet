@@ -1,0 +1,154 @@
+// Parses the expressions that define passages, and adds their steps to a search.
+//
+//     expression = choice { ("then" | "with") choice reach | ["unless"] placement choice [reach] }
+//     choice     = operand { "or" operand }
+//     operand    = PHRASE | NAME | "(" expression ")"
+//     reach      = ["within" NUMBER "words"] ["in the same sentence"]
+import ./phrases { Phrase }
+import ./relation { Placement, Reach, Relation }
+import ./search { Exception, Search, StepId }
+import ./tokens { Token, Tokens }
+
+pub type Parser { pub tokens: Tokens, pub search: Search, names: Map<Text, StepId> }
+
+pub fn Parser.new(source: Str) -> Parser {
+  var search = Search(), names = Map<Text, StepId>()
+  names["sentence"] = search.add(:sentences)
+  names["quotation"] = search.add(:quotations)
+  Parser { tokens: Tokens(source), search, names }
+}
+
+// The other words of the language, such as "words", can't be confused with a name.
+fn is_keyword(word: Str) -> Bool {
+  Placement.from_name(word) is not none
+    or word is "let" | "queue" | "when" | "otherwise" | "and" | "at"
+    or word is "or" | "then" | "with" | "unless" | "within" | "in"
+}
+
+pub fn Parser.name(edit self, expected: Str) -> Token {
+  token = @tokens.next()
+  if token.kind is not :word or is_keyword(token.text) { fail token.unexpected(expected) }
+  token
+}
+
+pub fn Parser.look_up(self, name: Token) -> StepId {
+  @names.get(name.text) else fail name.mistake("no passage named '{name.text}' is defined above")
+}
+
+// Parses `NAME = expression`, and returns the name.
+pub fn Parser.definition(edit self) -> Token {
+  name = @name("a name for the passage")
+  if @names.has(name.text) { fail name.mistake("'{name.text}' is already defined") }
+  @tokens.eat_all("=")
+  step = @expression() catch TooDeep(_) {
+    fail @tokens.peek().mistake("parentheses nest too deeply here, so give a part its own name")
+  }
+
+  @names[name.text] = step
+  name
+}
+
+fn Parser.expression(edit self) -> StepId {
+  max_depth 500
+
+  var subject = @choice()
+  loop {
+    next = @tokens.peek()
+    match next.text[..] {
+      "then" | "with" => subject = @join(subject)
+      "unless" => subject = @exception(subject)
+      "or" => fail next.mistake("use parentheses to show what this 'or' applies to")
+      word if Placement.from_name(word) is not none => {
+        (relation, context) = @relation()
+        subject = @search.add(:keeping(subject, relation, context))
+      }
+      else => return subject
+    }
+  }
+}
+
+fn Parser.join(edit self, first: StepId) -> StepId {
+  operator = @tokens.next()
+  second = @choice()
+  reach = @reach()
+
+  // With no distance, a long post would have a passage for every pair of its matches.
+  if reach.max_gap is none {
+    fail operator.mistake("'{operator.text}' needs a distance, such as 'within 5 words'")
+  }
+
+  in_order = @search.add(:then(first, second, reach))
+  if operator.text == "then" { return in_order }
+
+  reversed = @search.add(:then(second, first, reach))
+  @search.add(:either(in_order, reversed))
+}
+
+fn Parser.exception(edit self, subject: StepId) -> StepId {
+  start = @tokens.position
+  line = @tokens.next().line
+  (relation, context) = @relation()
+  exception = @search.add_exception(Exception { line, wording: @tokens.wording_since(start) })
+  @search.add(:unless(subject, relation, context, exception))
+}
+
+fn Parser.relation(edit self) -> (Relation, StepId) {
+  operator = @tokens.next()
+  placement = Placement.from_name(operator.text)
+    else fail operator.unexpected("inside, containing, overlapping, before, after or near")
+  context = @choice()
+  reach = @reach()
+  is_limited = reach != Reach {}
+  if placement is :inside | :containing | :overlapping and is_limited {
+    fail operator.mistake("'{operator.text}' can't have a distance or a sentence limit")
+  }
+
+  if placement is :near and not is_limited {
+    fail operator.mistake("'near' needs 'within N words', 'in the same sentence' or both")
+  }
+
+  (Relation { placement, reach }, context)
+}
+
+fn Parser.reach(edit self) -> Reach {
+  var reach = Reach {}
+  if @tokens.eat("within") {
+    reach.max_gap = @tokens.number()
+    if not @tokens.eat("word") { @tokens.eat_all("words") }
+  }
+
+  if @tokens.eat("in") {
+    @tokens.eat_all("the same sentence")
+    reach.same_sentence = true
+  }
+
+  reach
+}
+
+// All of a choice's phrases become one step, so that a long word list costs no more than one word.
+fn Parser.choice(edit self) -> StepId {
+  var phrases = List<Phrase>(), steps = List<StepId>()
+  loop {
+    if @tokens.peek().kind is :phrase {
+      phrases.push(read_phrase(@tokens.next()))
+    } else if @tokens.eat("(") {
+      steps.push(@expression())
+      @tokens.eat_all(")")
+    } else {
+      name = @name("a phrase, a name or '('")
+      steps.push(@look_up(name))
+    }
+
+    if not @tokens.eat("or") { break }
+  }
+
+  if not phrases.is_empty() { steps.push(@search.add_phrases(phrases)) }
+  var all = steps[0]
+  for step in steps[1..] { all = @search.add(:either(all, step)) }
+  all
+}
+
+fn read_phrase(token: Token) -> Phrase {
+  Phrase.read(token.text.trim_chars("\""))
+    else fail token.mistake("this phrase has no words, and punctuation is ignored")
+}

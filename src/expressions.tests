@@ -1,0 +1,57 @@
+import ./post { Post }
+import ./tokens { Mistake }
+
+// Returns the passages that an expression finds, with a "~" before each that was canceled.
+fn found(expression: Str, text: Str) -> List<Text> {
+  var parser = Parser("x = {expression}")
+  name = parser.definition()
+  expect parser.tokens.peek().kind == :end
+  post = Post(text)
+  results = parser.search.run(post)
+  results.of(parser.look_up(name)).all.map(each => {
+    if each.cause is none { "{post.typed(each.span)}" } else { "~{post.typed(each.span)}" }
+  })
+}
+
+fn mistake(expression: Str) -> Text {
+  _ = found(expression, "") catch Mistake(e) { return e.message }
+  "none"
+}
+
+expect found(`"a" or "b c" or ("b" then "c" within 0 words)`, "a b c") == ["a", "b c"]
+expect found(`"a" then "b" within 1 word`, "b a x b, a x x b") == ["a x b"]
+expect found(`"a" with "b" within 1 word`, "b a x b") == ["b a", "a x b"]
+expect found(`"a" with "a" within 5 words`, "a").is_empty()
+expect found(`"a" then "b" within 5 words in the same sentence`, "a. b a b") == ["a b"]
+expect found(`sentence containing "a" containing "b"`, "a x. b x a. b") == ["b x a"]
+expect found(`"a" inside quotation`, `a "A" a`) == ["A"]
+expect found(`"a b" overlapping "b c"`, "a b, A b c") == ["A b"]
+expect found(`"a" before "b"`, "A. x x b a") == ["A"]
+expect found(`"a" unless near "b" in the same sentence`, "a x b A. á") == ["~a", "~A", "á"]
+
+test "'or' binds tightest, and the rest apply from left to right" {
+  expect found(`"a" or "b" then "c" or "d" within 0 words`, "a d b c") == ["a d", "b c"]
+  expect found(`"a" unless after "no" within 0 words inside quotation`, `no a "no A á"`)
+    == ["~A", "á"]
+}
+
+test "an exception can have an exception" {
+  rule = `"pay" unless after ("never" unless before "mind" within 0 words) within 2 words`
+  expect found(rule, "never pay, but never mind: PAY") == ["~pay", "PAY"]
+}
+
+test "a mistake says what to write" {
+  expect mistake(`"a" then "b"`) == "'then' needs a distance, such as 'within 5 words'"
+  expect mistake(`"a" near "b"`) == "'near' needs 'within N words', 'in the same sentence' or both"
+  expect mistake(`"a" inside "b" within 1 word`)
+    == "'inside' can't have a distance or a sentence limit"
+  expect mistake(`"a" unless "b"`)
+    == `expected inside, containing, overlapping, before, after or near, but found the phrase "b"`
+  expect mistake(`"a" then "b" within 1 word or "c"`)
+    == "use parentheses to show what this 'or' applies to"
+  expect mistake(`"a" or x`) == "no passage named 'x' is defined above"
+  expect mistake(`"!"`) == "this phrase has no words, and punctuation is ignored"
+  expect mistake(`("a"`) == "expected ')', but found the end of the policy"
+  expect mistake(`"a" near "b" within 99999999999999999999 words`) == "this number is too large"
+  expect mistake("(".repeat(600)) == "parentheses nest too deeply here, so give a part its own name"
+}
