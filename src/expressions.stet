@@ -9,13 +9,27 @@ import ./relation { Placement, Reach, Relation }
 import ./search { Exception, Search, StepId }
 import ./tokens { Token, Tokens }
 
-pub type Parser { pub tokens: Tokens, pub search: Search, names: Map<Text, StepId> }
+pub data Named { name: Text, step: StepId }
+
+pub type Parser {
+  pub tokens: Tokens,
+  pub readonly search: Search,
+  pub readonly passages: List<Named>,
+  positions: Map<Text, Size>,  // Where each name is in `passages`.
+}
 
 pub fn Parser.new(source: Str) -> Parser {
-  var search = Search(), names = Map<Text, StepId>()
-  names["sentence"] = search.add(:sentences)
-  names["quotation"] = search.add(:quotations)
-  Parser { tokens: Tokens(source), search, names }
+  var parser = Parser { tokens: Tokens(source), search: Search(), passages: [], positions: Map() }
+  sentences = parser.search.add(:sentences)
+  parser.define("sentence", sentences)
+  quotations = parser.search.add(:quotations)
+  parser.define("quotation", quotations)
+  parser
+}
+
+fn Parser.define(edit self, name: Str, step: StepId) {
+  @positions[name] = @passages.size
+  @passages.push(Named { name, step })
 }
 
 // The other words of the language, such as "words", can't be confused with a name.
@@ -31,21 +45,22 @@ pub fn Parser.name(edit self, expected: Str) -> Token {
   token
 }
 
-pub fn Parser.look_up(self, name: Token) -> StepId {
-  @names.get(name.text) else fail name.mistake("no passage named '{name.text}' is defined above")
+// Returns a position in `passages`.
+pub fn Parser.look_up(self, name: Token) -> Size {
+  @positions.get(name.text)
+    else fail name.mistake("no passage named '{name.text}' is defined above")
 }
 
-// Parses `NAME = expression`, and returns the name.
-pub fn Parser.definition(edit self) -> Token {
+// Parses `NAME = expression`.
+pub fn Parser.definition(edit self) {
   name = @name("a name for the passage")
-  if @names.has(name.text) { fail name.mistake("'{name.text}' is already defined") }
+  if @positions.has(name.text) { fail name.mistake("'{name.text}' is already defined") }
   @tokens.eat_all("=")
   step = @expression() catch TooDeep(_) {
     fail @tokens.peek().mistake("parentheses nest too deeply here, so give a part its own name")
   }
 
-  @names[name.text] = step
-  name
+  @define(name.text, step)
 }
 
 fn Parser.expression(edit self) -> StepId {
@@ -136,7 +151,7 @@ fn Parser.choice(edit self) -> StepId {
       @tokens.eat_all(")")
     } else {
       name = @name("a phrase, a name or '('")
-      steps.push(@look_up(name))
+      steps.push(@passages[@look_up(name)].step)
     }
 
     if not @tokens.eat("or") { break }

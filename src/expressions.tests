@@ -4,11 +4,11 @@ import ./tokens { Mistake }
 // Returns the passages that an expression finds, with a "~" before each that was canceled.
 fn found(expression: Str, text: Str) -> List<Text> {
   var parser = Parser("x = {expression}")
-  name = parser.definition()
+  parser.definition()
   expect parser.tokens.peek().kind == :end
   post = Post(text)
   results = parser.search.run(post)
-  results.of(parser.look_up(name)).all.map(each => {
+  results.of(parser.passages[parser.passages.size - 1].step).all.map(each => {
     if each.cause is none { "{post.typed(each.span)}" } else { "~{post.typed(each.span)}" }
   })
 }

@@ -1,0 +1,51 @@
+import ./tokens { Mistake }
+
+fn mistake(source: Str) -> Text {
+  _ = parse(source) catch Mistake(e) { return "{e.offset}: {e.message}" }
+  "none"
+}
+
+test "a policy has its passages, its rules in order and a fallback" {
+  policy = parse("""
+    let a = "a"
+    let b = a  # Another name for it.
+    queue urgent when at least 2 a and b
+    queue later when quotation
+    otherwise allow
+    """)
+  expect policy.passages.map(each => each.name) == ["sentence", "quotation", "a", "b"]
+  expect policy.rules == [
+    Rule {
+      queue: "urgent",
+      line: 3,
+      thresholds: [Threshold { passage: 2, at_least: 2 }, Threshold { passage: 3, at_least: 1 }],
+    },
+    Rule { queue: "later", line: 4, thresholds: [Threshold { passage: 1, at_least: 1 }] },
+  ]
+  expect policy.fallback == "allow"
+}
+
+test "a mistake says where it is" {
+  expect mistake("")
+    == "0: expected 'let', 'queue' or a final 'otherwise QUEUE', but found the end of the policy"
+  expect mistake("otherwise a queue b when sentence")
+    == "12: expected the policy to end after its 'otherwise', but found 'queue'"
+  expect mistake(`let a = "a" let a = "b"`) == "16: 'a' is already defined"
+  expect mistake(`let near = "a"`) == "4: expected a name for the passage, but found 'near'"
+  expect mistake("queue q when a") == "13: no passage named 'a' is defined above"
+  expect mistake("queue q when at least 0 sentence") == "22: every post would meet a threshold of 0"
+}
+
+test "a damaged policy is parsed or refused, without a panic" {
+  var source = `let a = "x" or ("é" with "z" within 2 words in the same sentence) unless inside `
+    + `quotation queue q when at least 2 a and a otherwise o`
+  expect mistake(source) == "none"
+  characters = source.char_list()
+  replacement = each("", " ", "\"", "(", ")", "#", "9", "é")
+  for at in 0..characters.size {
+    before = characters[..at].map(character => "{character}").join("")
+    after = characters[at + 1..].map(character => "{character}").join("")
+    _ = mistake(before + replacement)
+    _ = mistake(before + replacement + after)
+  }
+}
