@@ -1,0 +1,69 @@
+// Applies a policy to a post, and chooses its queue.
+import ./counting { are_separate }
+import ./matches { Matches, is_alive }
+import ./policy { Policy, Rule }
+import ./post { Post }
+import ./span { Span }
+
+// What one named passage found in a post, and which of those matches count toward a threshold.
+pub type Finding {
+  pub readonly name: Text,
+  pub readonly matches: Matches,
+  pub readonly counted: List<Span>,
+}
+  // A canceled match never counts, and no word is counted twice.
+  claim every span in @counted { is_alive(@matches.all, span) }
+  claim are_separate(@counted)
+
+pub fn Finding.new(name: Str, take matches: Matches) -> Finding {
+  claim result.matches == old matches
+  claim result.counted == counting.separate((old matches).alive())
+
+  counted = counting.separate(matches.alive())
+  Finding { name, matches, counted }
+}
+
+pub data Review {
+  findings: List<Finding>,  // There's one for each of the policy's passages, in the same order.
+  rule: Size?,  // The position of the rule that chose the queue, unless it's the fallback.
+  queue: Text,
+}
+
+spec fn is_met(rule: Rule, findings: [Finding]) -> Bool {
+  every threshold in rule.thresholds {
+    threshold.passage < findings.size
+      and findings[threshold.passage].counted.size >= threshold.at_least
+  }
+}
+
+pub fn review(policy: Policy, post: Post) -> Review {
+  // A post goes to the first queue whose thresholds it meets, or else to the fallback.
+  claim if result.rule is some(chosen) {
+    chosen < policy.rules.size
+      and result.queue == policy.rules[chosen].queue
+      and is_met(policy.rules[chosen], result.findings)
+      and every earlier in 0..chosen { not is_met(policy.rules[earlier], result.findings) }
+  } else {
+    result.queue == policy.fallback
+      and every rule in policy.rules { not is_met(rule, result.findings) }
+  }
+
+  // No rule queues a post without live evidence to show for each of its thresholds.
+  claim if result.rule is some(chosen) {
+    every threshold in policy.rules[chosen].thresholds {
+      any each in result.findings[threshold.passage].matches.all { each.cause is none }
+    }
+  }
+
+  results = policy.search.run(post)
+  findings = policy.passages.map(named => Finding(named.name, results.of(named.step)))
+  rule = policy.rules.find_where(rule => meets(findings, rule))
+  queue = if rule is some(chosen) { policy.rules[chosen].queue } else { policy.fallback }
+  Review { findings, rule, queue }
+}
+
+fn meets(findings: [Finding], rule: Rule) -> Bool {
+  claim result == is_met(rule, findings)
+
+  rule.thresholds.all(threshold => findings[threshold.passage].counted.size >= threshold.at_least)
+}
