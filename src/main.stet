@@ -35,12 +35,17 @@ fn read_posts(file: cli.FileOrDash) -> List<Entry> {
   }
 }
 
+fn wants_color() -> Bool {
+  Terminal.is_terminal(:output) and (Env.get("NO_COLOR")?.is_empty() else true)
+}
+
 fn run(options: Options) {
+  has_color = wants_color()
   match options.command {
     :review(policy_file, posts_file) => {
       rules = read_policy(policy_file)
       entries = read_posts(posts_file)
-      io.with_stdout(add => commands.review_all(rules, entries, add))
+      io.with_stdout(add => commands.review_all(rules, entries, has_color, add))
     }
   }
 }

@@ -27,6 +27,8 @@ fn refusal(exit_code: u8, message: Str) -> CommandResult {
 test "a review shows each post's queue, evidence and canceled matches" with scenarios {
   expected = """
     mixed: fraud (line 5: scam)
+      | Néver send a gift card. Buy, send a Ｇ1ft card now
+        ----- ~~~~~~~~~~~~~~~~  ^^^^^^^^^^^^^^^^^^^^^^ ...
       scam: 1 counted
         canceled  "send a gift card" at 6..22
                   by "Néver" at 0..5, through "send" at 6..10
@@ -37,11 +39,14 @@ test "a review shows each post's queue, evidence and canceled matches" with scen
         found     "now" at 46..49
 
     quoted: allow (no rule was met)
+      | He said “buy a gift card”
+                 ~~~~~~~~~~~~~~~
       scam: 0 counted
         canceled  "buy a gift card" at 9..24
                   by "buy a gift card" at 9..24
                   line 2: unless inside quotation
 
+    ^^^ evidence   ... other match   ~~~ canceled   --- what canceled it
     2 posts: 1 fraud, 1 allow
 
     """
@@ -49,6 +54,13 @@ test "a review shows each post's queue, evidence and canceled matches" with scen
     expect run_command("review rules posts") == CommandResult { stdout: expected }
     expect run_command("review rules -", input: posts) == CommandResult { stdout: expected }
     expect run_command("review rules -") == CommandResult { stdout: "0 posts\n" }
+  })
+}
+
+test "a terminal gets color, unless NO_COLOR is set" with scenarios {
+  with_tool(() => {
+    expect run_command("review rules posts", has_terminal: true).stdout.contains("\u{1b}[1;31mBuy")
+    expect not run_command("NO_COLOR=1 review rules posts", has_terminal: true).stdout.has(0x1b)
   })
 }
 
