@@ -12,7 +12,10 @@ import ./tokens { Mistake }
 data Options { command: Command }
 
 type Command =
-  | review(policy: cli.File, posts: cli.FileOrDash)  // choose each post's queue, and show why
+  // choose each post's queue, and show why
+  | review(policy: cli.File, posts: cli.FileOrDash)
+  // list the decisions that a revised policy changes
+  | compare(before: cli.File, after: cli.File, posts: cli.FileOrDash)
 
 Options is cli.Cli { command as "COMMAND" }
 
@@ -46,6 +49,12 @@ fn run(options: Options) {
       rules = read_policy(policy_file)
       entries = read_posts(posts_file)
       io.with_stdout(add => commands.review_all(rules, entries, has_color, add))
+    }
+    :compare(before_file, after_file, posts_file) => {
+      before = read_policy(before_file)
+      after = read_policy(after_file)
+      entries = read_posts(posts_file)
+      io.with_stdout(add => commands.compare(before, after, entries, has_color, add))
     }
   }
 }

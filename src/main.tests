@@ -57,6 +57,40 @@ test "a review shows each post's queue, evidence and canceled matches" with scen
   })
 }
 
+test "a comparison shows the changed decisions, with the evidence on each side" with scenarios {
+  expected = """
+    quoted: allow -> fraud
+    before: allow (no rule was met)
+      | He said “buy a gift card”
+                 ~~~~~~~~~~~~~~~
+      scam: 0 counted
+        canceled  "buy a gift card" at 9..24
+                  by "buy a gift card" at 9..24
+                  line 2: unless inside quotation
+    after: fraud (line 5: scam)
+      | He said “buy a gift card”
+                 ^^^^^^^^^^^^^^^
+      scam: 1 counted
+        evidence  "buy a gift card" at 9..24
+
+    ^^^ evidence   ... other match   ~~~ canceled   --- what canceled it
+    1 of 2 decisions changed: 1 allow -> fraud
+
+    """
+  with_tool(() => {
+    write_file("revised", rules.replace(" unless inside quotation", ""))
+    expect run_command("compare rules revised posts") == CommandResult { stdout: expected }
+  })
+}
+
+test "other evidence or another rule for the same queue isn't a change" with scenarios {
+  with_tool(() => {
+    write_file("revised", "let a = \"card now\"\nqueue fraud when a\notherwise allow")
+    expect run_command("compare rules revised posts")
+      == CommandResult { stdout: "0 of 2 decisions changed\n" }
+  })
+}
+
 test "a terminal gets color, unless NO_COLOR is set" with scenarios {
   with_tool(() => {
     expect run_command("review rules posts", has_terminal: true).stdout.contains("\u{1b}[1;31mBuy")

@@ -66,5 +66,5 @@ pub fn printable(text: Str) -> Text {
 // Writes a line such as "3 posts: 2 allow, 1 fraud".
 pub fn tally(heading: Str, counts: Map<Text, Int>) -> Text {
   if counts.is_empty() { return "{heading}\n" }
-  "{heading}: {counts.map((name, count) => "{count} {name}").join(", ")}\n"
+  "{heading}: {counts.map((name, count) => "{count.with_commas()} {name}").join(", ")}\n"
 }
