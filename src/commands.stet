@@ -53,6 +53,14 @@ pub fn compare(
   )
 }
 
+pub fn explain(policy: Policy, text: Str, has_color: Bool) -> Text {
+  post = Post(text)
+  reviewed = review(policy, post)
+  "{report.decision(policy, reviewed)}\n"
+    + highlight.draw(post, evidence.groups(policy, reviewed), has_color)
+    + report.details(policy, post, evidence.all_groups(policy, reviewed))
+}
+
 fn show(label: Str, policy: Policy, post: Post, reviewed: Review, has_color: Bool) -> Text {
   groups = evidence.groups(policy, reviewed)
   "{label}: {report.decision(policy, reviewed)}\n"

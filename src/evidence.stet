@@ -18,9 +18,22 @@ pub data Group { name: Text, count: Size, exhibits: List<Exhibit> }
 // Returns a group for each passage that a queue's rule names, unless it has no matches.
 pub fn groups(policy: Policy, review: Review) -> List<Group> {
   named = Set.of(policy.rules.flat_map(rule => rule.thresholds.map(each => each.passage)))
+  groups_where(
+    policy,
+    review,
+    passage => named.has(passage) and not review.findings[passage].matches.all.is_empty(),
+  )
+}
+
+// Returns a group for every passage that the policy has, for seeing how a match was built.
+pub fn all_groups(policy: Policy, review: Review) -> List<Group> {
+  groups_where(policy, review, _ => true)
+}
+
+fn groups_where(policy: Policy, review: Review, is_shown: fn(Size) -> Bool) -> List<Group> {
   var shown = List<Group>()
   for passage, finding in review.findings {
-    if finding.matches.all.is_empty() or not named.has(passage) { continue }
+    if not is_shown(passage) { continue }
 
     is_decisive = review.rule is some(chosen)
       and policy.rules[chosen].thresholds.any(each => each.passage == passage)

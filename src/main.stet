@@ -16,6 +16,8 @@ type Command =
   | review(policy: cli.File, posts: cli.FileOrDash)
   // list the decisions that a revised policy changes
   | compare(before: cli.File, after: cli.File, posts: cli.FileOrDash)
+  // show what every named passage finds in one text
+  | explain(policy: cli.File, text: Text)
 
 Options is cli.Cli { command as "COMMAND" }
 
@@ -55,6 +57,10 @@ fn run(options: Options) {
       after = read_policy(after_file)
       entries = read_posts(posts_file)
       io.with_stdout(add => commands.compare(before, after, entries, has_color, add))
+    }
+    :explain(policy_file, text) => {
+      rules = read_policy(policy_file)
+      io.with_stdout(add => add(commands.explain(rules, text, has_color)))
     }
   }
 }

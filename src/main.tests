@@ -91,6 +91,27 @@ test "other evidence or another rule for the same queue isn't a change" with sce
   })
 }
 
+test "an explanation shows every named passage, even one that found nothing" with scenarios {
+  expected = """
+    fraud (line 5: scam)
+      | Hi. Buy a gift card
+            ^^^^^^^^^^^^^^^
+      sentence: 2 counted
+        found     "Hi" at 0..2
+        found     "Buy a gift card" at 4..19
+      quotation: 0 counted
+      request: 1 counted
+        found     "Buy" at 4..7
+      scam: 1 counted
+        evidence  "Buy a gift card" at 4..19
+      pressure: 0 counted
+
+    """
+  with_tool(() => {
+    expect run_command("explain rules 'Hi. Buy a gift card'") == CommandResult { stdout: expected }
+  })
+}
+
 test "a terminal gets color, unless NO_COLOR is set" with scenarios {
   with_tool(() => {
     expect run_command("review rules posts", has_terminal: true).stdout.contains("\u{1b}[1;31mBuy")
