@@ -150,3 +150,35 @@ test "a reader that goes away ends the tool with 141" with scenarios {
     expect process.wait_for_exit(1m) == 141
   })
 }
+
+const example_rules: [u8] = embed "../examples/scams.rules"
+const example_revision: [u8] = embed "../examples/revised.rules"
+const example_posts: [u8] = embed "../examples/posts.jsonl"
+
+// Returns the first line of each post's report, without the rule in parentheses.
+fn headlines(output: Str) -> List<Text> {
+  blocks = output.split_text("\n\n").list()
+  blocks[..blocks.size - 1].map(block => "{block.lines()[0].cut_text(" (").0}")
+}
+
+test "the example policies decide as their comments say" with scenarios {
+  with_tool(() => {
+    write_file("rules", example_rules)
+    write_file("revised", example_revision)
+    write_file("posts", example_posts)
+    expect headlines(run_command("review rules posts").stdout) == [
+      "plain: fraud",
+      "warning: allow",
+      "quoted: allow",
+      "mixed: fraud",
+      "two-routes: fraud",
+      "twice: urgent",
+      "hurry: urgent",
+      "reminder: allow",
+      "advice: fraud",
+      "birthday: allow",
+    ]
+    expect headlines(run_command("compare rules revised posts").stdout)
+      == ["reminder: allow -> fraud", "advice: fraud -> allow"]
+  })
+}
