@@ -1,0 +1,53 @@
+#!/bin/sh
+# Runs the built program on a large batch, and on posts that are made to be slow. Any of these would
+# run out of time if the work or the output grew with the square of the input.
+set -e
+set -u
+
+repeat() { awk -v count="$1" -v text="$2" 'BEGIN { for (i = 0; i < count; i++) printf "%s", text }'; }
+
+# Writes standard input as the text of the only post.
+save_post() { { printf '{"id": "long", "text": "'; cat; printf '"}\n'; } > posts; }
+
+expect_line() {
+  expected=$1
+  shift
+  timeout 60 "$PROGRAM" "$@" > out
+  grep -qxF -- "$expected" out || { echo "$*: expected '$expected', but got: $(tail -n 1 out)"; exit 1; }
+}
+
+cat > rules <<'END'
+let request = "send" unless inside quotation unless after "never" in the same sentence
+let scam = request then "bitcoin" within 4 words
+queue fraud when scam
+otherwise allow
+END
+sed 's/ unless inside quotation//' rules > revised
+
+awk 'BEGIN {
+  for (i = 0; i < 50000; i++) {
+    printf "{\"id\": \"a%d\", \"text\": \"Please s3nd me some bítcoin today.\"}\n", i
+    printf "{\"id\": \"b%d\", \"text\": \"They said “send bitcoin”, so I hung up.\"}\n", i
+  }
+}' > posts
+expect_line '100,000 posts: 50,000 fraud, 50,000 allow' review rules posts
+expect_line '50,000 of 100,000 decisions changed: 50,000 allow -> fraud' compare rules revised posts
+
+repeat 100000 'send bitcoin ' | save_post
+expect_line '  scam: 100000 counted' review rules posts
+
+{ printf '“'; repeat 100000 'send bitcoin '; printf '”'; } | save_post
+expect_line '1 of 1 decision changed: 1 allow -> fraud' compare rules revised posts
+
+repeat 100000 '“never send. bitcoin ' | save_post
+expect_line '  scam: 0 counted' review rules posts
+
+{ printf s; repeat 1000000 e; printf 'nd bitcoin'; } | save_post
+expect_line '  scam: 1 counted' review rules posts
+
+awk 'BEGIN {
+  printf "let listed = \"bitcoin\""
+  for (i = 0; i < 100000; i++) printf " or \"word%d\"", i
+  print "\nqueue listed when at least 2 listed\notherwise allow"
+}' > long-list
+expect_line 'listed (line 2: at least 2 listed)' explain long-list 'bitcoin word99999'
