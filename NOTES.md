@@ -13,3 +13,39 @@
 4. A passage that's found by two routes counts once toward a threshold.
 5. A post goes to the first queue whose thresholds it meets.
 6. A comparison of two policies lists every post whose queue changed, and no other.
+
+## Other rules
+Words
+- A word is a run of letters and digits. An emoji, a symbol beyond ASCII, `$`, `%` and `+` are each
+  a word, and so is each character of a script that has no spaces, such as Chinese or Thai.
+- Other punctuation only separates words, in a phrase as in a post. There are no wildcards.
+- An apostrophe inside a word is dropped, so "don't" is "dont". A final "'s" is a word of its own.
+- `$` and `@` inside a word are part of it, except for a price (US$5) or a mail address.
+
+Spelling
+- Case, accents, styled letters, skin tones and invisible characters are ignored. Cyrillic and Greek
+  letters that look Latin are read as Latin, in rules too.
+- In a post's word that has a Latin letter, 0, 1, 3, 4, 5, 7, `@` and `$` may stand for o, i or l,
+  e, a, s, t, a and s. A letter that's typed three or more times matches a shorter run.
+- A word that's spelled with gaps, as in "g i f t", isn't put back together.
+
+Sentences
+- A sentence ends at `.`, `!`, `?` or `…`, at their Chinese, Arabic and Hindi forms, at a blank line,
+  and where lines that begin with `>` start or stop. A single line break doesn't end one.
+- A period doesn't end one just before a letter or a digit, or after Mr, Mrs, Ms, Dr, Prof, vs, e.g
+  or i.e.
+- A phrase doesn't match across a sentence break, unless it has one at the same place.
+
+Quotations
+- A quotation is the words between a pair of "", '', “”, ‘’, „“, «», 「」 or 『』 in one paragraph,
+  or a run of lines that begin with `>`.
+- A mark that's never closed quotes nothing. Nor does the mark in 5", 'em or '90s.
+
+Input and output
+- A bad line or a repeated id refuses the whole batch, before anything is printed. An id is a string
+  that isn't empty. Blank lines and other fields are ignored.
+- A review lists the matches of the passages that some `queue` line names. `explain` lists all.
+- If a match has several causes for being canceled, one is shown.
+- A listed passage of over 100 bytes is shortened in the middle. The post itself is always whole.
+- Control characters and direction marks are shown as a space or as U+FFFD.
+- Parentheses in a policy nest fewer than 500 deep.
