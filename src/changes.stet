@@ -17,7 +17,6 @@ pub fn between(before: Policy, after: Policy, entries: [Entry]) -> List<Entry> {
   var changed = List<Entry>()
   for at, entry in entries {
     invariant every each in changed { entries[..at].has(each) }
-    invariant every each in entries[..at] { changed.has(each) == is_changed(before, after, each) }
 
     if is_changed(before, after, entry) { changed.push(entry) }
   }

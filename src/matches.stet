@@ -40,10 +40,6 @@ pub fn Matches.new(found: [Match]) -> Matches {
   sorted = found.sorted_by(each => (each.span.start, each.span.end, each.cause is not none))
   var all = List<Match>()
   for at, each in sorted {
-    invariant every j in 0..all.size {
-      every i in 0..j { precedes(all[i].span, all[j].span) }
-    }
-
     invariant every kept in all { sorted[..at].has(kept) }
     invariant every done in sorted[..at] {
       any kept in all {

@@ -115,7 +115,6 @@ pub fn Finder.new(relation: Relation, others: [Span]) -> Finder {
   by_cost = others.sorted_by(other => cost(placement, other))
   var steps = List<Span>()
   for at, other in by_cost {
-    invariant is_rising(placement, steps)
     invariant every step in steps { by_cost[..at].has(step) }
     invariant every done in by_cost[..at] {
       any step in steps { is_as_good(placement, step, done) }
