@@ -34,24 +34,31 @@ pub fn is_ignored(character: Char) -> Bool {
 
 fn is_skin_tone(character: Char) -> Bool { character is '\u{1f3fb}'..='\u{1f3ff}' }
 
-// These are the Cyrillic and Greek letters that pass for Latin ones, in either case.
+// These are the Cyrillic and Greek letters that pass for Latin ones, in either case. Case makes no
+// difference, so a letter whose two cases look like different ones is read as its capital is.
 table latin_look_alike(letter: Char) -> Char {
   '\u{430}' or '\u{3b1}'              => 'a'
   '\u{432}' or '\u{3b2}'              => 'b'
   '\u{441}'                           => 'c'
   '\u{501}'                           => 'd'
   '\u{435}' or '\u{3b5}'              => 'e'
-  '\u{43d}' or '\u{4bb}'              => 'h'
+  '\u{43d}' or '\u{4bb}' or '\u{3b7}' => 'h'
   '\u{456}' or '\u{3b9}' or '\u{131}' => 'i'
-  '\u{458}'                           => 'j'
+  '\u{458}' or '\u{3f3}'              => 'j'
   '\u{43a}' or '\u{3ba}'              => 'k'
-  '\u{43c}'                           => 'm'
+  '\u{4cf}'                           => 'l'
+  '\u{43c}' or '\u{3bc}'              => 'm'
+  '\u{3bd}'                           => 'n'
   '\u{43e}' or '\u{3bf}'              => 'o'
   '\u{440}' or '\u{3c1}'              => 'p'
+  '\u{51b}'                           => 'q'
   '\u{455}'                           => 's'
   '\u{442}' or '\u{3c4}'              => 't'
+  '\u{475}'                           => 'v'
+  '\u{51d}'                           => 'w'
   '\u{445}' or '\u{3c7}'              => 'x'
-  '\u{443}'                           => 'y'
+  '\u{443}' or '\u{4af}' or '\u{3c5}' => 'y'
+  '\u{3b6}'                           => 'z'
   else                                => letter
 }
 

@@ -18,6 +18,28 @@ expect normalize("oﬃce") == "office"
 expect normalize("Don’t") == "dont" and normalize("don't") == "dont"
 expect normalize("👍🏽") == "👍"
 
+// Each row has a Latin letter, and then the Cyrillic and Greek letters that pass for it.
+const look_alikes: List<Text> = [
+  "a АаΑα", "b ВвΒβ", "c Сс", "d Ԁԁ", "e ЕеΕε", "h НнҺһΗη", "i ІіΙι", "j ЈјͿϳ", "k КкΚκ", "l Ӏӏ",
+  "m МмΜμ", "n Νν", "o ОоΟο", "p РрΡρ", "q Ԛԛ", "s Ѕѕ", "t ТтΤτ", "v Ѵѵ", "w Ԝԝ", "x ХхΧχ",
+  "y УуҮүΥυ", "z Ζζ",
+]
+
+test "each look-alike is read as its Latin letter, in either case" {
+  for row in look_alikes {
+    for letter in row[2..].chars { expect normalize("{letter}") == row[..1] }
+  }
+
+  expect normalize("ı") == "i"
+}
+
+test "the other Cyrillic and Greek letters stay as they are" {
+  others = "бгджзилпфцчшщъыьэюяγδθλξπσφψω"
+  expect normalize(others) == others
+}
+
+expect normalize("ΜΟΝΕΥ") == "money"  // These are Greek capitals.
+
 test "marks that make a different word are kept" {
   expect normalize("が") != normalize("か")
   expect normalize("कुल") != normalize("कल")
