@@ -86,20 +86,23 @@ pub fn reads_as(seen: Str, wanted: Str) -> Bool {
   if seen == wanted { return true }
   if not seen.bytes.any(byte => byte.is_letter()) { return false }
 
-  var at = 0, wanted_at = 0
-  while at < seen.size and wanted_at < wanted.size {
-    if not stands_for(seen[at], wanted[wanted_at]) { return false }
+  // `ends` has the size of each start of `wanted` that `seen[..at]` can stand for. There can be
+  // several, since the "eee" of "freee3" has to leave an "e" for the "3".
+  var at = 0, ends: List<Int> = [0]
+  while at < seen.size and not ends.is_empty() {
     run = run_length(seen, at)
-    if run >= stretched_run and seen[at].is_letter() {
-      at += run
-      wanted_at += min(run, run_length(wanted, wanted_at))
-    } else {
-      at += 1
-      wanted_at += 1
+    size = if run >= stretched_run { run } else { 1 }
+    var next = List<Int>()
+    for end in ends {
+      if end == wanted.size or not stands_for(seen[at], wanted[end]) { continue }
+      for taken in 1..=min(size, run_length(wanted, end)) { next.push_unique(end + taken) }
     }
+
+    ends = next
+    at += size
   }
 
-  at == seen.size and wanted_at == wanted.size
+  ends.has(wanted.size)
 }
 
 // Returns how many times a letter repeats from this position on. Anything else counts as one.

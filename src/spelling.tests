@@ -50,6 +50,19 @@ test "digits, signs and stretched letters are read through" {
   expect reads_as("freeeee", "free") and reads_as("nooow", "now") and reads_as("fr33", "free")
 }
 
+expect reads_as("freee3", "free") and reads_as("gooo0d", "good") and reads_as("alll1", "all")
+
+test "each digit and sign stands for its own letters, and is looked up under them" {
+  stand_ins = ["0o", "1i", "1l", "3e", "4a", "5s", "7t", "@a", "$s"]
+  for seen in "0123456789@$abcdefghijklmnopqrstuvwxyz".chars {
+    for wanted in "0123456789@$abcdefghijklmnopqrstuvwxyz".chars {
+      is_match = seen == wanted or stand_ins.has("{seen}{wanted}")
+      expect reads_as("x{seen}", "x{wanted}") == is_match
+      if is_match { expect lookup_key("x{seen}") == lookup_key("x{wanted}") }
+    }
+  }
+}
+
 test "different words stay different" {
   expect not reads_as("mall", "mail") and not reads_as("good", "god") and not reads_as("of", "off")
   expect not reads_as("cards", "card") and not reads_as("card", "cards")
@@ -65,12 +78,50 @@ table Key | text: Str {
   long_o  | "ooo"
 }
 
-test "a lookup finds every word that reads as the wanted one" {
+fn short_words() -> List<Text> {
   var words: List<Text> = [""]
   for _ in 0..3 {
     words += words.flat_map(word => Key.all.map(key => word + key.text))
   }
 
+  words
+}
+
+// A slow model, which lists all that a word made of Keys can stand for.
+fn readings(word: Str) -> List<Text> {
+  var all: List<Text> = [""]
+  for run in word.char_list().chunks_by(character => character) {
+    typed = "{run[0]}"
+    if run.size >= 3 and not run[0].is_digit() {
+      all = all.flat_map(start => List.filled_by(run.size, more => start + typed.repeat(more + 1)))
+      continue
+    }
+
+    choices: List<Text> = match run[0] {
+      '0' => ["0", "o"]
+      '1' => ["1", "i", "l"]
+      else => [typed]
+    }
+
+    for _ in run {
+      all = all.flat_map(start => choices.map(choice => start + choice))
+    }
+  }
+
+  all
+}
+
+test "a word reads as each of the model's readings, and as nothing else" {
+  words = short_words()
+  for seen in words {
+    is_number = seen.chars.all(character => character.is_digit())
+    expected: List<Text> = if is_number { [seen] } else { readings(seen) }
+    for wanted in words + expected { expect reads_as(seen, wanted) == expected.has(wanted) }
+  }
+}
+
+test "a lookup finds every word that reads as the wanted one" {
+  words = short_words()
   for seen in words {
     for wanted in words {
       if reads_as(seen, wanted) { expect lookup_key(seen) == lookup_key(wanted) }
