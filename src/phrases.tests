@@ -16,6 +16,7 @@ test "a phrase is found in any spelling, and is given back as it was typed" {
 
 expect found("gift card", "regift card, gift cards, gift").is_empty()
 expect found("ha ha", "ha ha ha") == ["ha ha", "ha ha"]
+expect found("жди", "ЖДИИИ, ждии") == ["ЖДИИИ"]
 expect found("汇款", "请汇款给我") == ["汇款"]
 
 test "a phrase stops at the end of a sentence, unless it has one there too" {

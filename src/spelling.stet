@@ -63,18 +63,18 @@ table latin_look_alike(letter: Char) -> Char {
 }
 
 // The letter that a digit or a sign stands for. A 1 stands for an l as well.
-table disguised_letter(byte: u8) -> u8 {
+table disguised_letter(typed: Char) -> Char {
   '0'        => 'o'
   '1'        => 'i'
   '3'        => 'e'
   '4' or '@' => 'a'
   '5' or '$' => 's'
   '7'        => 't'
-  else       => byte
+  else       => typed
 }
 
-fn stands_for(seen: u8, wanted: u8) -> Bool {
-  seen == wanted or disguised_letter(seen) == wanted or (seen == '1' and wanted == 'l')
+fn stands_for(seen: Char, wanted: Char) -> Bool {
+  disguised_letter(seen) == wanted or (seen == '1' and wanted == 'l')
 }
 
 // A letter that's typed this many times in a row has been stretched, as in "freeee".
@@ -84,41 +84,46 @@ const stretched_run = 3
 // normalized. A word with no letter is a number or a sign, and is only ever itself.
 pub fn reads_as(seen: Str, wanted: Str) -> Bool {
   if seen == wanted { return true }
-  if not seen.bytes.any(byte => byte.is_letter()) { return false }
 
-  // `ends` has the size of each start of `wanted` that `seen[..at]` can stand for. There can be
+  has_latin = seen.bytes.any(byte => byte.is_letter())
+  typed = seen.char_list()
+  letters = wanted.char_list()
+
+  // `ends` has the size of each start of `letters` that `typed[..at]` can stand for. There can be
   // several, since the "eee" of "freee3" has to leave an "e" for the "3".
   var at = 0, ends: List<Int> = [0]
-  while at < seen.size and not ends.is_empty() {
-    run = run_length(seen, at)
+  while at < typed.size and not ends.is_empty() {
+    run = run_length(typed, at)
     size = if run >= stretched_run { run } else { 1 }
     var next = List<Int>()
     for end in ends {
-      if end == wanted.size or not stands_for(seen[at], wanted[end]) { continue }
-      for taken in 1..=min(size, run_length(wanted, end)) { next.push_unique(end + taken) }
+      letter = letters.get(end) else continue
+      if typed[at] != letter and not (has_latin and stands_for(typed[at], letter)) { continue }
+      for taken in 1..=min(size, run_length(letters, end)) { next.push_unique(end + taken) }
     }
 
     ends = next
     at += size
   }
 
-  ends.has(wanted.size)
+  ends.has(letters.size)
 }
 
 // Returns how many times a letter repeats from this position on. Anything else counts as one.
-fn run_length(word: Str, start: Int) -> Int {
+fn run_length(word: [Char], start: Int) -> Int {
   var end = start + 1
-  while word[start].is_letter() and word.get(end) == word[start] { end += 1 }
+  while word.get(end) == word[start] and unicode.is_letter(word[start]) { end += 1 }
   end - start
 }
 
 // Returns a key for looking a normalized word up. A word has the same key as any that it reads as,
 // but so may others, so a match still has to pass `reads_as`.
-pub fn lookup_key(word: Str) -> List<u8> {
-  var key = List<u8>()
-  for byte in word.bytes {
-    letter = if byte == 'l' { 'i' } else { disguised_letter(byte) }
-    if key.last() != letter { key.push(letter) }
+pub fn lookup_key(word: Str) -> Text {
+  var key = "", previous: Char? = none
+  for character in word.chars {
+    letter = if character == 'l' { 'i' } else { disguised_letter(character) }
+    if previous != letter { key.push_char(letter) }
+    previous = letter
   }
 
   key

@@ -69,13 +69,15 @@ test "different words stay different" {
   expect not reads_as("505", "sos") and not reads_as("a1000", "a10") and not reads_as("mpe", "mp3")
 }
 
-table Key | text: Str {
-  i       | "i"
-  l       | "l"
-  one     | "1"
-  o       | "o"
-  zero    | "0"
-  long_o  | "ooo"
+table Key  | text: Str {
+  i        | "i"
+  l        | "l"
+  one      | "1"
+  o        | "o"
+  zero     | "0"
+  long_o   | "ooo"
+  zhe      | "ж"
+  long_zhe | "жжж"
 }
 
 fn short_words() -> List<Text> {
@@ -89,6 +91,7 @@ fn short_words() -> List<Text> {
 
 // A slow model, which lists all that a word made of Keys can stand for.
 fn readings(word: Str) -> List<Text> {
+  has_latin = word.chars.any(character => character is 'a'..='z')
   var all: List<Text> = [""]
   for run in word.char_list().chunks_by(character => character) {
     typed = "{run[0]}"
@@ -98,8 +101,8 @@ fn readings(word: Str) -> List<Text> {
     }
 
     choices: List<Text> = match run[0] {
-      '0' => ["0", "o"]
-      '1' => ["1", "i", "l"]
+      '0' if has_latin => ["0", "o"]
+      '1' if has_latin => ["1", "i", "l"]
       else => [typed]
     }
 
@@ -114,8 +117,7 @@ fn readings(word: Str) -> List<Text> {
 test "a word reads as each of the model's readings, and as nothing else" {
   words = short_words()
   for seen in words {
-    is_number = seen.chars.all(character => character.is_digit())
-    expected: List<Text> = if is_number { [seen] } else { readings(seen) }
+    expected = readings(seen)
     for wanted in words + expected { expect reads_as(seen, wanted) == expected.has(wanted) }
   }
 }
