@@ -86,13 +86,18 @@ fn paragraphs(pieces: [Piece]) -> List<Paragraph> {
 
 fn ends_sentence(pieces: [Piece], at: Size, all_words: [Word]) -> Bool {
   match pieces[at].base {
-    '!' | '?' | '…' | '‼' | '⁉' | '。' | '！' | '？' | '؟' | '।' => true
-    '.' if pieces.get(at + 1)?.kind == :letter => false  // As in "3.50" or "example.com".
-    '.' if pieces.get(at - 1)?.kind == :letter =>
-      not ends_with_abbreviation(all_words[..pieces[at].words_before])
-    '.' => true
+    '!' | '?' | '…' | '‼' | '⁇' | '⁈' | '⁉' => true
+    '。' | '｡' | '！' | '﹗' | '？' | '﹖' => true  // Chinese
+    '\u{61f}' | '\u{6d4}' | '।' | '॥' => true       // Arabic and Hindi
+    '.' | '．' | '﹒' => is_final_period(pieces, at, all_words)
     else => false
   }
+}
+
+fn is_final_period(pieces: [Piece], at: Size, all_words: [Word]) -> Bool {
+  if pieces.get(at + 1)?.kind == :letter { return false }  // As in "3.50" or "example.com".
+  pieces.get(at - 1)?.kind != :letter
+    or not ends_with_abbreviation(all_words[..pieces[at].words_before])
 }
 
 fn ends_with_abbreviation(before: [Word]) -> Bool {

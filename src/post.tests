@@ -16,6 +16,37 @@ expect sentences_of("one\r\ntwo\n \nthree") == ["one\r\ntwo", "three"]
 expect sentences_of("> one\n> two\nthree") == ["one\n> two", "three"]
 expect sentences_of("不要。请汇款") == ["不要", "请汇款"]
 
+test "each mark that ends a sentence does, after a word or a gap" {
+  for mark in ".!?…‼⁇⁈⁉。｡．﹒！﹗？﹖؟۔।॥".chars {
+    expect sentences_of("Never{mark} Pay {mark} 请{mark}汇") == ["Never", "Pay", "请", "汇"]
+  }
+}
+
+test "no other punctuation ends a sentence" {
+  for mark in ",;:-—()[]/*&#¡¿·、，；：،؛".chars {
+    expect sentences_of("Never{mark} Pay") == ["Never{mark} Pay"]
+  }
+}
+
+test "only a period is passed over before a letter or a digit" {
+  for mark in ".．﹒".chars { expect sentences_of("3{mark}50 a{mark}b").size == 1 }
+  for mark in "!?…。؟।".chars { expect sentences_of("3{mark}50 a{mark}b").size == 3 }
+}
+
+test "an abbreviation's own period doesn't end a sentence, but a later one does" {
+  short = each("Mr", "MRS", "Ms", "dr", "Prof", "vs", "e.g", "I.E")
+  expect sentences_of("Ask {short}. Lee") == ["Ask {short}. Lee"]
+  expect sentences_of("Ask {short} . Lee") == ["Ask {short}", "Lee"]
+  expect sentences_of("Ask x{short}. Lee") == ["Ask x{short}", "Lee"]
+}
+
+test "each kind of line break ends a sentence when it's doubled, and not alone" {
+  line = each("\n", "\r", "\r\n", "\u{85}", "\u{2028}", "\u{2029}")
+  expect sentences_of("one{line}two{line}{line}three") == ["one{line}two", "three"]
+}
+
+expect sentences_of("one\n> two > 1\nthree") == ["one", "two > 1", "three"]
+
 test "each kind of mark makes a quotation" {
   text = each(
     `He said "pay me" twice`,
