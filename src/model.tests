@@ -1,10 +1,12 @@
 // Compares the whole path, from a policy's text and a post's text to the exhibits, with a slow
 // model that's written from README.md. The model is told where words, sentences and quotations are,
 // since it builds the post, and it calls none of the program's code.
-import ./evidence
+import random
+import ./evidence { Group }
 import ./policy
 import ./post { Post }
 import ./review { review }
+import ./span { Span }
 
 table Word | typed: Str            | plain: Str {
   pay      | "pay"                 | "pay"
@@ -48,7 +50,6 @@ fn build(parts: [(Joint, Word)]) -> World {
   world
 }
 
-// Each operand is one of these, or the passage that's been defined so far.
 table Operand | source: Str {
   pay         | `"pay"`
   card        | `"card"`
@@ -56,19 +57,30 @@ table Operand | source: Str {
   pay_card    | `"pay card"`
   sentence    | "sentence"
   quotation   | "quotation"
-  itself      | ""
 }
 
 type Gap = Int where 0 <= it <= 3
-data Limit { words: Gap, same_sentence: Bool }
-type Test = inside | containing | overlapping | before(Limit) | after(Limit) | near(Limit)
-type Operator = either | then(Limit) | both(Limit) | keep(Test) | unless(Test)
+data Limit { words: Gap?, same_sentence: Bool }
+type Distance = Limit where it.words is not none
+type Nearness = Limit where it.words is not none or it.same_sentence
+type Test = inside | containing | overlapping | before(Limit) | after(Limit) | near(Nearness)
+type Operator = either | then(Distance) | both(Distance) | keep(Test) | unless(Test)
 
-// `is_reversed` puts the passage so far on the operator's right.
-data Move { operator: Operator, operand: Operand, is_reversed: Bool }
+type Expression =
+  | operand(Operand)
+  | name(Size)  // The position of an earlier definition.
+  | parenthesized(Expression)
+  | apply(Expression, Operator, Expression)
+
+data Threshold { at_least: Int, name: Size }
+data Rule { queue: Text, thresholds: List<Threshold> }
+
+// A policy, whose definitions are named p0, p1 and so on.
+data Draft { definitions: List<Expression>, rules: List<Rule> }
 
 fn Limit.source(self) -> Text {
-  "within {@words} words{if @same_sentence { " in the same sentence" } else { "" }}"
+  distance = if @words is some(words) { " within {words} words" } else { "" }
+  distance + if @same_sentence { " in the same sentence" } else { "" }
 }
 
 fn Test.source(self, right: Str) -> Text {
@@ -76,20 +88,50 @@ fn Test.source(self, right: Str) -> Text {
     :inside => "inside {right}"
     :containing => "containing {right}"
     :overlapping => "overlapping {right}"
-    :before(limit) => "before {right} {limit.source()}"
-    :after(limit) => "after {right} {limit.source()}"
-    :near(limit) => "near {right} {limit.source()}"
+    :before(limit) => "before {right}{limit.source()}"
+    :after(limit) => "after {right}{limit.source()}"
+    :near(limit) => "near {right}{limit.source()}"
   }
 }
 
-fn Operator.source(self, left: Str, right: Str) -> Text {
+// Returns the operator and all that follows it.
+fn Operator.source(self, right: Expression) -> Text {
   match self {
-    :either => "{left} or {right}"
-    :then(limit) => "{left} then {right} {limit.source()}"
-    :both(limit) => "{left} with {right} {limit.source()}"
-    :keep(check) => "{left} {check.source(right)}"
-    :unless(check) => "{left} unless {check.source(right)}"
+    :either => "or {right.choice_source()}"
+    :then(limit) => "then {right.choice_source()}{limit.source()}"
+    :both(limit) => "with {right.choice_source()}{limit.source()}"
+    :keep(check) => check.source(right.choice_source())
+    :unless(check) => "unless {check.source(right.choice_source())}"
   }
+}
+
+// This only adds the parentheses that are needed, so that precedence is tested too.
+fn Expression.source(self) -> Text {
+  match self {
+    :operand(operand) => "{operand.source}"
+    :name(position) => "p{position}"
+    :parenthesized(inner) => "({inner.source()})"
+    :apply(left, :either, right) => "{left.choice_source()} {Operator.either.source(right)}"
+    :apply(left, operator, right) => "{left.source()} {operator.source(right)}"
+  }
+}
+
+fn Expression.choice_source(self) -> Text {
+  if self is :apply(_, operator, _) and operator != :either { "({@source()})" } else { @source() }
+}
+
+fn Draft.source(self) -> Text {
+  var source = ""
+  for at, definition in @definitions { source.add("let p{at} = {definition.source()}\n") }
+  for rule in @rules {
+    thresholds = rule.thresholds.map(each => {
+      if each.at_least == 1 { "p{each.name}" } else { "at least {each.at_least} p{each.name}" }
+    })
+
+    source.add("queue {rule.queue} when {thresholds.join(" and ")}\n")
+  }
+
+  source + "otherwise none"
 }
 
 fn World.every_passage(self) -> List<Passage> {
@@ -113,7 +155,7 @@ fn World.is_operand(self, operand: Operand, passage: Passage) -> Bool {
 }
 
 fn World.leads(self, a: Passage, b: Passage, limit: Limit) -> Bool {
-  0 <= b.first - a.last - 1 <= limit.words
+  0 <= b.first - a.last - 1 <= (limit.words else @words.size)
     and (not limit.same_sentence or @words[a.last].sentence == @words[b.first].sentence)
 }
 
@@ -149,25 +191,25 @@ fn World.apply(self, operator: Operator, left: [Passage], right: [Passage]) -> L
   })
 }
 
-// Returns the live passages. With `has_exceptions` off, it returns the canceled ones too.
-fn World.evaluate(self, start: Operand, moves: [Move], has_exceptions: Bool) -> List<Passage> {
-  var so_far = @every_passage().filter(each => @is_operand(start, each))
-  for move in moves {
-    other = if move.operand is :itself {
-      so_far
-    } else {
-      @every_passage().filter(each => @is_operand(move.operand, each))
-    }
+// `listed` has the canceled passages too, which are those that only an exception removes.
+data Found { alive: List<Passage>, listed: List<Passage> }
 
-    (left, right) = if move.is_reversed { (other, so_far) } else { (so_far, other) }
-    so_far = if move.operator is :unless(_) and not has_exceptions {
-      left
-    } else {
-      @apply(move.operator, left, right)
+fn World.evaluate(self, expression: Expression, earlier: [Found]) -> Found {
+  match expression {
+    :operand(operand) => {
+      passages = @every_passage().filter(each => @is_operand(operand, each))
+      Found { alive: passages, listed: passages }
+    }
+    :name(position) => earlier[position]
+    :parenthesized(inner) => @evaluate(inner, earlier)
+    :apply(left_side, operator, right_side) => {
+      left = @evaluate(left_side, earlier)
+      right = @evaluate(right_side, earlier)
+      alive = @apply(operator, left.alive, right.alive)
+      if operator is :unless(_) { return Found { alive, listed: left.listed } }
+      Found { alive, listed: @apply(operator, left.listed, right.listed) }
     }
   }
-
-  so_far
 }
 
 // Works out the best choice for each prefix of the post, where the program is greedy.
@@ -181,43 +223,93 @@ fn most_separate(passages: [Passage], word_count: Int) -> Int {
   best[word_count]
 }
 
-fn policy_source(start: Operand, moves: [Move]) -> Text {
-  var source = "let p0 = {start.source}\n"
-  for at, move in moves {
-    other = if move.operand is :itself { "p{at}" } else { "{move.operand.source}" }
-    (left, right) = if move.is_reversed { (other, "p{at}") } else { ("p{at}", other) }
-    source.add("let p{at + 1} = {move.operator.source(left, right)}\n")
+// Returns the model's passage that has just the characters which the program points to.
+fn World.passage_at(self, post: Post, span: Span) -> Passage {
+  (from, to) = post.offsets(span)
+  first = @words.find_where(word => word.start == from.character) else panic("no word starts here")
+  last = @words.find_where(word => word.end == to.character) else panic("no word ends here")
+  Passage { first, last }
+}
+
+fn expect_group(world: World, post: Post, group: Group, found: Found, is_decisive: Bool) {
+  expect group.exhibits.map(each => world.passage_at(post, each.span)) == found.listed
+
+  var counted = List<Passage>()
+  for exhibit in group.exhibits {
+    passage = world.passage_at(post, exhibit.span)
+    expect (exhibit.role is :canceled) == not found.alive.has(passage)
+    if exhibit.role is :evidence | :found {
+      expect (exhibit.role is :evidence) == is_decisive
+      counted.push(passage)
+    }
   }
 
-  source + "queue many when at least 2 p{moves.size}\nqueue one when p{moves.size}\notherwise none"
+  count = most_separate(found.alive, world.words.size)
+  expect group.count == count and counted.size == count
+  expect most_separate(counted, world.words.size) == count
 }
 
-fn expect_agreement(world: World, start: Operand, moves: [Move]) {
-  rules = policy.parse(policy_source(start, moves))
+fn expect_agreement(world: World, draft: Draft) {
+  var found = List<Found>()
+  for definition in draft.definitions { found.push(world.evaluate(definition, found)) }
+  counts = found.map(each => most_separate(each.alive, world.words.size))
+  chosen =
+    draft.rules.find_where(rule => rule.thresholds.all(each => counts[each.name] >= each.at_least))
+
+  rules = policy.parse(draft.source())
   post = Post(world.text)
   reviewed = review(rules, post)
-  exhibits = evidence.groups(rules, reviewed).flat_map(group => group.exhibits)
-  shown = exhibits.map(each => {
-    (from, to) = post.offsets(each.span)
-    (from.character, to.character, each.role is not :canceled)
-  })
+  expect reviewed.rule == chosen
+  expect reviewed.queue == if chosen is some(at) { draft.rules[at].queue } else { "none" }
 
-  alive = world.evaluate(start, moves, true)
-  expect shown == world.evaluate(start, moves, false).map(each => {
-    (world.words[each.first].start, world.words[each.last].end, alive.has(each))
-  })
+  var in_review = List<Group>()
+  for at, group in evidence.all_groups(rules, reviewed)[2..] {  // The first two are built in.
+    naming = draft.rules.map(rule => rule.thresholds.any(each => each.name == at))
+    expect group.name == "p{at}"
+    expect_group(world, post, group, found[at], chosen is some(rule) and naming[rule])
+    if naming.has(true) and not found[at].listed.is_empty() { in_review.push(group) }
+  }
 
-  count = most_separate(alive, world.words.size)
-  expect exhibits.count(each => each.role is :evidence) == count
-  expect reviewed.queue == ["none", "one", "many"][min(count, 2)]
+  expect reviewed.findings.size == found.size + 2
+  expect evidence.groups(rules, reviewed) == in_review
 }
 
-type Start = Operand where it != :itself
+// A move applies an operator to the passage so far, and to an operand or else to that passage
+// again. `is_reversed` puts the passage so far on the operator's right.
+data Move { operator: Operator, operand: Operand?, is_reversed: Bool }
+
+fn chain(start: Operand, moves: [Move]) -> Draft {
+  var definitions: List<Expression> = [:operand(start)]
+  for at, move in moves {
+    so_far = Expression.name(at)
+    other = if move.operand is some(operand) { Expression.operand(operand) } else { so_far }
+    (left, right) = if move.is_reversed { (other, so_far) } else { (so_far, other) }
+    definitions.push(:apply(left, move.operator, right))
+  }
+
+  Draft {
+    definitions,
+    rules: [
+      Rule { queue: "many", thresholds: [Threshold { at_least: 2, name: moves.size }] },
+      Rule { queue: "one", thresholds: [Threshold { at_least: 1, name: moves.size }] },
+    ],
+  }
+}
+
 type Parts = List<(Joint, Word)> where it.size <= 12
 type Moves = List<Move> where it.size <= 4
 
-test "any policy agrees with the model" (parts: Parts, start: Start, moves: Moves) {
-  expect_agreement(build(parts), start, moves)
+test "any policy agrees with the model" (parts: Parts, start: Operand, moves: Moves) {
+  expect_agreement(build(parts), chain(start, moves))
+}
+
+fn operators_with(limit: Limit) -> List<Operator> {
+  var checks: List<Test> = [:inside, :containing, :overlapping, :before(limit), :after(limit)]
+  var operators: List<Operator> = [:either]
+  if Nearness.of(limit) is some(nearness) { checks.push(:near(nearness)) }
+  if Distance.of(limit) is some(distance) { operators.extend([:then(distance), :both(distance)]) }
+  for check in checks { operators.extend([:keep(check), :unless(check)]) }
+  operators
 }
 
 // Generated policies often find nothing, so this tries each operator on a post that's full of
@@ -235,17 +327,7 @@ test "each operator agrees with the model, on either side of canceled matches" {
     (:space, :pay),
     (:stop, :card),
   ])
-  limit = Limit { words: each(0, 2), same_sentence: each(false, true) }
-  checks: List<Test> = [
-    :inside,
-    :containing,
-    :overlapping,
-    :before(limit),
-    :after(limit),
-    :near(limit),
-  ]
-  var operators: List<Operator> = [:either, :then(limit), :both(limit)]
-  for check in checks { operators.extend([:keep(check), :unless(check)]) }
+  limit = Limit { words: each(none, 0, 2), same_sentence: each(false, true) }
 
   opening: List<Move> = [
     Move {
@@ -256,9 +338,62 @@ test "each operator agrees with the model, on either side of canceled matches" {
     Move { operator: :unless(:inside), operand: :quotation, is_reversed: false },
   ]
   is_reversed = each(false, true)
-  for operator in operators {
-    for operand in Operand.all {
-      expect_agreement(world, :pay, opening + [Move { operator, operand, is_reversed }])
+  for operator in operators_with(limit) {
+    for at in 0..=Operand.all.size {
+      move = Move { operator, operand: Operand.all.get(at), is_reversed }
+      expect_agreement(world, chain(:pay, opening + [move]))
     }
+  }
+}
+
+fn pick<T: Copy>(edit rng: random.Rng, choices: [T]) -> T { choices[rng.below(choices.size)] }
+
+// `names` is the number of earlier definitions.
+fn draw_expression(edit rng: random.Rng, depth: Int, names: Size) -> Expression {
+  if depth == 0 or rng.chance(0.15) {
+    if names > 0 and rng.chance(0.3) { return :name(rng.below(names)) }
+    return :operand(pick(edit rng, Operand.all))
+  }
+
+  left = draw_expression(edit rng, depth - 1, names)
+  if rng.chance(0.1) { return :parenthesized(left) }
+
+  words: Gap? = if rng.chance(0.3) { none } else { rng.below(4) }
+  operators = operators_with(Limit { words, same_sentence: rng.chance(0.3) })
+  operator = if rng.chance(0.3) { Operator.either } else { pick(edit rng, operators) }
+  :apply(left, operator, draw_expression(edit rng, rng.below(depth), names))
+}
+
+fn draw_policy(edit rng: random.Rng) -> Draft {
+  var draft = Draft { definitions: [], rules: [] }
+  for names in 0..3 { draft.definitions.push(draw_expression(edit rng, 3, names)) }
+  for _ in 0..rng.below(5) {
+    var rule = Rule { queue: "q{rng.below(3)}", thresholds: [] }
+    for _ in 0..=rng.below(3) {
+      rule.thresholds.push(Threshold { at_least: 1 + rng.below(3), name: rng.below(3) })
+    }
+
+    draft.rules.push(rule)
+  }
+
+  draft
+}
+
+fn draw_world(edit rng: random.Rng) -> World {
+  var parts = List<(Joint, Word)>()
+  for _ in 0..10 {
+    joint = if rng.chance(0.4) { Joint.space } else { pick(edit rng, Joint.all) }
+    parts.push((joint, pick(edit rng, Word.all)))
+  }
+
+  build(parts)
+}
+
+// These are drawn from a seed, so that every post is full and every expression has some depth.
+test "nested expressions and rules with several thresholds agree with the model" (seed: u64) {
+  var rng = random.new(seed)
+  for _ in 0..5 {
+    world = draw_world(edit rng)
+    expect_agreement(world, draw_policy(edit rng))
   }
 }
