@@ -191,14 +191,60 @@ fn World.apply(self, operator: Operator, left: [Passage], right: [Passage]) -> L
   })
 }
 
-// `listed` has the canceled passages too, which are those that only an exception removes.
-data Found { alive: List<Passage>, listed: List<Passage> }
+// A fair answer to why a passage was canceled: this "unless" canceled `target` because of `by`.
+data Reason { line: Int, wording: Text, target: Passage, by: Passage }
 
+// `listed` has the canceled passages too, which are those that only an exception removes.
+data Found { alive: List<Passage>, listed: List<Passage>, reasons: Map<Passage, Set<Reason>> }
+
+// Returns the reasons of all the canceled passages that pass a test.
+fn Found.reasons_where(self, is_part: fn(Passage) -> Bool) -> Set<Reason> {
+  var all = Set<Reason>()
+  for passage, reasons in @reasons {
+    if is_part(passage) { all.add_all(reasons) }
+  }
+
+  all
+}
+
+fn World.reasons_of_parts(
+  self,
+  whole: Passage,
+  left: Found,
+  right: Found,
+  limit: Limit,
+) -> Set<Reason> {
+  left
+    .reasons_where(part => @joins(whole, [part], right.listed, limit))
+    .union(right.reasons_where(part => @joins(whole, left.listed, [part], limit)))
+}
+
+// Returns the reasons that a canceled passage has from the passages that it was built from.
+fn World.inherited(
+  self,
+  whole: Passage,
+  left: Found,
+  operator: Operator,
+  right: Found,
+) -> Set<Reason> {
+  own = left.reasons_where(each => each == whole)
+  match operator {
+    :either => own.union(right.reasons_where(each => each == whole))
+    :then(limit) => @reasons_of_parts(whole, left, right, limit)
+    :both(limit) => @reasons_of_parts(whole, left, right, limit)
+      .union(@reasons_of_parts(whole, right, left, limit))
+    :keep(check) if not right.alive.any(other => @passes(whole, check, other)) =>
+      own.union(right.reasons_where(other => @passes(whole, check, other)))
+    :keep(_) | :unless(_) => own
+  }
+}
+
+// Each definition has a line to itself, just after the `earlier` ones.
 fn World.evaluate(self, expression: Expression, earlier: [Found]) -> Found {
   match expression {
     :operand(operand) => {
       passages = @every_passage().filter(each => @is_operand(operand, each))
-      Found { alive: passages, listed: passages }
+      Found { alive: passages, listed: passages, reasons: Map() }
     }
     :name(position) => earlier[position]
     :parenthesized(inner) => @evaluate(inner, earlier)
@@ -206,8 +252,24 @@ fn World.evaluate(self, expression: Expression, earlier: [Found]) -> Found {
       left = @evaluate(left_side, earlier)
       right = @evaluate(right_side, earlier)
       alive = @apply(operator, left.alive, right.alive)
-      if operator is :unless(_) { return Found { alive, listed: left.listed } }
-      Found { alive, listed: @apply(operator, left.listed, right.listed) }
+      listed = if operator is :unless(_) {
+        left.listed
+      } else {
+        @apply(operator, left.listed, right.listed)
+      }
+
+      var reasons = Map<Passage, Set<Reason>>()
+      for target in listed.filter(each => not alive.has(each)) {
+        reasons[target] = if operator is :unless(check) and left.alive.has(target) {
+          wording = operator.source(right_side)
+          covers = right.alive.filter(by => @passes(target, check, by))
+          Set.of(covers.map(by => Reason { line: earlier.size + 1, wording, target, by }))
+        } else {
+          @inherited(target, left, operator, right)
+        }
+      }
+
+      Found { alive, listed, reasons }
     }
   }
 }
@@ -249,6 +311,23 @@ fn expect_group(world: World, post: Post, group: Group, found: Found, is_decisiv
   expect most_separate(counted, world.words.size) == count
 }
 
+// Each canceled match has a cause, which is one of the model's reasons for that very match.
+fn expect_causes(world: World, rules: policy.Policy, post: Post, group: Group, found: Found) {
+  for exhibit in group.exhibits {
+    reasons = found.reasons.get(world.passage_at(post, exhibit.span))
+    expect (exhibit.cause is none) == (reasons is none)
+    if exhibit.cause is some(cause) and reasons is some(fair) {
+      exception = rules.search.exceptions[cause.exception]
+      expect fair.has(Reason {
+        line: exception.line,
+        wording: exception.wording,
+        target: world.passage_at(post, cause.target),
+        by: world.passage_at(post, cause.by),
+      })
+    }
+  }
+}
+
 fn expect_agreement(world: World, draft: Draft) {
   var found = List<Found>()
   for definition in draft.definitions { found.push(world.evaluate(definition, found)) }
@@ -267,6 +346,7 @@ fn expect_agreement(world: World, draft: Draft) {
     naming = draft.rules.map(rule => rule.thresholds.any(each => each.name == at))
     expect group.name == "p{at}"
     expect_group(world, post, group, found[at], chosen is some(rule) and naming[rule])
+    expect_causes(world, rules, post, group, found[at])
     if naming.has(true) and not found[at].listed.is_empty() { in_review.push(group) }
   }
 
