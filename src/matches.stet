@@ -55,6 +55,7 @@ pub fn Matches.new(found: [Match]) -> Matches {
 
 pub fn Matches.of(spans: [Span]) -> Matches {
   claim every span: Span { is_alive(result.all, span) == spans.has(span) }
+  claim every each in result.all { each.cause is none }
 
   Matches(spans.map(span => Match { span }))
 }
@@ -76,6 +77,9 @@ pub fn Matches.union(self, other: Matches) -> Matches {
   claim every span: Span {
     is_listed(result.all, span) == (is_listed(@all, span) or is_listed(other.all, span))
   }
+
+  // Each match is from one of the two, with the cause that it had there.
+  claim every each in result.all { @all.has(each) or other.all.has(each) }
 
   Matches(@all + other.all)
 }
@@ -143,6 +147,14 @@ pub fn Matches.keeping(self, relation: Relation, context: Matches, breaks: Break
         and any other in context.all { relates(span, relation, other.span, breaks) })
   }
 
+  // A match keeps its own cause, or has that of one of its partners when none of them is alive.
+  claim every each in result.all {
+    @all.has(each)
+      or (not has_partner(each.span, relation, context.all, breaks) and any other in context.all {
+        other.cause == each.cause and relates(each.span, relation, other.span, breaks)
+      })
+  }
+
   partners = context.partners_of(@all, relation, breaks)
   var kept = List<Match>()
   for at, each in @all {
@@ -201,11 +213,13 @@ fn Matches.match_at(self, span: Span) -> Match {
 }
 
 // `joined` runs from the start of `first` to the end of `second`, which follows it within reach.
+// If either is canceled, then so is `joined`, with the cause of one that is.
 spec fn is_join(joined: Match, first: Match, second: Match, reach: Reach, breaks: [Size]) -> Bool {
   leads_to(first.span, second.span, reach, breaks)
     and joined.span.start == first.span.start
     and joined.span.end == second.span.end
     and (joined.cause is none) == (first.cause is none and second.cause is none)
+    and (joined.cause == first.cause or joined.cause == second.cause)
 }
 
 // Joins each match to every one of `later` that follows it within reach. It isn't enough to join
