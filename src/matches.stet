@@ -53,9 +53,14 @@ pub fn Matches.new(found: [Match]) -> Matches {
   Matches { all }
 }
 
+// `found` has just these passages, and none is canceled.
+pub spec fn is_all_of(found: [Match], spans: [Span]) -> Bool {
+  (every span: Span { is_alive(found, span) == spans.has(span) })
+    and every each in found { each.cause is none }
+}
+
 pub fn Matches.of(spans: [Span]) -> Matches {
-  claim every span: Span { is_alive(result.all, span) == spans.has(span) }
-  claim every each in result.all { each.cause is none }
+  claim is_all_of(result.all, spans)
 
   Matches(spans.map(span => Match { span }))
 }
@@ -69,17 +74,20 @@ pub fn Matches.alive(self) -> List<Span> {
   @all.filter(each => each.cause is none).map(each => each.span)
 }
 
+// This is what "or" means.
+pub spec fn is_union(found: [Match], one: [Match], other: [Match]) -> Bool {
+  (every span: Span {
+    is_alive(found, span) == (is_alive(one, span) or is_alive(other, span))
+  })
+    and (every span: Span {
+      is_listed(found, span) == (is_listed(one, span) or is_listed(other, span))
+    })
+    // Each match is from one of the two, with the cause that it had there.
+    and every each in found { one.has(each) or other.has(each) }
+}
+
 pub fn Matches.union(self, other: Matches) -> Matches {
-  claim every span: Span {
-    is_alive(result.all, span) == (is_alive(@all, span) or is_alive(other.all, span))
-  }
-
-  claim every span: Span {
-    is_listed(result.all, span) == (is_listed(@all, span) or is_listed(other.all, span))
-  }
-
-  // Each match is from one of the two, with the cause that it had there.
-  claim every each in result.all { @all.has(each) or other.all.has(each) }
+  claim is_union(result.all, @all, other.all)
 
   Matches(@all + other.all)
 }
@@ -96,6 +104,34 @@ pub spec fn has_partner(
   }
 }
 
+// This is what "unless" means.
+pub spec fn is_excepted(
+  found: [Match],
+  subjects: [Match],
+  relation: Relation,
+  context: [Match],
+  breaks: [Size],
+  exception: Size,
+) -> Bool {
+  // No match is lost, added or moved.
+  found.size == subjects.size
+    and (every i in 0..subjects.size { found[i].span == subjects[i].span })
+    // A match that the exception doesn't cover is left as it was, and a canceled one stays
+    // canceled.
+    and every i in 0..subjects.size {
+      if subjects[i].cause is not none
+          or not has_partner(subjects[i].span, relation, context, breaks) {
+        found[i] == subjects[i]
+      } else {
+        found[i].cause is some(cause)
+          and cause.exception == exception
+          and cause.target == subjects[i].span
+          and is_alive(context, cause.by)
+          and relates(cause.target, relation, cause.by, breaks)
+      }
+    }
+}
+
 // Cancels each match that stands in the relation to a live one of `context`.
 pub fn Matches.unless(
   self,
@@ -104,22 +140,7 @@ pub fn Matches.unless(
   breaks: Breaks,
   exception: Size,
 ) -> Matches {
-  // No match is lost, added or moved.
-  claim result.all.size == @all.size
-  claim every i in 0..@all.size { result.all[i].span == @all[i].span }
-
-  // A match that the exception doesn't cover is left as it was, and a canceled one stays canceled.
-  claim every i in 0..@all.size {
-    if @all[i].cause is not none or not has_partner(@all[i].span, relation, context.all, breaks) {
-      result.all[i] == @all[i]
-    } else {
-      result.all[i].cause is some(cause)
-        and cause.exception == exception
-        and cause.target == @all[i].span
-        and is_alive(context.all, cause.by)
-        and relates(cause.target, relation, cause.by, breaks)
-    }
-  }
+  claim is_excepted(result.all, @all, relation, context.all, breaks, exception)
 
   finder = Finder(relation, context.alive())
   all = @all.map(each => {
@@ -133,27 +154,36 @@ pub fn Matches.unless(
   Matches { all }
 }
 
+// This is what a placement means when it has no "unless".
+pub spec fn is_filtered(
+  found: [Match],
+  subjects: [Match],
+  relation: Relation,
+  context: [Match],
+  breaks: [Size],
+) -> Bool {
+  (every span: Span {
+    is_alive(found, span)
+      == (is_alive(subjects, span) and has_partner(span, relation, context, breaks))
+  })
+    and (every span: Span {
+      is_listed(found, span)
+        == (is_listed(subjects, span)
+          and any other in context { relates(span, relation, other.span, breaks) })
+    })
+    // A match keeps its own cause, or has that of one of its partners when none of them is alive.
+    and every each in found {
+      subjects.has(each)
+        or (not has_partner(each.span, relation, context, breaks) and any other in context {
+          other.cause == each.cause and relates(each.span, relation, other.span, breaks)
+        })
+    }
+}
+
 // Keeps the matches that stand in the relation to one of `context`. A match that only has canceled
 // partners is canceled with them.
 pub fn Matches.keeping(self, relation: Relation, context: Matches, breaks: Breaks) -> Matches {
-  claim every span: Span {
-    is_alive(result.all, span)
-      == (is_alive(@all, span) and has_partner(span, relation, context.all, breaks))
-  }
-
-  claim every span: Span {
-    is_listed(result.all, span)
-      == (is_listed(@all, span)
-        and any other in context.all { relates(span, relation, other.span, breaks) })
-  }
-
-  // A match keeps its own cause, or has that of one of its partners when none of them is alive.
-  claim every each in result.all {
-    @all.has(each)
-      or (not has_partner(each.span, relation, context.all, breaks) and any other in context.all {
-        other.cause == each.cause and relates(each.span, relation, other.span, breaks)
-      })
-  }
+  claim is_filtered(result.all, @all, relation, context.all, breaks)
 
   partners = context.partners_of(@all, relation, breaks)
   var kept = List<Match>()
@@ -222,26 +252,36 @@ spec fn is_join(joined: Match, first: Match, second: Match, reach: Reach, breaks
     and (joined.cause == first.cause or joined.cause == second.cause)
 }
 
-// Joins each match to every one of `later` that follows it within reach. It isn't enough to join
-// the nearest, since an exception may cancel that pair, and mustn't take the others with it.
-pub fn Matches.then(self, later: Matches, reach: Reach, breaks: Breaks) -> Matches {
-  claim every joined in result.all {
-    any first in @all {
-      any second in later.all { is_join(joined, first, second, reach, breaks) }
+// This is what "then" means.
+pub spec fn is_joined(
+  found: [Match],
+  earlier: [Match],
+  later: [Match],
+  reach: Reach,
+  breaks: [Size],
+) -> Bool {
+  (every joined in found {
+    any first in earlier {
+      any second in later { is_join(joined, first, second, reach, breaks) }
     }
-  }
-
-  claim every first in @all {
-    every second in later.all {
-      if leads_to(first.span, second.span, reach, breaks) {
-        any joined in result.all {
-          joined.span.start == first.span.start
-            and joined.span.end == second.span.end
-            and (if first.cause is none and second.cause is none { joined.cause is none })
+  })
+    and every first in earlier {
+      every second in later {
+        if leads_to(first.span, second.span, reach, breaks) {
+          any joined in found {
+            joined.span.start == first.span.start
+              and joined.span.end == second.span.end
+              and (if first.cause is none and second.cause is none { joined.cause is none })
+          }
         }
       }
     }
-  }
+}
+
+// Joins each match to every one of `later` that follows it within reach. It isn't enough to join
+// the nearest, since an exception may cancel that pair, and mustn't take the others with it.
+pub fn Matches.then(self, later: Matches, reach: Reach, breaks: Breaks) -> Matches {
+  claim is_joined(result.all, @all, later.all, reach, breaks)
 
   Matches(@all.flat_map(first => later.joins_from(first, reach, breaks)))
 }

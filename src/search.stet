@@ -1,9 +1,10 @@
 // A policy's expressions, as a list of steps. A step only uses earlier ones, so each is worked out
 // once for a post, however many names refer to it.
-import ./matches { Matches }
+import ./matches { Matches, is_all_of, is_excepted, is_filtered, is_joined, is_union }
 import ./phrases { Phrase, PhraseBook }
 import ./post { Post }
 import ./relation { Reach, Relation }
+import ./span { Span }
 
 pub type StepId = index of Search.steps
 
@@ -43,10 +44,67 @@ pub type Results { by_step: List<Matches> }
 
 pub fn Results.of(self, step: StepId) -> read Matches { @by_step[Int(step)] }
 
+// `found[at]` is what the step means, given what the steps before it found.
+spec fn follows(
+  step: Step,
+  at: Int,
+  found: [Matches],
+  literals: [List<Span>],
+  sentences: [Span],
+  post: Post,
+) -> Bool {
+  0 <= at < found.size and match step {
+    :phrases(list) => list < literals.size and is_all_of(found[at].all, literals[list])
+    :sentences => is_all_of(found[at].all, sentences)
+    :quotations => is_all_of(found[at].all, post.quotations)
+    :either(one, other) => Int(one) < at
+      and Int(other) < at
+      and is_union(found[at].all, found[Int(one)].all, found[Int(other)].all)
+    :then(first, second, reach) => Int(first) < at
+      and Int(second) < at
+      and is_joined(
+        found[at].all,
+        found[Int(first)].all,
+        found[Int(second)].all,
+        reach,
+        post.breaks,
+      )
+    :keeping(subject, relation, context) => Int(subject) < at
+      and Int(context) < at
+      and is_filtered(
+        found[at].all,
+        found[Int(subject)].all,
+        relation,
+        found[Int(context)].all,
+        post.breaks,
+      )
+    :unless(subject, relation, context, exception) => Int(subject) < at
+      and Int(context) < at
+      and is_excepted(
+        found[at].all,
+        found[Int(subject)].all,
+        relation,
+        found[Int(context)].all,
+        post.breaks,
+        exception,
+      )
+  }
+}
+
 pub fn Search.run(self, post: Post) -> Results {
+  claim result.by_step.size == @steps.size
+  claim every at, step in @steps {
+    follows(step, at, result.by_step, @phrases.find(post), post.sentences(), post)
+  }
+
   literals = @phrases.find(post)
   var done = Results { by_step: [] }
-  for step in @steps {
+  for at, step in @steps {
+    invariant done.by_step.size == at
+    invariant every i in 0..at {
+      follows(@steps[i], i, done.by_step, literals, post.sentences(), post)
+    }
+
     found = match step {
       :phrases(list) => Matches.of(literals[list])
       :sentences => Matches.of(post.sentences())
