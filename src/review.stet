@@ -16,7 +16,7 @@ pub type Finding {
   claim are_separate(@counted)
 
 pub fn Finding.new(name: Str, take matches: Matches) -> Finding {
-  claim result.matches == old matches
+  claim result.name == name and result.matches == old matches
   claim result.counted == counting.separate((old matches).alive())
 
   counted = counting.separate(matches.alive())
@@ -37,6 +37,12 @@ spec fn is_met(rule: Rule, findings: [Finding]) -> Bool {
 }
 
 pub fn review(policy: Policy, post: Post) -> Review {
+  // The findings are what the policy's passages found in this post, under their own names.
+  claim result.findings.size == policy.passages.size
+  claim every at, named in policy.passages {
+    result.findings[at] == Finding(named.name, policy.search.run(post).of(named.step))
+  }
+
   // A post goes to the first queue whose thresholds it meets, or else to the fallback.
   claim if result.rule is some(chosen) {
     chosen < policy.rules.size

@@ -1,9 +1,11 @@
 // A policy's expressions, as a list of steps. A step only uses earlier ones, so each is worked out
 // once for a post, however many names refer to it.
-import ./matches { Matches, is_all_of, is_excepted, is_filtered, is_joined, is_union }
+import ./matches {
+  Cause, Matches, is_alive, is_all_of, is_excepted, is_filtered, is_joined, is_union,
+}
 import ./phrases { Phrase, PhraseBook }
 import ./post { Post }
-import ./relation { Reach, Relation }
+import ./relation { Reach, Relation, relates }
 import ./span { Span }
 
 pub type StepId = index of Search.steps
@@ -88,6 +90,65 @@ spec fn follows(
         post.breaks,
         exception,
       )
+  }
+}
+
+// The step is the "unless" that the cause names, and it did cancel `target`: that was alive until
+// then, and stands to `by` as the step says, and `by` is alive.
+spec fn gave(step: Step, cause: Cause, found: [Matches], breaks: [Size]) -> Bool {
+  step is :unless(subject, relation, context, exception)
+    and cause.exception == exception
+    and Int(subject) < found.size
+    and is_alive(found[Int(subject)].all, cause.target)
+    and Int(context) < found.size
+    and is_alive(found[Int(context)].all, cause.by)
+    and relates(cause.target, relation, cause.by, breaks)
+}
+
+// However operators are nested, no match is canceled without a true cause.
+pub proof fn no_cause_is_made_up(search: Search, post: Post) {
+  claim if search.run(post) returns results {
+    every matches in results.by_step {
+      has_true_causes(matches, search.steps, results.by_step, post.breaks)
+    }
+  }
+
+  found = search.run(post).by_step
+  causes_are_true(
+    search.steps,
+    found,
+    search.phrases.find(post),
+    post.sentences(),
+    post,
+    found.size,
+  )
+}
+
+spec fn has_true_causes(matches: Matches, steps: [Step], found: [Matches], breaks: [Size]) -> Bool {
+  every each in matches.all {
+    if each.cause is some(cause) {
+      any step in steps { gave(step, cause, found, breaks) }
+    }
+  }
+}
+
+proof fn causes_are_true(
+  steps: [Step],
+  found: [Matches],
+  literals: [List<Span>],
+  sentences: [Span],
+  post: Post,
+  count: Int,
+) {
+  require 0 <= count <= steps.size, found.size == steps.size
+  require every at, step in steps { follows(step, at, found, literals, sentences, post) }
+  claim every at in 0..count { has_true_causes(found[at], steps, found, post.breaks) }
+  decreases count
+
+  if count > 0 {
+    causes_are_true(steps, found, literals, sentences, post, count - 1)
+    prove follows(steps[count - 1], count - 1, found, literals, sentences, post)
+    prove has_true_causes(found[count - 1], steps, found, post.breaks) by { cases steps[count - 1] }
   }
 }
 
