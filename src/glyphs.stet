@@ -5,6 +5,23 @@ import ./spelling
 // A position in the original text, counted from 0 in both units. A character is a code point.
 pub data Offset { byte: Int, character: Int }
 
+// The offset is in the text, and its two units name the same place.
+pub spec fn is_place(text: [u8], offset: Offset) -> Bool {
+  0 <= offset.byte <= text.size and offset.character == text[..offset.byte].char_count()
+}
+
+pub spec fn is_range(text: [u8], start: Offset, end: Offset) -> Bool {
+  is_place(text, start) and is_place(text, end) and start.byte < end.byte
+}
+
+proof fn char_counts_add_up(text: [u8], start: Int, end: Int) {
+  require 0 <= start <= end <= text.size
+  claim text[..end].char_count() == text[..start].char_count() + text[start..end].char_count()
+  decreases end
+
+  if start < end { char_counts_add_up(text, start, end - 1) }
+}
+
 pub type Kind =
   | letter  // A letter or a digit, which joins its neighbors in a word.
   | sign    // A word by itself, such as an emoji or a Chinese character.
@@ -17,8 +34,20 @@ pub data Glyph { kind: Kind, base: Char, start: Offset, end: Offset }
 
 // Leaves out the invisible ones, so that they can't split a word or hide a punctuation mark.
 pub fn split(text: Str) -> List<Glyph> {
+  claim every glyph in result { is_range(text, glyph.start, glyph.end) }
+  claim every j in 0..result.size {
+    every i in 0..j { result[i].end.byte <= result[j].start.byte }
+  }
+
   var glyphs = List<Glyph>(), start = Offset { byte: 0, character: 0 }
   for grapheme in unicode.graphemes(text) {
+    invariant is_place(text, start) and _rest.rest.bytes == text.bytes[start.byte..]
+    invariant every glyph in glyphs {
+      is_range(text, glyph.start, glyph.end) and glyph.end.byte <= start.byte
+    }
+
+    prove grapheme.bytes == text.bytes[start.byte..start.byte + grapheme.size]
+    proof char_counts_add_up(text, start.byte, start.byte + grapheme.size)
     end = Offset {
       byte: start.byte + grapheme.size,
       character: start.character + grapheme.char_count(),

@@ -1,8 +1,9 @@
 // A post, read into words, sentences and quotations.
-import ./glyphs { Offset }
+import ./glyphs { Offset, is_range }
 import ./quotations
 import ./span { Span }
-import ./words { Piece, Word }
+import ./spelling
+import ./words { Piece, Word, are_placed }
 
 // The positions of the words that begin a sentence, apart from the post's first.
 pub type Breaks = List<Size> where it.is_sorted()
@@ -13,8 +14,15 @@ pub type Post {
   pub readonly breaks: Breaks,
   pub readonly quotations: List<Span>,
 }
+  claim are_placed(@text, @words)
 
 pub fn Post.new(text: Str) -> Post {
+  // A post keeps its text as it was typed, and each word points to what it was read from.
+  claim result.text == text
+  claim every word in result.words {
+    word.spelling == spelling.normalize(text[word.start.byte..word.end.byte])
+  }
+
   reading = words.split(text)
   var breaks = List<Size>(), quoted = List<Span>()
   for paragraph in paragraphs(reading.pieces) {
@@ -51,11 +59,26 @@ pub fn Post.begins_sentence(self, position: Size) -> Bool {
 
 // Returns where a passage starts and ends in the original text.
 pub fn Post.offsets(self, span: Span) -> (Offset, Offset) {
+  claim is_range(@text, result.0, result.1)
+
+  // The range has all of the passage's words, nothing of any other, and no margin.
+  claim every at, word in @words {
+    if span.start <= at < span.end {
+      result.0.byte <= word.start.byte and word.end.byte <= result.1.byte
+    } else {
+      word.end.byte <= result.0.byte or result.1.byte <= word.start.byte
+    }
+  }
+
+  claim span.end <= @words.size and result == (@words[span.start].start, @words[span.end - 1].end)
+
   (@words[span.start].start, @words[span.end - 1].end)
 }
 
 // Returns a passage just as it was typed.
 pub fn Post.typed(self, span: Span) -> Str {
+  claim result.bytes == @text.bytes[@offsets(span).0.byte..@offsets(span).1.byte]
+
   (start, end) = @offsets(span)
   @text[start.byte..end.byte]
 }

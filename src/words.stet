@@ -1,5 +1,5 @@
 // Finds the words of a text, and keeps where each one was typed.
-import ./glyphs { Glyph, Offset }
+import ./glyphs { Glyph, Offset, is_range }
 import ./spelling
 
 // `start..end` is where the word is in the original text, and `spelling` is its normal form.
@@ -10,10 +10,27 @@ pub data Piece { kind: glyphs.Kind, base: Char, words_before: Size }
 
 pub data Reading { words: List<Word>, pieces: List<Piece> }
 
+// Each word is a range of the text. They're in order, and no two share a character.
+pub spec fn are_placed(text: [u8], words: [Word]) -> Bool {
+  (every word in words { is_range(text, word.start, word.end) }) and every j in 0..words.size {
+    every i in 0..j { words[i].end.byte <= words[j].start.byte }
+  }
+}
+
 pub fn split(text: Str) -> Reading {
+  claim are_placed(text, result.words)
+
+  // A word points to the very characters that its spelling was read from.
+  claim every word in result.words {
+    word.spelling == spelling.normalize(text[word.start.byte..word.end.byte])
+  }
+
   all = glyphs.split(text)
   var words = List<Word>(), pieces = List<Piece>(), at = 0
   while at < all.size {
+    invariant are_placed(text, words)
+    invariant every word in words { at > 0 and word.end.byte <= all[at - 1].end.byte }
+
     first = all[at]
     pieces.push(Piece { kind: first.kind, base: first.base, words_before: words.size })
     at += 1
