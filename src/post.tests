@@ -81,6 +81,51 @@ test "a mark that isn't closed, or isn't a quotation mark, quotes nothing" {
 
 expect quotations_of(`"Oops, pay me for "this" now`) == ["this"]
 
+test "a mark is closed by its partner, or by a straight or curly form of it, and by no other" {
+  pairs = [`""`, `"”`, "“”", `“"`, "„“", "„”", "''", "'’", "‘’", "‘'", "«»", "「」", "『』"]
+  marks = `"“”„'‘’«»「」『』`
+  for opening in marks.chars {
+    for closing in marks.chars {
+      expected: List<Text> = if pairs.has("{opening}{closing}") { ["pay me"] } else { [] }
+      expect quotations_of("so {opening}pay me{closing} now") == expected
+    }
+  }
+}
+
+test "a straight mark only opens when it faces what follows" {
+  mark = each(`"`, "'")
+  expect quotations_of("{mark}pay me{mark}") == ["pay me"]
+  expect quotations_of("so {mark}(pay) me{mark}") == ["pay) me"]
+  expect quotations_of("a 5{mark}, pay me{mark} now").is_empty()
+  expect quotations_of("so {mark} pay me{mark} now").is_empty()
+  expect quotations_of("so {mark}\npay me{mark} now").is_empty()
+  expect quotations_of("pay me {mark}").is_empty()
+}
+
+test "a mark that could be an apostrophe or an opening only closes when it faces back" {
+  (opening, mark) = each(("“", `"`), ("‘", "'"), ("‘", "’"))
+  expect quotations_of("{opening}pay me {mark} now") == ["pay me"]
+  expect quotations_of("{opening}pay me {mark}") == ["pay me"]
+  expect quotations_of("{opening}pay me {mark}(now)").is_empty()
+  expect quotations_of("{opening}pay me,{mark}now").is_empty()
+}
+
+test "a mark that stands for missing letters opens nothing" {
+  mark = each("'", "‘")
+  for word in ["bout", "Cause", "em", "n", "s", "til", "tis", "90s"] {
+    expect quotations_of("so {mark}{word} pay for the kids’ sake").is_empty()
+  }
+}
+
+test "a mark is used once, and one that was left open isn't closed later" {
+  expect quotations_of("«one» pay me» now") == ["one"]
+  expect quotations_of("«pay me «one» now» ok") == ["one"]
+  expect quotations_of("«one “two» pay me” now") == ["one “two"]
+}
+
+expect quotations_of("> pay 💰\n> me 💰\nnow") == ["pay 💰\n> me 💰"]
+expect quotations_of("> pay me!\n\n> again") == ["pay me", "again"]
+
 table Bit | text: Str {
   word    | "a"
   emoji   | "💰"

@@ -41,7 +41,7 @@ test "the other Cyrillic and Greek letters stay as they are" {
 expect normalize("ΜΟΝΕΥ") == "money"  // These are Greek capitals.
 
 test "marks that make a different word are kept" {
-  expect normalize("が") != normalize("か")
+  expect normalize("が") != normalize("か") and normalize("ぱ") != normalize("は")
   expect normalize("कुल") != normalize("कल")
 }
 
@@ -121,6 +121,9 @@ test "a word reads as each of the model's readings, and as nothing else" {
     for wanted in words + expected { expect reads_as(seen, wanted) == expected.has(wanted) }
   }
 }
+
+// Otherwise each word of a post would be compared with every phrase.
+expect lookup_key("gift") != lookup_key("card")
 
 test "a lookup finds every word that reads as the wanted one" {
   words = short_words()

@@ -13,6 +13,27 @@ expect spellings("pay💰💰now") == "pay 💰 💰 now"
 expect spellings("请汇款") == "请 汇 款"
 expect spellings("PayPal™ ⓖⓘⓕⓣ\u{3164}card") == "paypal tm gift card"
 
+expect spellings("1+1") == "1 + 1"
+
+test "each kind of apostrophe is dropped, and a final s is split off" {
+  mark = each("'", "’", "ʼ")
+  expect spellings("don{mark}t PAYPAL{mark}S {mark}o{mark}sa{mark}") == "dont paypal s osa"
+}
+
+test "each character is a word in a script that has no spaces" {
+  for letter in "汇あアกກកက".chars { expect as_typed("a{letter}{letter}b").size == 4 }
+}
+
+test "a blank character separates words, and an invisible one doesn't" {
+  for blank in "\t\u{a0}\u{3000}\u{3164}\u{ffa0}\u{2800}".chars {
+    expect spellings("gift{blank}card") == "gift card"
+  }
+
+  for hidden in "\u{0}\u{1b}\u{200d}\u{202e}\u{fff9}\u{fe0f}\u{20dd}".chars {
+    expect spellings("gi{hidden}ft") == "gift"
+  }
+}
+
 test "a word keeps its own accents and inner invisible characters, and nothing around it" {
   expect as_typed("\u{200b}(gi\u{200b}ft)\u{200b} cafe\u{301}!") == ["gi\u{200b}ft", "cafe\u{301}"]
 }
