@@ -55,3 +55,20 @@ test "a mistake says what to write" {
   expect mistake(`"a" near "b" within 99999999999999999999 words`) == "this number is too large"
   expect mistake("(".repeat(600)) == "parentheses nest too deeply here, so give a part its own name"
 }
+
+test "only before, after and near take a limit" {
+  word = each("inside", "containing", "overlapping")
+  limit = each("within 1 word", "in the same sentence")
+  expect mistake("sentence {word} sentence {limit}")
+    == "'{word}' can't have a distance or a sentence limit"
+}
+
+expect mistake(`"a" near "b" within few words`) == "expected a number, but found 'few'"
+expect mistake(`"a" near "b" within 9000000000000000000 words`) == "this number is too large"
+expect mistake(`"a" or`) == "expected a phrase, a name or '(', but found the end of the policy"
+
+test "parentheses nest 499 deep, and no deeper" {
+  expect found("(".repeat(499) + `"a"` + ")".repeat(499), "a") == ["a"]
+  expect mistake("(".repeat(500) + `"a"` + ")".repeat(500))
+    == "parentheses nest too deeply here, so give a part its own name"
+}

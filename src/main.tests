@@ -129,6 +129,58 @@ test "a post can't send commands to the terminal, or forge a line" with scenario
   })
 }
 
+test "no command prints a control character, wherever it came from" with scenarios {
+  text = "send\u{1b} {"x".repeat(100)} \u{202e}card"
+  command = each("review first posts", "compare first rules posts", "explain first '{text}'")
+  with_tool(() => {
+    write_file(
+      "first",
+      """
+        let a = "send" then "card" within 1 word
+        let b = "card" unless after "\u{1b}send"
+        queue q when a and b
+        otherwise o
+        """,
+    )
+    write_file("posts", `{"id": "\u001b", "text": "send\u001b ` + "x".repeat(100) + ` \u202ecard"}`)
+    output = run_command(command).stdout
+    expect output.contains("send\u{fffd}") and output.contains("\u{fffd}card")
+    expect output.chars.all(character => character == '\n' or not character.is_unsafe_to_print())
+  })
+}
+
+test "a passage of over 100 bytes is shortened in the list, but not in the post" with scenarios {
+  with_tool(() => {
+    longest = "send {"é".repeat(42)}x gift card"
+    expect run_command("explain rules '{longest}'").stdout
+      .contains("evidence  \"{longest}\" at 0..58")
+
+    output = run_command("explain rules 'send {"é".repeat(43)} gift card'").stdout
+    expect output.contains("  | send {"é".repeat(43)} gift card\n")
+    expect output.contains(
+      "evidence  \"send {"é".repeat(22)} […] {"é".repeat(10)} gift card\" at 0..58"
+    )
+  })
+}
+
+test "a decision gives each threshold of its rule" with scenarios {
+  with_tool(() => {
+    output = run_command("explain rules 'Buy a gift card now. Send a gift card'").stdout
+    expect output.lines()[0] == "urgent (line 4: at least 2 scam and pressure)"
+  })
+}
+
+test "one bad line refuses the batch, whichever command reads it" with scenarios {
+  command = each("review rules -", "compare rules rules -")
+  line =
+    each(`{"id": "", "text": "a"}`, `{"id": 7, "text": "a"}`, `{"id": "a", "text": "a"} x`, "[]")
+  with_tool(() => {
+    result = run_command(command, input: posts.replace("\n", "\r\n") + "\r\n" + line)
+    expect result.exit_code == 1 and result.stdout == ""
+    expect result.stderr.starts_with("passages: -:4: ")
+  })
+}
+
 test "a bad file is refused with its line, and nothing is reviewed" with scenarios {
   with_tool(() => {
     write_file("bad", "\u{feff}let a = \"é\"\nlet b = \"é\" or c")
@@ -139,6 +191,8 @@ test "a bad file is refused with its line, and nothing is reviewed" with scenari
     expect run_command("review rules -", input: `{"id": "a"}`)
       == refusal(1, `-:1: "text": is needed`)
     expect run_command("review rules missing") == refusal(2, "\"missing\": no such file or folder")
+    expect run_command("compare rules missing posts")
+      == refusal(2, "\"missing\": no such file or folder")
     expect run_command("review rules").exit_code == 2
   })
 }

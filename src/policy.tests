@@ -36,6 +36,19 @@ test "a mistake says where it is" {
   expect mistake("queue q when at least 0 sentence") == "22: every post would meet a threshold of 0"
 }
 
+test "a keyword can't be a name" {
+  for word in "let queue when otherwise and at or then with unless within in".words() {
+    expect mistake("let {word} = sentence")
+      == "4: expected a name for the passage, but found '{word}'"
+  }
+}
+
+test "a phrase between other quotation marks is refused" {
+  mark = each("“", "”", "‘", "'")
+  expect mistake("let a = {mark}x{mark}")
+    == "8: put a phrase between straight double quotation marks"
+}
+
 test "a damaged policy is parsed or refused, without a panic" {
   var source = `let a = "x" or ("é" with "z" within 2 words in the same sentence) unless inside `
     + `quotation queue q when at least 2 a and a otherwise o`

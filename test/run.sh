@@ -39,5 +39,10 @@ expect_text err 'posts:1:1:'
 expect_exit 2 "$PROGRAM" review rules missing
 expect_text err 'no such file or folder'
 
+if [ -w /dev/full ]; then
+  expect_exit 3 sh -c '"$PROGRAM" review rules posts > /dev/full'
+  expect_text err 'the output is incomplete'
+fi
+
 expect_exit 0 "$PROGRAM" --help
 expect_text out usage
