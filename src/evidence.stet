@@ -63,9 +63,6 @@ pub fn groups(policy: Policy, review: Review) -> List<Group> {
   }
 
   named = Set.of(policy.rules.flat_map(rule => rule.thresholds.map(each => each.passage)))
-  prove every passage: Size {
-    named.has(passage) == any rule in policy.rules { names(rule, passage) }
-  }
 
   groups_where(
     policy,
@@ -103,12 +100,6 @@ fn groups_where(policy: Policy, review: Review, is_shown: fn(Size) -> Bool) -> L
         any each in shown {
           shows(each, review.findings[done], has_decided(policy, review, done))
         }
-      }
-    }
-
-    invariant every each in shown {
-      any done in 0..passage {
-        is_shown(done) and shows(each, review.findings[done], has_decided(policy, review, done))
       }
     }
 

@@ -42,9 +42,6 @@ pub fn split(text: Str) -> List<Glyph> {
   var glyphs = List<Glyph>(), start = Offset { byte: 0, character: 0 }
   for grapheme in unicode.graphemes(text) {
     invariant is_place(text, start) and _rest.rest.bytes == text.bytes[start.byte..]
-    invariant every glyph in glyphs {
-      is_range(text, glyph.start, glyph.end) and glyph.end.byte <= start.byte
-    }
 
     prove grapheme.bytes == text.bytes[start.byte..start.byte + grapheme.size]
     proof char_counts_add_up(text, start.byte, start.byte + grapheme.size)

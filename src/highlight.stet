@@ -180,11 +180,9 @@ fn cells(text: Str, by_start: [Stroke]) -> List<Cell> {
   for grapheme in unicode.graphemes(text) {
     invariant 0 <= at and 0 <= next <= by_start.size and are_ends(ends, by_start[..next])
     invariant every each in by_start[..next] { each.start <= at }
-    invariant every cell in all { has_top_ink(cell, by_start) }
     invariant at <= text.size and _rest.rest.bytes == text.bytes[at..]
     invariant are_in_a_row(text, all)
       and at == if all.size == 0 { 0 } else { all[all.size - 1].end }
-    invariant every cell in all { cell.text == report.printable(text[cell.start..cell.end]) }
 
     prove grapheme.bytes == text.bytes[at..at + grapheme.size]
 

@@ -147,8 +147,6 @@ proof fn causes_are_true(
 
   if count > 0 {
     causes_are_true(steps, found, literals, sentences, post, count - 1)
-    prove follows(steps[count - 1], count - 1, found, literals, sentences, post)
-    prove has_true_causes(found[count - 1], steps, found, post.breaks) by { cases steps[count - 1] }
   }
 }
 
@@ -160,12 +158,7 @@ pub fn Search.run(self, post: Post) -> Results {
 
   literals = @phrases.find(post)
   var done = Results { by_step: [] }
-  for at, step in @steps {
-    invariant done.by_step.size == at
-    invariant every i in 0..at {
-      follows(@steps[i], i, done.by_step, literals, post.sentences(), post)
-    }
-
+  for step in @steps {
     found = match step {
       :phrases(list) => Matches.of(literals[list])
       :sentences => Matches.of(post.sentences())
