@@ -26,7 +26,7 @@ fn Phrase.is_at(self, post: Post, span: Span) -> Bool {
 
 data Entry { phrase: Phrase, list: Size }
 
-pub type PhraseBook { by_first_word: Map<Text, List<Entry>> = Map(), list_count: Size = 0 }
+pub type PhraseBook { by_first_word: Map<List<u8>, List<Entry>> = Map(), list_count: Size = 0 }
 
 pub fn PhraseBook.new() -> PhraseBook { PhraseBook {} }
 

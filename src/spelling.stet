@@ -63,18 +63,19 @@ table latin_look_alike(letter: Char) -> Char {
 }
 
 // The letter that a digit or a sign stands for. A 1 stands for an l as well.
-table disguised_letter(typed: Char) -> Char {
+table disguised_letter(byte: u8) -> u8 {
   '0'        => 'o'
   '1'        => 'i'
   '3'        => 'e'
   '4' or '@' => 'a'
   '5' or '$' => 's'
   '7'        => 't'
-  else       => typed
+  else       => byte
 }
 
 fn stands_for(seen: Char, wanted: Char) -> Bool {
-  disguised_letter(seen) == wanted or (seen == '1' and wanted == 'l')
+  byte = u8.of(Int(seen)) else return false
+  Char(disguised_letter(byte)) == wanted or (seen == '1' and wanted == 'l')
 }
 
 // A letter that's typed this many times in a row has been stretched, as in "freeee".
@@ -118,12 +119,22 @@ fn run_length(word: [Char], start: Int) -> Int {
 
 // Returns a key for looking a normalized word up. A word has the same key as any that it reads as,
 // but so may others, so a match still has to pass `reads_as`.
-pub fn lookup_key(word: Str) -> Text {
-  var key = "", previous: Char? = none
-  for character in word.chars {
-    letter = if character == 'l' { 'i' } else { disguised_letter(character) }
-    if previous != letter { key.push_char(letter) }
-    previous = letter
+pub fn lookup_key(word: Str) -> List<u8> {
+  if word.is_ascii() { return key_of_bytes(word) }
+
+  var characters = word.char_list()
+  characters.dedup()
+  var short = ""
+  for character in characters { short.push_char(character) }
+  key_of_bytes(short)
+}
+
+// Every word of every post comes through here, and bytes are quicker than characters.
+fn key_of_bytes(word: [u8]) -> List<u8> {
+  var key = List<u8>()
+  for byte in word {
+    letter = if byte == 'l' { 'i' } else { disguised_letter(byte) }
+    if key.last() != letter { key.push(letter) }
   }
 
   key
