@@ -63,7 +63,6 @@ pub fn groups(policy: Policy, review: Review) -> List<Group> {
   }
 
   named = Set.of(policy.rules.flat_map(rule => rule.thresholds.map(each => each.passage)))
-
   groups_where(
     policy,
     review,

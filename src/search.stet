@@ -44,7 +44,11 @@ pub fn Search.add_exception(edit self, take exception: Exception) -> Size {
 // What each step found in one post.
 pub type Results { by_step: List<Matches> }
 
-pub fn Results.of(self, step: StepId) -> read Matches { @by_step[Int(step)] }
+pub fn Results.of(self, step: StepId) -> read Matches {
+  claim Int(step) < @by_step.size and result == @by_step[Int(step)]
+
+  @by_step[Int(step)]
+}
 
 // `found[at]` is what the step means, given what the steps before it found.
 spec fn follows(
