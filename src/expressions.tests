@@ -35,6 +35,15 @@ test "'or' binds tightest, and the rest apply from left to right" {
     == ["~A", "á"]
 }
 
+// The model's posts are too short to show this.
+test "a placement with no distance has no limit, and a large distance is exact" {
+  text = "a {"x ".repeat(1000)}b"
+  expect found(`"a" before "b"`, text) == ["a"]
+  expect found(`"b" unless after "a" in the same sentence`, text) == ["~b"]
+  expect found(`"a" near "b" within 1000 words`, text) == ["a"]
+  expect found(`"a" near "b" within 999 words`, text).is_empty()
+}
+
 test "an exception can have an exception" {
   rule = `"pay" unless after ("never" unless before "mind" within 0 words) within 2 words`
   expect found(rule, "never pay, but never mind: PAY") == ["~pay", "PAY"]
