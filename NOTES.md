@@ -5,6 +5,9 @@
   counts once. "Buy and send a gift card" is one request, though a rule can find it as two passages
   that share their ending. So a threshold counts the most passages that share no word.
 - **Which queue wins when several rules are met?** The spec doesn't say. The first in the file does.
+- **How far should spelling be normalized?** The spec doesn't say. Styles and accents are those that
+  Unicode itself decomposes, and look-alikes are the list in src/spelling.stet. So small capitals
+  (ɢɪꜰᴛ), white-on-black letters (🅶🅸🅵🆃), ø and the Greek ϲ aren't read as plain letters.
 
 ## Rules that must always hold
 1. An exception cancels the passages that it covers, and leaves every other match in the post alive.
