@@ -19,6 +19,14 @@ expect found("ha ha", "ha ha ha") == ["ha ha", "ha ha"]
 expect found("жди", "ЖДИИИ, ждии") == ["ЖДИИИ"]
 expect found("汇款", "请汇款给我") == ["汇款"]
 
+test "a phrase is found when the marks in and around its words are styled too" {
+  expect found("bitcoin", "𝐛𝐢𝐭𝐜𝐨𝐢𝐧'𝐬 value") == ["𝐛𝐢𝐭𝐜𝐨𝐢𝐧"]
+  expect found("bitcoin", "bitcoin'\u{455} value") == ["bitcoin"]
+  expect found("gift card", "ｇｉｆｔ ｃ＠ｒｄ") == ["ｇｉｆｔ ｃ＠ｒｄ"]
+  expect found("don't", "ｄｏｎ＇ｔ") == ["ｄｏｎ＇ｔ"]
+  expect found("$5", "US$５") == ["$５"] and found("50%", "50％") == ["50％"]
+}
+
 test "a phrase stops at the end of a sentence, unless it has one there too" {
   expect found("gift card", "What a gift. Card games are fun").is_empty()
   expect found("St. Anne", "St. Anne or St Anne") == ["St. Anne", "St Anne"]
