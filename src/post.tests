@@ -149,3 +149,41 @@ test "every word is in one sentence, and every quotation is in the post" (bits: 
   expect done == post.words.size
   expect post.quotations.all(quotation => quotation.end <= post.words.size)
 }
+
+// Each style has the code points of its "a", its "A" and its "0".
+table Style | small: Int | capital: Int | digit: Int {
+  bold      | 0x1d41a    | 0x1d400      | 0x1d7ce
+  monospace | 0x1d68a    | 0x1d670      | 0x1d7f6
+  circled   | 0x24d0     | 0x24b6       | 0x30
+  wide      | 0xff41     | 0xff21       | 0xff10
+}
+
+fn restyled(text: Str, style: Style) -> Text {
+  var styled = ""
+  for byte in text.bytes {
+    code = match byte {
+      'a'..='z' => style.small + Int(byte - 'a')
+      'A'..='Z' => style.capital + Int(byte - 'A')
+      '0'..='9' => style.digit + Int(byte - '0')
+      '!'..='~' if style is :wide => 0xff01 + Int(byte - '!')
+      else => Int(byte)
+    }
+
+    styled.push_char(Char.of(u32(code)) else panic("a style has every letter"))
+  }
+
+  styled
+}
+
+test "a post has the same words, sentences and quotations in any style" {
+  style = each(Style.all)
+  settings = ["_", "a_s", "a_Sb", "a_5", "a@b_c d", "a@b_c.d", "Dr_ a_ b", "_a b_ c", "_90s a_ b"]
+  for byte in 0x20..0x7f {
+    for setting in settings {
+      text = setting.replace("_", "{Char(u8(byte))}")
+      (plain, styled) = (Post(text), Post(restyled(text, style)))
+      expect styled.words.map(word => word.spelling) == plain.words.map(word => word.spelling)
+      expect styled.breaks == plain.breaks and styled.quotations == plain.quotations
+    }
+  }
+}
