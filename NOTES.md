@@ -21,6 +21,7 @@
 Words
 - A word is a run of letters and digits. An emoji, a symbol beyond ASCII, `$`, `%` and `+` are each
   a word, and so is each character of a script that has no spaces, such as Chinese or Thai.
+- A wide or small form of an ASCII character, such as ＠, ％, ＂ or ＞, is that character.
 - Other punctuation only separates words, in a phrase as in a post. There are no wildcards.
 - An apostrophe inside a word is dropped, so "don't" is "dont". A final "'s" is a word of its own.
 - `$` and `@` inside a word are part of it, except for a price (US$5) or a mail address.

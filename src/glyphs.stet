@@ -29,7 +29,7 @@ pub type Kind =
   | space
   | line_break
 
-// `base` is the glyph's first visible character, as it was typed.
+// `base` is the glyph's first visible character, in ASCII if it's a styled form of an ASCII one.
 pub data Glyph { kind: Kind, base: Char, start: Offset, end: Offset }
 
 // Leaves out the invisible ones, so that they can't split a word or hide a punctuation mark.
@@ -50,7 +50,8 @@ pub fn split(text: Str) -> List<Glyph> {
       character: start.character + grapheme.char_count(),
     }
 
-    if first_visible(grapheme) is some(base) {
+    if first_visible(grapheme) is some(typed) {
+      base = spelling.unstyled(typed)
       glyphs.push(Glyph { kind: kind_of(base), base, start, end })
     }
 
@@ -88,13 +89,7 @@ fn kind_of(base: Char) -> Kind {
 fn kind_beyond_ascii(base: Char) -> Kind {
   label = unicode.category(base).label
   if label.starts_with("P") or label == "Sk" { return :punctuation }
-  if label.starts_with("S") {
-    // Unicode calls a circled or a boxed letter a symbol.
-    plain = spelling.normalize("{base}")
-    return if plain.size == 1 and plain[0].is_letter() { :letter } else { :sign }
-  }
-
-  if is_written_without_spaces(base) { :sign } else { :letter }
+  if label.starts_with("S") or is_written_without_spaces(base) { :sign } else { :letter }
 }
 
 fn is_written_without_spaces(base: Char) -> Bool {

@@ -110,9 +110,9 @@ fn paragraphs(pieces: [Piece]) -> List<Paragraph> {
 fn ends_sentence(pieces: [Piece], at: Size, all_words: [Word]) -> Bool {
   match pieces[at].base {
     '!' | '?' | '…' | '‼' | '⁇' | '⁈' | '⁉' => true
-    '。' | '｡' | '！' | '﹗' | '？' | '﹖' => true  // Chinese
-    '\u{61f}' | '\u{6d4}' | '।' | '॥' => true       // Arabic and Hindi
-    '.' | '．' | '﹒' => is_final_period(pieces, at, all_words)
+    '。' | '｡' => true                         // Chinese
+    '\u{61f}' | '\u{6d4}' | '।' | '॥' => true  // Arabic and Hindi
+    '.' => is_final_period(pieces, at, all_words)
     else => false
   }
 }

@@ -18,6 +18,13 @@ pub fn normalize(word: Str) -> Text {
   plain
 }
 
+// Returns the ASCII character that this is a wide, bold or other form of, or else the same one.
+pub fn unstyled(character: Char) -> Char {
+  if character.utf8_size() == 1 { return character }
+  plain = unicode.nfkd("{character}")
+  if plain.size == 1 { Char(plain[0]) } else { character }
+}
+
 pub fn is_apostrophe(character: Char) -> Bool { character is '\'' | '’' | 'ʼ' }
 
 // Returns whether a character is invisible, or only decorates the one before it.

@@ -55,7 +55,8 @@ fn continues_word(rest: [Glyph]) -> Bool {
     '$' => not rest[1].base.is_digit()  // "ca$h" is one word, and "US$5" is three.
     '@' => not is_domain(rest[1..])
     // "Don't" is one word, but a rule for "PayPal" should find "PayPal's".
-    mark if spelling.is_apostrophe(mark) => rest[1].base is not 's' | 'S' or is_letter_at(rest, 2)
+    mark if spelling.is_apostrophe(mark) =>
+      is_letter_at(rest, 2) or spelling.normalize("{rest[1].base}") != "s"
     else => false
   }
 }
