@@ -27,6 +27,8 @@ test "a phrase is found when the marks in and around its words are styled too" {
   expect found("$5", "US$５") == ["$５"] and found("50%", "50％") == ["50％"]
 }
 
+expect found("cash", "c@$h") == ["c@$h"] and found("password", "p@$$word") == ["p@$$word"]
+
 test "a phrase stops at the end of a sentence, unless it has one there too" {
   expect found("gift card", "What a gift. Card games are fun").is_empty()
   expect found("St. Anne", "St. Anne or St Anne") == ["St. Anne", "St Anne"]
