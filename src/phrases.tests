@@ -40,3 +40,26 @@ test "lists that share a phrase each find it" {
   _ = book.add([phrase("b")])
   expect book.find(Post("a b")).map(spans => spans.map(span => span.start)) == [[0, 1], [1]]
 }
+
+table Letter | plain: Str | disguises: Str {
+  a          | "a"        | "A4@＠аá"
+  s          | "s"        | "S5$＄ѕš"
+  e          | "e"        | "E3３е"
+  x          | "x"        | "X𝐱"
+}
+
+// The ends stay plain, since a sign at the edge of a word isn't part of it.
+test "a word is found however the letters inside it are disguised" {
+  (first, second, third) = (each(Letter.all), each(Letter.all), each(Letter.all))
+  var typings: List<Text> = ["w"]
+  for letter in [first, second, third] {
+    typings = typings.flat_map(start => letter.disguises.char_list().map(next => "{start}{next}"))
+  }
+
+  for start in typings {
+    is_price =
+      ["$", "＄"].any(sign => ["3", "３", "4", "5"].any(digit => start.contains(sign + digit)))
+    expected: List<Text> = if is_price { [] } else { ["{start}w"] }
+    expect found("w{first.plain}{second.plain}{third.plain}w", "a {start}w b") == expected
+  }
+}
