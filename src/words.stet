@@ -34,7 +34,7 @@ pub fn split(text: Str) -> Reading {
     first = all[at]
     pieces.push(Piece { kind: first.kind, base: first.base, words_before: words.size })
     at += 1
-    while first.kind is :letter and continues_word(all[at..]) { at += 1 }
+    while first.kind is :letter and next_in_word(all[at..]) is some(letter) { at += letter + 1 }
     if first.kind is :letter | :sign {
       end = all[at - 1].end
       typed = text[first.start.byte..end.byte]
@@ -45,20 +45,22 @@ pub fn split(text: Str) -> Reading {
   Reading { words, pieces }
 }
 
-// Returns whether the first of these glyphs belongs to the word that comes just before them.
-fn continues_word(rest: [Glyph]) -> Bool {
-  next = rest.first() else return false
-  if next.kind is :letter { return true }
-  if not is_letter_at(rest, 1) { return false }
+// These glyphs come just after a letter. Returns where its word's next letter is, if it has one.
+fn next_in_word(rest: [Glyph]) -> Size? {
+  next = try rest.first()
+  if next.kind is :letter { return 0 }
 
-  match next.base {
-    '$' => not rest[1].base.is_digit()  // "ca$h" is one word, and "US$5" is three.
-    '@' => not is_domain(rest[1..])
-    // "Don't" is one word, but a rule for "PayPal" should find "PayPal's".
-    mark if spelling.is_apostrophe(mark) =>
-      is_letter_at(rest, 2) or spelling.normalize("{rest[1].base}") != "s"
-    else => false
+  // "Don't" is one word, but a rule for "PayPal" should find "PayPal's".
+  if spelling.is_apostrophe(next.base) and is_letter_at(rest, 1) {
+    is_final_s = not is_letter_at(rest, 2) and spelling.normalize("{rest[1].base}") == "s"
+    return if is_final_s { none } else { 1 }
   }
+
+  // "c@$h" is one word, but "US$5" is three, and so is "bob@bank.example".
+  at = try rest.find_where(glyph => glyph.base is not '$' | '@')
+  if not is_letter_at(rest, at) { return none }
+  is_apart = if rest[at - 1].base == '$' { rest[at].base.is_digit() } else { is_domain(rest[at..]) }
+  if is_apart { none } else { at }
 }
 
 fn is_letter_at(rest: [Glyph], at: Int) -> Bool { rest.get(at)?.kind == :letter }
