@@ -29,6 +29,13 @@ test "a phrase is found when the marks in and around its words are styled too" {
 
 expect found("cash", "c@$h") == ["c@$h"] and found("password", "p@$$word") == ["p@$$word"]
 
+test "a word isn't hidden by a neighbor that can't be part of it" {
+  expect found("電子マネー", "電子マネー5000円") == ["電子マネー"]
+  expect found("bitcoin", "マネーbitcoin") == ["bitcoin"]
+  expect found("bitcoin", "bitcoin\u{f8ff}") == ["bitcoin"]   // Some phones draw a logo for this.
+  expect found("bitcoin", "bitcoin\u{1faff}") == ["bitcoin"]  // This is kept for a future emoji.
+}
+
 test "a phrase stops at the end of a sentence, unless it has one there too" {
   expect found("gift card", "What a gift. Card games are fun").is_empty()
   expect found("St. Anne", "St. Anne or St Anne") == ["St. Anne", "St Anne"]
