@@ -1,3 +1,5 @@
+import unicode
+
 fn spellings(text: Str) -> Text { split(text).words.map(word => word.spelling).join(" ") }
 
 fn as_typed(text: Str) -> List<Text> {
@@ -22,6 +24,44 @@ test "each kind of apostrophe is dropped, and a final s is split off" {
 
 test "each character is a word in a script that has no spaces" {
   for letter in "汇あアกກកက".chars { expect as_typed("a{letter}{letter}b").size == 4 }
+}
+
+// Returns the characters that have any of these Unicode properties, which have spaces between them.
+fn characters_with(properties: Str) -> List<Char> {
+  var all = List<Char>()
+  for name in properties.words() {
+    ranges = unicode.property_ranges(name) else panic("the property exists")
+    for range in ranges.chunks(2) {
+      for code in range[0]..=range[1] { all.push(Char.of(u32(code)) else continue) }
+    }
+  }
+
+  all
+}
+
+test "every character that isn't a letter, a number, a mark or invisible ends a word" {
+  set_time_limit(120s)
+  for character in characters_with("P S Z Co Cn") {
+    is_styled_letter = unicode.nfkd("{character}").size == 1
+    is_hidden = unicode.is_default_ignorable(character) or character is '🏻'..='🏿'
+    if is_styled_letter or is_hidden or spelling.is_apostrophe(character) { continue }
+
+    words = split("a{character}b").words
+    expect words[0].spelling == "a" and words[words.size - 1].spelling == "b"
+  }
+}
+
+test "every letter and number that's used in a script with no spaces is a word" {
+  letters = Set.of(characters_with("L N"))
+  with_spaces = Set.of(characters_with("scx=Latin Grapheme_Extend"))
+  for character in characters_with("scx=Han scx=Hira scx=Kana scx=Thai scx=Lao scx=Khmr sc=Mymr") {
+    // Two of these are vowels that can't stand alone.
+    if not letters.has(character) or with_spaces.has(character) or character is 'ำ' | 'ຳ' {
+      continue
+    }
+
+    expect as_typed("a{character}5") == ["a", "{character}", "5"]
+  }
 }
 
 test "a blank character separates words, and an invisible one doesn't" {
