@@ -19,8 +19,9 @@
 
 ## Other rules
 Words
-- A word is a run of letters and digits. An emoji, a symbol beyond ASCII, `$`, `%` and `+` are each
-  a word, and so is each character of a script that has no spaces, such as Chinese or Thai.
+- A word is a run of letters and digits. An emoji, a symbol beyond ASCII, a private or unassigned
+  character, `$`, `%` and `+` are each a word, and so is each character of Chinese, Japanese, Thai,
+  Lao, Khmer or Burmese. An emoji that's a styled letter or digit, such as Ⓜ️ or 1️⃣, is read as that.
 - A wide or small form of an ASCII character, such as ＠, ％, ＂ or ＞, is that character.
 - Other punctuation only separates words, in a phrase as in a post. There are no wildcards.
 - An apostrophe inside a word is dropped, so "don't" is "dont". A final "'s" is a word of its own.

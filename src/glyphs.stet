@@ -1,5 +1,6 @@
 // Splits text into glyphs, the characters that a reader sees, and sorts them into kinds.
 import unicode
+import ./property { Property }
 import ./spelling
 
 // A position in the original text, counted from 0 in both units. A character is a code point.
@@ -89,9 +90,18 @@ fn kind_of(base: Char) -> Kind {
 fn kind_beyond_ascii(base: Char) -> Kind {
   label = unicode.category(base).label
   if label.starts_with("P") or label == "Sk" { return :punctuation }
-  if label.starts_with("S") or is_written_without_spaces(base) { :sign } else { :letter }
+  is_in_words = label[0] is 'L' | 'M' | 'N'
+  if is_in_words and not is_written_without_spaces(base) { :letter } else { :sign }
 }
 
 fn is_written_without_spaces(base: Char) -> Bool {
-  unicode.script(base) is :han | :hiragana | :katakana | :thai | :lao | :khmer | :myanmar
+  match unicode.script(base) {
+    :han | :hiragana | :katakana | :thai | :lao | :khmer | :myanmar => true
+    // Unicode gives no script to a letter that several share, such as the ー of both kana.
+    :common => used_in_chinese.has(base) or used_in_kana.has(base)
+    else => false
+  }
 }
+
+const used_in_chinese = Property("scx=Han")
+const used_in_kana = Property("scx=Katakana")
