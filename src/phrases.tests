@@ -36,6 +36,12 @@ test "a word isn't hidden by a neighbor that can't be part of it" {
   expect found("bitcoin", "bitcoin\u{1faff}") == ["bitcoin"]  // This is kept for a future emoji.
 }
 
+test "a word is found under the marks that a glitch font piles on it" {
+  expect found("bitcoin", "b\u{489}i\u{489}tcoin") == ["b\u{489}i\u{489}tcoin"]
+  expect found("bitcoin", "bit\u{345}coin") == ["bit\u{345}coin"]
+  expect found("汇款", "汇\u{489}款\u{e49}") == ["汇\u{489}款\u{e49}"]
+}
+
 test "a phrase stops at the end of a sentence, unless it has one there too" {
   expect found("gift card", "What a gift. Card games are fun").is_empty()
   expect found("St. Anne", "St. Anne or St Anne") == ["St. Anne", "St Anne"]
