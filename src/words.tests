@@ -64,6 +64,23 @@ test "every letter and number that's used in a script with no spaces is a word" 
   }
 }
 
+test "no mark changes a word of another script, wherever it's put" {
+  word = each("gift", "gіft", "жди", "汇款", "💰")  // The second has a Cyrillic letter.
+  for mark in characters_with("Mn Me") {
+    if word == "жди" and unicode.script(mark) is :cyrillic { continue }
+
+    marked = word.char_list().map(letter => "{letter}{mark}").join("")
+    for text in [marked, "{mark}{word}", "\u{200b}{mark}{word}"] {
+      expect spellings(text) == spellings(word)
+    }
+  }
+}
+
+test "a letter keeps its own mark, even with an invisible character between them" {
+  (letter, mark) = each(("स", "\u{947}"), ("ก", "\u{e34}"), ("か", "\u{3099}"))
+  expect spellings("{letter}\u{200b}{mark}") == letter + mark
+}
+
 test "a blank character separates words, and an invisible one doesn't" {
   for blank in "\t\u{a0}\u{3000}\u{3164}\u{ffa0}\u{2800}".chars {
     expect spellings("gift{blank}card") == "gift card"
