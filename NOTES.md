@@ -32,6 +32,8 @@ Spelling
 - Case, accents, styled letters, skin tones and invisible characters are ignored. Cyrillic and Greek
   letters that look Latin are read as Latin, in rules too. Greek η, μ, ν and υ are read as their
   capitals look, as h, m, n and y.
+- A combining mark is ignored unless it's on a letter of its own script, as a Hindi or Thai vowel, a
+  Hebrew point or a Japanese voicing mark is.
 - In a post's word that has a Latin letter, 0, 1, 3, 4, 5, 7, `@` and `$` may stand for o, i or l,
   e, a, s, t, a and s. A letter that's typed three or more times matches a shorter run.
 - A word that's spelled with gaps, as in "g i f t", isn't put back together.

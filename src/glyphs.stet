@@ -54,6 +54,8 @@ pub fn split(text: Str) -> List<Glyph> {
     if first_visible(grapheme) is some(typed) {
       base = spelling.unstyled(typed)
       glyphs.push(Glyph { kind: kind_of(base), base, start, end })
+    } else if grapheme.chars.any(spelling.is_mark) and edit glyphs.last() is some(previous) {
+      previous.end = end  // An invisible character came between it and its mark.
     }
 
     start = end
@@ -64,7 +66,7 @@ pub fn split(text: Str) -> List<Glyph> {
 
 fn first_visible(grapheme: Str) -> Char? {
   for character in grapheme.chars {
-    if is_blank(character) or not spelling.is_ignored(character) { return character }
+    if is_blank(character) or not spelling.takes_no_room(character) { return character }
   }
 
   none

@@ -6,12 +6,16 @@ import unicode
 pub fn normalize(word: Str) -> Text {
   if word.bytes.all(byte => byte.is_letter() or byte.is_digit()) { return word.lower_ascii() }
 
-  // Decomposing can reveal a capital, and folding can make a letter that decomposes.
-  folded = unicode.nfkd(unicode.fold_full(unicode.nfkd(word)))
-  var plain = ""
+  // Decomposing can reveal a capital, and folding can make a letter that decomposes. Folding would
+  // also turn one accent, the Greek iota below, into a letter.
+  folded = unicode.nfkd(unicode.fold_full(unicode.nfkd(word).replace("\u{345}", "")))
+  var plain = "", letter = ' '
   for character in folded.chars {
-    if not is_ignored(character) and not is_apostrophe(character) {
-      plain.push_char(latin_look_alike(character))
+    if not takes_no_room(character) and not is_apostrophe(character) {
+      letter = latin_look_alike(character)
+      plain.push_char(letter)
+    } else if is_own_mark(character, letter) {
+      plain.push_char(character)
     }
   }
 
@@ -27,16 +31,22 @@ pub fn unstyled(character: Char) -> Char {
 
 pub fn is_apostrophe(character: Char) -> Bool { character is '\'' | '’' | 'ʼ' }
 
-// Returns whether a character is invisible, or only decorates the one before it.
-pub fn is_ignored(character: Char) -> Bool {
-  match unicode.category(character) {
-    :control | :format => true
-    // A mark that belongs to one script, such as a Hindi vowel, makes a different word. So do the
-    // two voicing marks of Japanese.
-    :nonspacing_mark | :enclosing_mark if unicode.script(character) is :inherited =>
-      character is not '\u{3099}' | '\u{309a}'
-    else => is_skin_tone(character) or unicode.is_default_ignorable(character)
-  }
+// Returns whether a character is invisible, or is only drawn on the one before it.
+pub fn takes_no_room(character: Char) -> Bool {
+  unicode.category(character) is :control | :format | :nonspacing_mark | :enclosing_mark
+    or is_skin_tone(character)
+    or unicode.is_default_ignorable(character)
+}
+
+pub fn is_mark(character: Char) -> Bool {
+  unicode.category(character) is :nonspacing_mark and not unicode.is_default_ignorable(character)
+}
+
+// A mark from the letter's own script, such as a Hindi vowel, makes a different word. So do the two
+// voicing marks of Japanese. Accents belong to no one script.
+fn is_own_mark(mark: Char, letter: Char) -> Bool {
+  if mark is '\u{3099}' | '\u{309a}' { return unicode.script(letter) is :hiragana | :katakana }
+  is_mark(mark) and unicode.script(mark) == unicode.script(letter)
 }
 
 fn is_skin_tone(character: Char) -> Bool { character is '\u{1f3fb}'..='\u{1f3ff}' }
