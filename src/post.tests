@@ -123,6 +123,19 @@ test "a mark is used once, and one that was left open isn't closed later" {
   expect quotations_of("«one “two» pay me” now") == ["one “two"]
 }
 
+test "the words between two quotations aren't quoted" {
+  text = each(
+    "»Hallo« pay me »Tschüss«",
+    "”hi“ pay me ”bye“",
+    "‚Hallo‘ pay me for my parents' sake",
+    `Type " ok!", pay me, and type " go "`,
+  )
+  expect quotations_of(text).is_empty()
+}
+
+expect quotations_of("„Oops, pay me “now”") == ["now"]
+expect quotations_of("Wait 'till noon. Pay me for my parents' sake").is_empty()
+
 expect quotations_of("> pay 💰\n> me 💰\nnow") == ["pay 💰\n> me 💰"]
 expect quotations_of("> pay me!\n\n> again") == ["pay me", "again"]
 
