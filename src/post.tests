@@ -139,6 +139,58 @@ expect quotations_of("Wait 'till noon. Pay me for my parents' sake").is_empty()
 expect quotations_of("> pay 💰\n> me 💰\nnow") == ["pay 💰\n> me 💰"]
 expect quotations_of("> pay me!\n\n> again") == ["pay me", "again"]
 
+// The ways that people quote. NOTES.md only promises the known ones.
+table Habit   | opening: Str | closing: Str | is_known: Bool {
+  straight    | `"`          | `"`          | true
+  single      | "'"          | "'"          | true
+  curly       | "“"          | "”"          | true
+  british     | "‘"          | "’"          | true
+  german      | "„"          | "“"          | true
+  swiss       | "«"          | "»"          | true
+  french      | "« "         | " »"         | true
+  japanese    | "「"         | "」"         | true
+  danish      | "»"          | "«"          | false
+  finnish     | "»"          | "»"          | false
+  swedish     | "”"          | "”"          | false
+  backward    | "”"          | "“"          | false
+  low_single  | "‚"          | "‘"          | false
+  with_commas | ",,"         | "“"          | false
+}
+
+// The punctuation that's outside and inside a quotation's marks.
+table Setting | before: Str | first: Str | last: Str | after: Str {
+  bare        | ""          | ""         | ""        | ""
+  exclaimed   | ""          | "¡"        | "!"       | ","
+  bracketed   | "("         | ""         | ""        | ")"
+  cut_off     | "—"         | "…"        | "…"       | "."
+}
+
+fn quote(words: Str, habit: Habit, setting: Setting) -> Text {
+  inside = "{setting.first}{words}{setting.last}"
+  "{setting.before}{habit.opening}{inside}{habit.closing}{setting.after}"
+}
+
+test "only quoted words are quoted, whichever habits a post mixes" {
+  (one, other) = (each(Habit.all), each(Habit.all))
+  for first in Setting.all {
+    for second in Setting.all {
+      for aside in ["", "5\"", "kids'", "kids’", "'em", "'till", "‘Twas", "'cuz", "'90s"] {
+        found = quotations_of(
+          "so {quote("one", one, first)} {aside} pay {quote("other", other, second)} kids' 5\" me"
+        )
+        expect found.all(quoted => quoted == "one" or quoted == "other")
+        expect found.has("one") or not one.is_known
+        expect found.has("other") or not other.is_known
+      }
+    }
+  }
+}
+
+test "a quotation can open right after a colon or an apostrophe" {
+  text = each("dit:« pay me »", "l’« pay me »", "他说：“ pay me ”", "他说“pay me。”然后")
+  expect quotations_of(text) == ["pay me"]
+}
+
 table Bit | text: Str {
   word    | "a"
   emoji   | "💰"
