@@ -48,7 +48,11 @@ Sentences
 Quotations
 - A quotation is the words between a pair of "", '', “”, ‘’, „“, «», 「」 or 『』 in one paragraph,
   or a run of lines that begin with `>`.
-- A mark that's never closed quotes nothing. Nor does the mark in 5", 'em or '90s.
+- A mark that's never closed quotes nothing. The mark in 5", '90s, 'em or a few words like it opens
+  nothing, but one that ends a word, as in 5" or kids', does close a quotation that's open.
+- A mark that's joined only to the word before it opens nothing, unless it follows a colon or an
+  apostrophe. One that's joined only to the word after it closes nothing. So »this« isn't a
+  quotation, and nor is the text between two of them. „, 「」 and 『』 count wherever they are.
 
 Input and output
 - A bad line or a repeated id refuses the whole batch, before anything is printed. An id is a string

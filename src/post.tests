@@ -112,7 +112,7 @@ test "a mark that could be an apostrophe or an opening only closes when it faces
 
 test "a mark that stands for missing letters opens nothing" {
   mark = each("'", "‘")
-  for word in ["bout", "Cause", "em", "n", "s", "til", "tis", "90s"] {
+  for word in "bout Cause cos coz cuz em n s til till tis twas 90s".words() {
     expect quotations_of("so {mark}{word} pay for the kids’ sake").is_empty()
   }
 }
