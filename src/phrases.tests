@@ -42,6 +42,8 @@ test "a word is found under the marks that a glitch font piles on it" {
   expect found("汇款", "汇\u{489}款\u{e49}") == ["汇\u{489}款\u{e49}"]
 }
 
+expect found("don't", "don‘t, don´t, don`t") == ["don‘t", "don´t", "don`t"]
+
 test "a phrase stops at the end of a sentence, unless it has one there too" {
   expect found("gift card", "What a gift. Card games are fun").is_empty()
   expect found("St. Anne", "St. Anne or St Anne") == ["St. Anne", "St Anne"]

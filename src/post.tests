@@ -133,6 +133,7 @@ test "the words between two quotations aren't quoted" {
   expect quotations_of(text).is_empty()
 }
 
+expect quotations_of("I don‘t care. Pay me for my parents’ sake").is_empty()
 expect quotations_of("„Oops, pay me “now”") == ["now"]
 expect quotations_of("Wait 'till noon. Pay me for my parents' sake").is_empty()
 
