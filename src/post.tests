@@ -187,6 +187,15 @@ test "only quoted words are quoted, whichever habits a post mixes" {
   }
 }
 
+test "every stand-in for an apostrophe is read as one inside a word, and opens nothing there" {
+  mark = each("’", "‘", "‛", "ʼ", "´", "`", "′", "＇", "\u{ff40}")
+  for text in ["I don't pay the kids’ bill", "‘Al's bill isn't mine’", "O'Shea's. L'an"] {
+    (plain, typed) = (Post(text), Post(text.replace("'", mark)))
+    expect typed.words.map(word => word.spelling) == plain.words.map(word => word.spelling)
+    expect typed.breaks == plain.breaks and typed.quotations == plain.quotations
+  }
+}
+
 test "a quotation can open right after a colon or an apostrophe" {
   text = each("dit:« pay me »", "l’« pay me »", "他说：“ pay me ”", "他说“pay me。”然后")
   expect quotations_of(text) == ["pay me"]
