@@ -25,6 +25,7 @@ Words
 - A wide or small form of an ASCII character, such as ＠, ％, ＂ or ＞, is that character.
 - Other punctuation only separates words, in a phrase as in a post. There are no wildcards.
 - An apostrophe inside a word is dropped, so "don't" is "dont". A final "'s" is a word of its own.
+  ’, ‘, ‛, ʼ, ´, ′ and the backtick are apostrophes too.
 - `$` and `@` between two of a word's letters are part of it, however many there are (p@$$word). A
   `$` just before a digit (US$5) isn't, and nor is the `@` of a mail address.
 

@@ -6,9 +6,12 @@ import unicode
 pub fn normalize(word: Str) -> Text {
   if word.bytes.all(byte => byte.is_letter() or byte.is_digit()) { return word.lower_ascii() }
 
-  // Decomposing can reveal a capital, and folding can make a letter that decomposes. Folding would
-  // also turn one accent, the Greek iota below, into a letter.
-  folded = unicode.nfkd(unicode.fold_full(unicode.nfkd(word).replace("\u{345}", "")))
+  // Decomposing would turn "´" into a space, and folding would turn the Greek iota below into a
+  // letter.
+  decomposed = unicode.nfkd(word.replace("´", "'")).replace("\u{345}", "")
+
+  // Decomposing can reveal a capital, and folding can make a letter that decomposes.
+  folded = unicode.nfkd(unicode.fold_full(decomposed))
   var plain = "", letter = ' '
   for character in folded.chars {
     if not takes_no_room(character) and not is_apostrophe(character) {
@@ -29,7 +32,10 @@ pub fn unstyled(character: Char) -> Char {
   if plain.size == 1 { Char(plain[0]) } else { character }
 }
 
-pub fn is_apostrophe(character: Char) -> Bool { character is '\'' | '’' | 'ʼ' }
+// People type any of these for one.
+pub fn is_apostrophe(character: Char) -> Bool {
+  character is '\'' | '’' | '‘' | '‛' | 'ʼ' | '´' | '`' | '′'
+}
 
 // Returns whether a character is invisible, or is only drawn on the one before it.
 pub fn takes_no_room(character: Char) -> Bool {

@@ -44,7 +44,7 @@ test "every character that isn't a letter, a number, a mark or invisible ends a 
   for character in characters_with("P S Z Co Cn") {
     is_styled_letter = unicode.nfkd("{character}").size == 1
     is_hidden = unicode.is_default_ignorable(character) or character is '🏻'..='🏿'
-    if is_styled_letter or is_hidden or spelling.is_apostrophe(character) { continue }
+    if is_styled_letter or is_hidden or "’‘‛´′".chars.has(character) { continue }
 
     words = split("a{character}b").words
     expect words[0].spelling == "a" and words[words.size - 1].spelling == "b"
