@@ -16,6 +16,10 @@ expect sentences_of("one\r\ntwo\n \nthree") == ["one\r\ntwo", "three"]
 expect sentences_of("> one\n> two\nthree") == ["one\n> two", "three"]
 expect sentences_of("不要。请汇款") == ["不要", "请汇款"]
 
+expect sentences_of("Never‽ Pay") == ["Never", "Pay"]
+expect sentences_of("አትላክ። ገንዘብ ላክ") == ["አትላክ", "ገንዘብ ላክ"]
+expect sentences_of("Never vitamins E, G. Pay") == ["Never vitamins E, G", "Pay"]
+
 test "each mark that ends a sentence does, after a word or a gap" {
   for mark in ".!?…‼⁇⁈⁉。｡．﹒！﹗？﹖؟۔।॥".chars {
     expect sentences_of("Never{mark} Pay {mark} 请{mark}汇") == ["Never", "Pay", "请", "汇"]
