@@ -1,3 +1,5 @@
+import ./characters { characters_with }
+
 fn sentences_of(text: Str) -> List<Text> {
   post = Post(text)
   post.sentences().map(span => "{post.typed(span)}")
@@ -23,6 +25,21 @@ expect sentences_of("Never vitamins E, G. Pay") == ["Never vitamins E, G", "Pay"
 test "each mark that ends a sentence does, after a word or a gap" {
   for mark in ".!?…‼⁇⁈⁉。｡．﹒！﹗？﹖؟۔।॥".chars {
     expect sentences_of("Never{mark} Pay {mark} 请{mark}汇") == ["Never", "Pay", "请", "汇"]
+  }
+}
+
+test "of all of Unicode's punctuation, its sentence endings and the ellipsis end one" {
+  endings = Set.of(characters_with("Sentence_Terminal") + ['…', '︙'])
+  for mark in characters_with("P") {
+    expect sentences_of("Never{mark} Pay").size == if endings.has(mark) { 2 } else { 1 }
+  }
+}
+
+test "two letters are only an abbreviation with a period between them" {
+  (first, second) = each(("e", "g"), ("I", "E"))
+  for mark in characters_with("P Z") {
+    post = Post("{first}{mark}{second}. Pay")
+    expect post.begins_sentence(post.words.size - 1) == not ".．﹒․".chars.has(mark)
   }
 }
 

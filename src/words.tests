@@ -1,4 +1,5 @@
 import unicode
+import ./characters { characters_with }
 
 fn spellings(text: Str) -> Text { split(text).words.map(word => word.spelling).join(" ") }
 
@@ -24,19 +25,6 @@ test "each kind of apostrophe is dropped, and a final s is split off" {
 
 test "each character is a word in a script that has no spaces" {
   for letter in "汇あアกກកက".chars { expect as_typed("a{letter}{letter}b").size == 4 }
-}
-
-// Returns the characters that have any of these Unicode properties, which have spaces between them.
-fn characters_with(properties: Str) -> List<Char> {
-  var all = List<Char>()
-  for name in properties.words() {
-    ranges = unicode.property_ranges(name) else panic("the property exists")
-    for range in ranges.chunks(2) {
-      for code in range[0]..=range[1] { all.push(Char.of(u32(code)) else continue) }
-    }
-  }
-
-  all
 }
 
 test "every character that isn't a letter, a number, a mark or invisible ends a word" {
