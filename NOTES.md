@@ -40,8 +40,8 @@ Spelling
 - A word that's spelled with gaps, as in "g i f t", isn't put back together.
 
 Sentences
-- A sentence ends at `.`, `!`, `?` or `…`, at their Chinese, Arabic, Hindi and doubled forms, at a
-  blank line, and where lines that begin with `>` start or stop. One line break doesn't end one.
+- A sentence ends at `.`, `!`, `?` or `…`, at any other mark that Unicode says ends one, at a blank
+  line, and where lines that begin with `>` start or stop. One line break doesn't end one.
 - A period doesn't end one just before a letter or a digit, or after Mr, Mrs, Ms, Dr, Prof, vs, e.g
   or i.e.
 - A phrase doesn't match across a sentence break, unless it has one at the same place.

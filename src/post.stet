@@ -1,5 +1,6 @@
 // A post, read into words, sentences and quotations.
 import ./glyphs { Offset, is_range }
+import ./property { Property }
 import ./quotations
 import ./span { Span }
 import ./spelling
@@ -107,25 +108,25 @@ fn paragraphs(pieces: [Piece]) -> List<Paragraph> {
   found
 }
 
+const sentence_endings = Property("Sentence_Terminal")
+
 fn ends_sentence(pieces: [Piece], at: Size, all_words: [Word]) -> Bool {
+  if pieces[at].kind is not :punctuation { return false }
   match pieces[at].base {
-    '!' | '?' | '…' | '‼' | '⁇' | '⁈' | '⁉' => true
-    '。' | '｡' => true                         // Chinese
-    '\u{61f}' | '\u{6d4}' | '।' | '॥' => true  // Arabic and Hindi
-    '.' => is_final_period(pieces, at, all_words)
+    '.' => pieces.get(at + 1)?.kind != :letter  // As in "3.50" or "example.com".
+      and not ends_with_abbreviation(pieces[..at], all_words)
+    '…' | '︙' => true
+    mark => sentence_endings.has(mark)
+  }
+}
+
+fn ends_with_abbreviation(before: [Piece], all_words: [Word]) -> Bool {
+  match before.last_items(3).map(piece => spelling_of(piece, all_words))[..] {
+    [.., "mr" | "mrs" | "ms" | "dr" | "prof" | "vs"] | ["e", ".", "g"] | ["i", ".", "e"] => true
     else => false
   }
 }
 
-fn is_final_period(pieces: [Piece], at: Size, all_words: [Word]) -> Bool {
-  if pieces.get(at + 1)?.kind == :letter { return false }  // As in "3.50" or "example.com".
-  pieces.get(at - 1)?.kind != :letter
-    or not ends_with_abbreviation(all_words[..pieces[at].words_before])
-}
-
-fn ends_with_abbreviation(before: [Word]) -> Bool {
-  match before.last_items(2).map(word => word.spelling[..])[..] {
-    [.., "mr" | "mrs" | "ms" | "dr" | "prof" | "vs"] | ["e", "g"] | ["i", "e"] => true
-    else => false
-  }
+fn spelling_of(piece: Piece, all_words: [Word]) -> Text {
+  if piece.kind is :letter { all_words[piece.words_before].spelling } else { "{piece.base}" }
 }
