@@ -181,6 +181,14 @@ test "one bad line refuses the batch, whichever command reads it" with scenarios
   })
 }
 
+test "a byte-order mark makes no difference to a batch" with scenarios {
+  batch = each("", "\r\n", posts, "\r\n" + posts)
+  with_tool(() => {
+    expect run_command("review rules -", input: "\u{feff}" + batch)
+      == run_command("review rules -", input: batch)
+  })
+}
+
 test "a bad file is refused with its line, and nothing is reviewed" with scenarios {
   with_tool(() => {
     write_file("bad", "\u{feff}let a = \"é\"\nlet b = \"é\" or c")
