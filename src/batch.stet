@@ -9,7 +9,7 @@ pub data BadLine { line: Int, message: Text }
 // A batch with one bad line is refused whole, so that no post goes unreviewed by accident.
 pub fn parse(source: [u8]) -> List<Entry> {
   var entries = List<Entry>(), lines_by_id = Map<Text, Int>(), line = 0
-  for row in source.split('\n') {
+  for row in (source.strip_prefix("\u{feff}") else source).split('\n') {
     line += 1
     if row.trim().is_empty() { continue }
 
