@@ -1,3 +1,4 @@
+import tasks
 import ./post { Post }
 import ./tokens { Mistake }
 
@@ -42,6 +43,16 @@ test "a placement with no distance has no limit, and a large distance is exact" 
   expect found(`"b" unless after "a" in the same sentence`, text) == ["~b"]
   expect found(`"a" near "b" within 1000 words`, text) == ["a"]
   expect found(`"a" near "b" within 999 words`, text).is_empty()
+}
+
+fn count_within(max_bytes: Int, expression: Str, text: Str) -> Int {
+  tasks.isolated(limits: tasks.Limits { memory: max_bytes }, () => found(expression, text).size)
+}
+
+test "a short post with many routes to each passage takes little memory" {
+  pair = `("a" then "a" within 20 words)`
+  four = "({pair} then {pair} within 20 words)"
+  expect count_within(32 << 20, "{four} then {four} within 20 words", "a ".repeat(120)) == 6441
 }
 
 test "an exception can have an exception" {
