@@ -55,6 +55,22 @@ test "a short post with many routes to each passage takes little memory" {
   expect count_within(32 << 20, "{four} then {four} within 20 words", "a ".repeat(120)) == 6441
 }
 
+// Joins this many "a"s, half of them on each side.
+fn nested(operator: Str, count: Int) -> Text {
+  if count == 1 { return `"a"` }
+  "({nested(operator, count / 2)} {operator} {nested(operator, count - count / 2)} within 20 words)"
+}
+
+test "however joins are nested, memory goes by the passages and not by the routes to them" {
+  (operator, left, right) = (each("then", "with"), each(1, 2, 4), each(1, 2, 4))
+  expression = "{nested(operator, left)} then {nested(operator, right)} within 20 words"
+
+  // There's a passage of each size from the tightest to the loosest, wherever it fits.
+  var passages = 0
+  for size in left + right..=min(21 * (left + right) - 20, 100) { passages += 101 - size }
+  expect count_within(4096 * passages, expression, "a ".repeat(100)) == passages
+}
+
 test "an exception can have an exception" {
   rule = `"pay" unless after ("never" unless before "mind" within 0 words) within 2 words`
   expect found(rule, "never pay, but never mind: PAY") == ["~pay", "PAY"]
