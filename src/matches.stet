@@ -1,7 +1,7 @@
 // The value of an expression in a policy: the passages that it found in one post. An exception
 // marks a passage as canceled and doesn't remove it, so that a reviewer can still see it.
 import ./post { Breaks }
-import ./relation { Finder, Reach, Relation, leads_to, relates }
+import ./relation { Finder, Reach, Relation, is_in_reach, leads_to, relates }
 import ./span { Span }
 
 // `exception` identifies an "unless" in the policy. It canceled `target` because of the passage
@@ -283,25 +283,71 @@ pub spec fn is_joined(
 pub fn Matches.then(self, later: Matches, reach: Reach, breaks: Breaks) -> Matches {
   claim is_joined(result.all, @all, later.all, reach, breaks)
 
-  Matches(@all.flat_map(first => later.joins_from(first, reach, breaks)))
-}
-
-fn Matches.joins_from(self, first: Match, reach: Reach, breaks: Breaks) -> List<Match> {
-  claim every joined in result {
-    any second in @all { is_join(joined, first, second, reach, breaks) }
+  var joined = List<Match>(), at = 0
+  while at < @all.size {
+    start = @all[at].span.start
+    end = @all.partition_point(each => each.span.start <= start)
+    joined.extend(Matches { all: copy @all[at..end] }.then_from(start, later, reach, breaks).all)
+    at = end
   }
 
-  claim every second in @all {
-    if leads_to(first.span, second.span, reach, breaks) {
-      any joined in result { is_join(joined, first, second, reach, breaks) }
+  Matches(joined)
+}
+
+// All of these matches have the same start, so each of `later` only needs one of them to follow.
+// Listing every pair would cost far more than the answer does, where joins are nested.
+fn Matches.then_from(self, start: Size, later: Matches, reach: Reach, breaks: Breaks) -> Matches {
+  proved require @all.size > 0, every each in @all { each.span.start == start }
+  claim is_joined(result.all, @all, later.all, reach, breaks)
+
+  seconds = later.starting_between(@all[0].span.end, @all[@all.size - 1].span.end, reach, breaks)
+  firsts = @partners_of(seconds, Relation { placement: :after, reach }, breaks)
+  prove every first in @all {
+    every second in later.all {
+      if leads_to(first.span, second.span, reach, breaks) { seconds.has(second) }
     }
   }
 
-  following = @all[@all.partition_point(each => each.span.start < first.span.end)..]
-  in_reach =
-    following.partition_point(each => reach.bridges(breaks, first.span.end, each.span.start))
-  following[..in_reach].map(second => Match {
-    span: Span { start: first.span.start, end: second.span.end },
-    cause: first.cause else second.cause,
-  })
+  var joined = List<Match>()
+  for at, second in seconds {
+    invariant every one in joined {
+      any first in @all {
+        any i in 0..at { is_join(one, first, seconds[i], reach, breaks) }
+      }
+    }
+
+    invariant every i in 0..at {
+      if firsts[i] is some(first) {
+        any one in joined { is_join(one, first, seconds[i], reach, breaks) }
+      }
+    }
+
+    if firsts[at] is some(first) {
+      joined.push(Match {
+        span: Span { start, end: second.span.end },
+        cause: first.cause else second.cause,
+      })
+    }
+  }
+
+  Matches(joined)
+}
+
+// Returns the matches that start from `earliest` on, as far as the reach goes from `latest`.
+fn Matches.starting_between(
+  self,
+  earliest: Size,
+  latest: Size,
+  reach: Reach,
+  breaks: Breaks,
+) -> [Match] {
+  claim every each in result { @all.has(each) }
+  claim every each in @all {
+    if earliest <= each.span.start and is_in_reach(reach, breaks, latest, each.span.start) {
+      result.has(each)
+    }
+  }
+
+  following = @all[@all.partition_point(each => each.span.start < earliest)..]
+  following[..following.partition_point(each => reach.bridges(breaks, latest, each.span.start))]
 }
