@@ -76,8 +76,8 @@ spec fn is_called_for(post: Post, groups: [Group], ink: Ink, at: Int) -> Bool {
 }
 
 fn inked_cells(post: Post, groups: [Group]) -> List<Cell> {
-  // The cells show the post's characters in order, and skip none on the way.
-  claim are_in_a_row(post.text, result)
+  // The cells show all of the post's characters, in order.
+  claim are_in_a_row(post.text, result) and end_of(result) == post.text.size
   claim every cell in result {
     cell.text == report.printable(post.text[cell.start..cell.end])
   }
@@ -103,6 +103,10 @@ spec fn are_in_a_row(text: [u8], all: [Cell]) -> Bool {
       and 0 <= cell.start < cell.end <= text.size
       and is_utf8(text[cell.start..cell.end])
   }
+}
+
+spec fn end_of(all: [Cell]) -> Int {
+  if all.size == 0 { 0 } else { all[all.size - 1].end }
 }
 
 spec fn is_at_least(drawn: Ink?, ink: Ink) -> Bool { drawn is some(top) and Int(top) <= Int(ink) }
@@ -172,18 +176,17 @@ spec fn are_ends(ends: [Int], begun: [Stroke]) -> Bool {
 fn cells(text: Str, by_start: [Stroke]) -> List<Cell> {
   proved require is_by_start(by_start)
   claim every cell in result { has_top_ink(cell, by_start) }
-  claim are_in_a_row(text, result)
+  claim are_in_a_row(text, result) and end_of(result) == text.size
   claim every cell in result { cell.text == report.printable(text[cell.start..cell.end]) }
 
   var all = List<Cell>(), at = 0, next = 0
   var ends = List.filled(Ink.all.size, 0)  // How far each ink runs, by the strokes begun so far.
-  for grapheme in unicode.graphemes(text) {
+  while at < text.size {
     invariant 0 <= at and 0 <= next <= by_start.size and are_ends(ends, by_start[..next])
     invariant every each in by_start[..next] { each.start <= at }
-    invariant at <= text.size and _rest.rest.bytes == text.bytes[at..]
-    invariant are_in_a_row(text, all)
-      and at == if all.size == 0 { 0 } else { all[all.size - 1].end }
+    invariant at <= text.size and are_in_a_row(text, all) and at == end_of(all)
 
+    grapheme = unicode.first_graphemes(text[at..], 1)
     prove grapheme.bytes == text.bytes[at..at + grapheme.size]
 
     while by_start.get(next) is some(begun) and begun.start <= at {
