@@ -82,6 +82,11 @@ fn inked_cells(post: Post, groups: [Group]) -> List<Cell> {
     cell.text == report.printable(post.text[cell.start..cell.end])
   }
 
+  // A cell is one character, so an ink that's chosen at its start can't spill onto another.
+  claim every cell in result {
+    cell.end - cell.start == unicode.first_graphemes(post.text[cell.start..], 1).size
+  }
+
   // A character is only underlined for a passage that it's in.
   claim every cell in result {
     if cell.ink is some(ink) { is_called_for(post, groups, ink, cell.start) }
@@ -178,6 +183,9 @@ fn cells(text: Str, by_start: [Stroke]) -> List<Cell> {
   claim every cell in result { has_top_ink(cell, by_start) }
   claim are_in_a_row(text, result) and end_of(result) == text.size
   claim every cell in result { cell.text == report.printable(text[cell.start..cell.end]) }
+  claim every cell in result {
+    cell.end - cell.start == unicode.first_graphemes(text[cell.start..], 1).size
+  }
 
   var all = List<Cell>(), at = 0, next = 0
   var ends = List.filled(Ink.all.size, 0)  // How far each ink runs, by the strokes begun so far.
