@@ -45,6 +45,19 @@ expect_line '  scam: 0 counted' review rules posts
 { printf s; repeat 1000000 e; printf 'nd bitcoin'; } | save_post
 expect_line '  scam: 1 counted' review rules posts
 
+{ printf 'send bitcoin'; repeat 500000 '$@'; printf ' '; repeat 500000 '»«'; } | save_post
+expect_line '  scam: 1 counted' review rules posts
+
+cat > nested <<'END'
+let two = "a" then "a" within 20 words
+let four = two then two within 20 words
+let eight = four then four within 20 words
+queue long when eight
+otherwise allow
+END
+repeat 1000 'a ' | save_post
+expect_line '  eight: 125 counted' review nested posts
+
 awk 'BEGIN {
   printf "let listed = \"bitcoin\""
   for (i = 0; i < 100000; i++) printf " or \"word%d\"", i
