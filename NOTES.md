@@ -7,7 +7,17 @@
 - **Which queue wins when several rules are met?** The spec doesn't say. The first in the file does.
 - **How far should spelling be normalized?** The spec doesn't say. Styles and accents are those that
   Unicode itself decomposes, and look-alikes are the list in src/spelling.stet. So small capitals
-  (ɢɪꜰᴛ), white-on-black letters (🅶🅸🅵🆃), ø and the Greek ϲ aren't read as plain letters.
+  (ɢɪꜰᴛ), white-on-black letters (🅶🅸🅵🆃), ⒢⒤⒡⒯, ø and the Greek ϲ aren't read as plain letters,
+  and each gets a post past a rule. Adding them would take a table of our own.
+- **Is a `$` at a word's edge, or before a digit, a letter?** It's read as money, so that a rule
+  finds "bitcoin$" and "US$5". So "$end", "cla$$" and "ca$1no" get past a rule, and so does
+  "@ccount". Catching both would mean giving a post more than one reading.
+- **Should a doubtful quotation or sentence cancel a match?** Any line that begins with `>` is
+  quoted, even ">_< send bitcoin", and "Never.Send bitcoin" is one sentence, as a web address is.
+  Both are allowed by the example policy. The other way, a straight mark with a letter right after
+  it closes nothing, so the Korean "…"라고 isn't a quotation.
+- **Should there be a limit on a post's size, or on a distance?** There's none, and every match is
+  listed, so a long post under a very large distance can print hundreds of megabytes.
 
 ## Rules that must always hold
 1. An exception cancels the passages that it covers, and leaves every other match in the post alive.
