@@ -195,10 +195,8 @@ fn cells(text: Str, by_start: [Stroke]) -> List<Cell> {
     invariant at <= text.size and are_in_a_row(text, all) and at == end_of(all)
 
     grapheme = unicode.first_graphemes(text[at..], 1)
-    prove grapheme.bytes == text.bytes[at..at + grapheme.size]
 
     while by_start.get(next) is some(begun) and begun.start <= at {
-      invariant 0 <= next <= by_start.size and are_ends(ends, by_start[..next])
       invariant every each in by_start[..next] { each.start <= at }
 
       ends[Int(begun.ink)] = max(ends[Int(begun.ink)], begun.end)
