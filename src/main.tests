@@ -213,6 +213,89 @@ test "a reader that goes away ends the tool with 141" with scenarios {
   })
 }
 
+const payment_rules = """
+  let payment = "gift card" or "bitcoin" or "cash"
+  let request = "send" or "buy"
+    unless inside quotation
+    unless after "never" within 4 words in the same sentence
+  let scam = request then payment within 4 words in the same sentence
+  queue fraud when scam
+  otherwise allow
+  """
+
+fn expect_review(source: Str, input: Str, expected: Str) {
+  with_tool(() => {
+    write_file("rules", source)
+    expect run_command("review rules -", input: input) == CommandResult { stdout: expected }
+  })
+}
+
+test "arrows and faces don't quote a line" with scenarios {
+  input = """
+    \{"id": "a", "text": ">>> SEND BITCOIN NOW <<< "}
+    \{"id": "b", "text": ">_< send bitcoin"}
+    \{"id": "c", "text": "Please buy\\n>:( a gift card"}
+    """
+  expected = """
+    a: fraud (line 6: scam)
+      | >>> SEND BITCOIN NOW <<<
+            ^^^^^^^^^^^^
+      scam: 1 counted
+        evidence  "SEND BITCOIN" at 4..16
+
+    b: fraud (line 6: scam)
+      | >_< send bitcoin
+            ^^^^^^^^^^^^
+      scam: 1 counted
+        evidence  "send bitcoin" at 4..16
+
+    c: fraud (line 6: scam)
+      | Please buy
+               ^^^
+      | >:( a gift card
+        ^^^^^^^^^^^^^^^
+      scam: 1 counted
+        evidence  "buy >:( a gift card" at 7..26
+
+    ^^^ evidence   ... other match   ~~~ canceled   --- what canceled it
+    3 posts: 3 fraud
+
+    """
+  expect_review(payment_rules, input, expected)
+}
+
+test "a reply is quoted, and a line of arrows below it isn't" with scenarios {
+  input = """
+    \{"id": "a", "text": ">>send bitcoin <3"}
+    \{"id": "b", "text": "> > send bitcoin\\n>>> BUY A GIFT CARD <<<"}
+    """
+  expected = """
+    a: allow (no rule was met)
+      | >>send bitcoin <3
+          ~~~~~~~~~~~~---
+      scam: 0 counted
+        canceled  "send bitcoin" at 2..14
+                  by "send bitcoin <3" at 2..17, through "send" at 2..6
+                  line 3: unless inside quotation
+
+    b: fraud (line 6: scam)
+      | > > send bitcoin
+            ~~~~~~~~~~~~
+      | >>> BUY A GIFT CARD <<<
+            ^^^^^^^^^^^^^^^
+      scam: 1 counted
+        canceled  "send bitcoin" at 4..16
+                  by "send bitcoin" at 4..16, through "send" at 4..8
+                  line 3: unless inside quotation
+        evidence  "BUY A GIFT CARD" at 21..36
+
+    ^^^ evidence   ... other match   ~~~ canceled   --- what canceled it
+    2 posts: 1 allow, 1 fraud
+
+    """
+  expect_review(payment_rules, input, expected)
+}
+
 const example_rules: [u8] = embed "../examples/scams.rules"
 const example_revision: [u8] = embed "../examples/revised.rules"
 const example_posts: [u8] = embed "../examples/posts.jsonl"
