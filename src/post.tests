@@ -161,6 +161,71 @@ expect quotations_of("Wait 'till noon. Pay me for my parents' sake").is_empty()
 expect quotations_of("> pay 💰\n> me 💰\nnow") == ["pay 💰\n> me 💰"]
 expect quotations_of("> pay me!\n\n> again") == ["pay me", "again"]
 
+// The ways that a line can begin, and whether each marks a reply.
+table Opening  | text: Str       | is_reply: Bool {
+  bare         | ""              | false
+  single       | ">"             | true
+  double       | ">> "           | true
+  spaced       | " > > "         | true
+  wide         | "＞"            | true
+  price        | ">$"            | true
+  emoji        | ">💰"           | true
+  quoted_face  | "> >_< "        | true
+  quoted_list  | "> - "          | true
+  face         | ">_< "          | false
+  long_frown   | ">>>:( "        | false
+  hidden_frown | ">\u{200b}＞：" | false
+  arrow        | "-> "           | false
+}
+
+table Ending | text: Str         | is_arrow: Bool {
+  bare       | ""                | false
+  heart      | " <3"             | false
+  brackets   | " <>"             | false
+  arrow      | "<"               | true
+  arrows     | " <<< \u{200b}\t" | true
+  wide       | " ＜\r"           | true
+}
+
+// Each line has a word, so the sentences are the runs of lines that are all quoted or all not.
+fn expect_replies(lines: [(Opening, Ending)]) {
+  var text = "", sentences = List<Span>(), quoted = List<Span>()
+  for run in lines.chunks_by(((opening, ending)) => opening.is_reply and not ending.is_arrow) {
+    for (opening, ending) in run { text.add("{opening.text}pay{ending.text}\n") }
+    span = Span { start: sentences.last()?.end else 0, end: words.split(text).words.size }
+    sentences.push(span)
+    if run[0].0.is_reply and not run[0].1.is_arrow { quoted.push(span) }
+  }
+
+  for typed in [text[..], text.trim_suffix("\n")] {
+    post = Post(typed)
+    expect post.quotations == quoted and post.sentences() == sentences
+  }
+}
+
+test "only a reply is quoted and set apart, whichever line is next to it" {
+  line = (each(Opening.all), each(Ending.all))
+  expect_replies([line])
+  for opening in Opening.all {
+    for ending in Ending.all { expect_replies([line, (opening, ending)]) }
+  }
+}
+
+test "only the replies are quoted and set apart in any post" (lines: List<(Opening, Ending)>) {
+  expect_replies(lines)
+}
+
+test "any punctuation straight after the arrows makes an ordinary line" {
+  for mark in characters_with("P") + "<=^`|~".char_list() {
+    is_word = "%％﹪".chars.has(mark)
+    expect quotations_of(">>{mark} pay").size == if is_word { 1 } else { 0 }
+    expect quotations_of(">> {mark} pay").size == 1
+  }
+}
+
+expect quotations_of("> one\n>\n>>\n> two") == ["one\n>\n>>\n> two"]
+expect quotations_of(`>"pay me" now`) == ["pay me"]
+
 // The ways that people quote. NOTES.md only promises the known ones.
 table Habit   | opening: Str | closing: Str | is_known: Bool {
   straight    | `"`          | `"`          | true
