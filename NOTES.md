@@ -12,9 +12,8 @@
 - **Is a `$` at a word's edge, or before a digit, a letter?** It's read as money, so that a rule
   finds "bitcoin$" and "US$5". So "$end", "cla$$" and "ca$1no" get past a rule, and so does
   "@ccount". Catching both would mean giving a post more than one reading.
-- **Should a doubtful quotation or sentence cancel a match?** Any line that begins with `>` is
-  quoted, even ">_< send bitcoin", and "Never.Send bitcoin" is one sentence, as a web address is.
-  Both are allowed by the example policy. The other way, a straight mark with a letter right after
+- **Should a doubtful quotation or sentence cancel a match?** "Never.Send bitcoin" is one
+  sentence, as a web address is. The other way, a straight mark with a letter right after
   it closes nothing, so the Korean "…"라고 isn't a quotation.
 - **Should there be a limit on a post's size, or on a distance?** There's none, and every match is
   listed, so a long post under a very large distance can print hundreds of megabytes.
@@ -51,14 +50,17 @@ Spelling
 
 Sentences
 - A sentence ends at `.`, `!`, `?` or `…`, at any other mark that Unicode says ends one, at a blank
-  line, and where lines that begin with `>` start or stop. One line break doesn't end one.
+  line, and where quoted lines start or stop. One line break doesn't end one.
 - A period doesn't end one just before a letter or a digit, or after Mr, Mrs, Ms, Dr, Prof, vs, e.g
   or i.e.
 - A phrase doesn't match across a sentence break, unless it has one at the same place.
 
 Quotations
 - A quotation is the words between a pair of "", '', “”, ‘’, „“, «», 「」 or 『』 in one paragraph,
-  or a run of lines that begin with `>`.
+  or a run of quoted lines.
+- A line that begins with a run of `>` is quoted, unless punctuation comes straight after that run
+  (>_<), or its last visible character is `<`. Then it's an ordinary line, for sentences too. A space
+  ends the run, and a sign that's a word isn't punctuation, so "> >_<" and ">$5" are quoted.
 - A mark that's never closed quotes nothing. The mark in 5", '90s, 'em or a few words like it opens
   nothing, but one that ends a word, as in 5" or kids', does close a quotation that's open.
 - A mark that's joined only to the word before it opens nothing, unless it follows a colon or an

@@ -33,7 +33,7 @@ pub fn Post.new(text: Str) -> Post {
       if ends_sentence(pieces, at, reading.words) { breaks.push(piece.words_before) }
     }
 
-    quoted.append(quotations.find(pieces, reading.words))
+    quoted.append(quotations.find(pieces, paragraph.is_quoted, reading.words))
   }
 
   breaks.retain(position => 0 < position < reading.words.size)
@@ -87,14 +87,15 @@ pub fn Post.typed(self, span: Span) -> Str {
 // A range of pieces, which begins with a visible one.
 data Paragraph { start: Size, end: Size, is_quoted: Bool }
 
-// A paragraph ends at a blank line, and where lines that begin with ">" meet lines that don't.
+// A paragraph ends at a blank line, and where quoted lines meet ordinary ones.
 fn paragraphs(pieces: [Piece]) -> List<Paragraph> {
   var found = List<Paragraph>(), line_breaks = 0
   for at, piece in pieces {
     if piece.kind is :line_break { line_breaks += 1 }
     if piece.kind is :line_break | :space { continue }
 
-    is_quoted = piece.base == '>'
+    begins_line = found.is_empty() or line_breaks > 0
+    is_quoted = begins_line and is_quoted_line(pieces[at..])
     if edit found.last() is some(current)
         and (line_breaks == 0 or (line_breaks == 1 and current.is_quoted == is_quoted)) {
       current.end = at + 1
@@ -106,6 +107,16 @@ fn paragraphs(pieces: [Piece]) -> List<Paragraph> {
   }
 
   found
+}
+
+// A reply marks the lines that it quotes with ">", but the face in ">_< oh" and the arrows in
+// ">>> BUY <<<" quote nobody. `rest` runs from a line's first visible piece to the end of the post.
+fn is_quoted_line(rest: [Piece]) -> Bool {
+  if rest[0].base != '>' { return false }
+
+  line = rest[..(rest.find_where(piece => piece.kind is :line_break) else rest.size)]
+  line.first_where(piece => piece.base != '>')?.kind != :punctuation
+    and line.last_where(piece => piece.kind is not :space)?.base != '<'
 }
 
 const sentence_endings = Property("Sentence_Terminal")

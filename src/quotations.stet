@@ -23,8 +23,8 @@ data Open { pair: Pair, start: Size }
 // it touches only the one before.
 type Side = leading | trailing | neither
 
-// Returns the quotations of one paragraph, which may nest.
-pub fn find(paragraph: [Piece], all_words: [Word]) -> List<Span> {
+// Returns the quotations of one paragraph, which may nest. `is_quoted` says that its lines are.
+pub fn find(paragraph: [Piece], is_quoted: Bool, all_words: [Word]) -> List<Span> {
   var found = List<Span>(), open = List<Open>(), side = Side.neither
   for at, piece in paragraph {
     if piece.kind is not :punctuation { continue }
@@ -41,7 +41,7 @@ pub fn find(paragraph: [Piece], all_words: [Word]) -> List<Span> {
     }
   }
 
-  if paragraph is [first, .., last] and first.base == '>' {
+  if is_quoted and paragraph is [first, .., last] {
     end = last.words_before + if last.kind is :letter | :sign { 1 } else { 0 }
     add_unless_empty(edit found, first.words_before, end)
   }
