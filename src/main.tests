@@ -296,6 +296,39 @@ test "a reply is quoted, and a line of arrows below it isn't" with scenarios {
   expect_review(payment_rules, input, expected)
 }
 
+test "a row of dollar signs doesn't hide the words beside it" with scenarios {
+  input = """
+    \{"id": "a", "text": "SEND$$$BITCOIN$$$NOW"}
+    \{"id": "b", "text": "send c@$h"}
+    \{"id": "c", "text": "send$$$$$bitcoin"}
+    \{"id": "d", "text": "$end bitcoin"}
+    """
+  expected = """
+    a: fraud (line 6: scam)
+      | SEND$$$BITCOIN$$$NOW
+        ^^^^^^^^^^^^^^
+      scam: 1 counted
+        evidence  "SEND$$$BITCOIN" at 0..14
+
+    b: fraud (line 6: scam)
+      | send c@$h
+        ^^^^^^^^^
+      scam: 1 counted
+        evidence  "send c@$h" at 0..9
+
+    c: allow (no rule was met)
+      | send$$$$$bitcoin
+
+    d: allow (no rule was met)
+      | $end bitcoin
+
+    ^^^ evidence   ... other match   ~~~ canceled   --- what canceled it
+    4 posts: 2 fraud, 2 allow
+
+    """
+  expect_review(payment_rules, input, expected)
+}
+
 const example_rules: [u8] = embed "../examples/scams.rules"
 const example_revision: [u8] = embed "../examples/revised.rules"
 const example_posts: [u8] = embed "../examples/posts.jsonl"
