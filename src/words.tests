@@ -18,6 +18,21 @@ expect spellings("PayPal™ ⓖⓘⓕⓣ\u{3164}card") == "paypal tm gift card"
 
 expect spellings("1+1") == "1 + 1"
 
+test "signs between letters make one word, unless three dollars are in a row" {
+  dollar = each("$", "＄", "﹩", "$\u{200b}")
+  var rows: List<Text> = [""]
+  for _ in 0..8 {
+    rows = rows.flat_map(row => ["$", "@"].map(sign => row + sign))
+    for row in rows {
+      apart = "send {"$ ".repeat(row.count("$"))}now"
+      expected = if row.contains("$$$") { apart } else { "send{row}now" }
+      expect spellings("send{row.replace("$", dollar)}now") == expected
+    }
+  }
+}
+
+expect spellings("a$$e$$ment$$$p@$$word") == "a$$e$$ment $ $ $ p@$$word"
+
 test "each kind of apostrophe is dropped, and a final s is split off" {
   mark = each("'", "’", "ʼ")
   expect spellings("don{mark}t PAYPAL{mark}S {mark}o{mark}sa{mark}") == "dont paypal s osa"
