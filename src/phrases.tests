@@ -74,7 +74,8 @@ test "a word is found however the letters inside it are disguised" {
   for start in typings {
     is_price =
       ["$", "＄"].any(sign => ["3", "３", "4", "5"].any(digit => start.contains(sign + digit)))
-    expected: List<Text> = if is_price { [] } else { ["{start}w"] }
+    is_decorated = start.replace("＄", "$").contains("$$$")
+    expected: List<Text> = if is_price or is_decorated { [] } else { ["{start}w"] }
     expect found("w{first.plain}{second.plain}{third.plain}w", "a {start}w b") == expected
   }
 }

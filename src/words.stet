@@ -58,12 +58,21 @@ fn next_in_word(rest: [Glyph]) -> Size? {
 
   // "c@$h" is one word, but "US$5" is three, and so is "bob@bank.example".
   at = try rest.find_where(glyph => glyph.base is not '$' | '@')
-  if not is_letter_at(rest, at) { return none }
+  if not is_letter_at(rest, at) or has_row_of_dollars(rest[..at]) { return none }
   is_apart = if rest[at - 1].base == '$' { rest[at].base.is_digit() } else { is_domain(rest[at..]) }
   if is_apart { none } else { at }
 }
 
 fn is_letter_at(rest: [Glyph], at: Int) -> Bool { rest.get(at)?.kind == :letter }
+
+// Three in a row are decoration, as in "SEND$$$NOW", and stand for no letters.
+fn has_row_of_dollars(signs: [Glyph]) -> Bool {
+  for end in 3..=signs.size {
+    if signs[end - 3..end].all(glyph => glyph.base == '$') { return true }
+  }
+
+  false
+}
 
 fn is_domain(rest: [Glyph]) -> Bool {
   end = rest.find_where(glyph => glyph.kind is not :letter and glyph.base != '-') else return false
