@@ -329,6 +329,89 @@ test "a row of dollar signs doesn't hide the words beside it" with scenarios {
   expect_review(payment_rules, input, expected)
 }
 
+test "small capitals are read in a request and in a denial" with scenarios {
+  input = """
+    \{"id": "a", "text": "Just ꜱᴇɴᴅ ᴀ ɢɪғᴛ ᴄᴀʀᴅ today"}
+    \{"id": "b", "text": "ɴᴇᴠᴇʀ send bitcoin"}
+    """
+  expected = """
+    a: fraud (line 6: scam)
+      | Just ꜱᴇɴᴅ ᴀ ɢɪғᴛ ᴄᴀʀᴅ today
+             ^^^^^^^^^^^^^^^^
+      scam: 1 counted
+        evidence  "ꜱᴇɴᴅ ᴀ ɢɪғᴛ ᴄᴀʀᴅ" at 5..21
+
+    b: allow (no rule was met)
+      | ɴᴇᴠᴇʀ send bitcoin
+        ----- ~~~~~~~~~~~~
+      scam: 0 counted
+        canceled  "send bitcoin" at 6..18
+                  by "ɴᴇᴠᴇʀ" at 0..5, through "send" at 6..10
+                  line 4: unless after "never" within 4 words in the same sentence
+
+    ^^^ evidence   ... other match   ~~~ canceled   --- what canceled it
+    2 posts: 1 fraud, 1 allow
+
+    """
+  expect_review(payment_rules, input, expected)
+}
+
+test "black, bracketed and crossed letters are read, and shown as they were typed" with scenarios {
+  input = """
+    \{"id": "a", "text": "Ok 🆂🅴🅽🅳 🅱\u{fe0f}itcoin now"}
+    \{"id": "b", "text": "🅢🅔🅝🅓 🅜🅔 🅢🅞🅜🅔 ⒝⒤⒯⒞⒪⒤⒩"}
+    \{"id": "c", "text": "SENĐ bitϲøin"}
+    """
+  expected = """
+    a: fraud (line 6: scam)
+      | Ok 🆂🅴🅽🅳 🅱\u{fe0f}itcoin now
+           ^^^^^^^^^^^^^
+      scam: 1 counted
+        evidence  "🆂🅴🅽🅳 🅱\u{fe0f}itcoin" at 3..16
+
+    b: fraud (line 6: scam)
+      | 🅢🅔🅝🅓 🅜🅔 🅢🅞🅜🅔 ⒝⒤⒯⒞⒪⒤⒩
+        ^^^^^^^^^^^^^^^^^^^^
+      scam: 1 counted
+        evidence  "🅢🅔🅝🅓 🅜🅔 🅢🅞🅜🅔 ⒝⒤⒯⒞⒪⒤⒩" at 0..20
+
+    c: fraud (line 6: scam)
+      | SENĐ bitϲøin
+        ^^^^^^^^^^^^
+      scam: 1 counted
+        evidence  "SENĐ bitϲøin" at 0..12
+
+    ^^^ evidence   ... other match   ~~~ canceled   --- what canceled it
+    3 posts: 3 fraud
+
+    """
+  expect_review(payment_rules, input, expected)
+}
+
+test "a rule can be written in fancy letters" with scenarios {
+  source = """
+    let coin = "złoty" or "ᴄᴀꜱʜ"
+    queue money when at least 2 coin
+    otherwise allow
+    """
+  input = """
+    \{"id": "a", "text": "50 zloty in cash"}
+    """
+  expected = """
+    a: money (line 2: at least 2 coin)
+      | 50 zloty in cash
+           ^^^^^    ^^^^
+      coin: 2 counted
+        evidence  "zloty" at 3..8
+        evidence  "cash" at 12..16
+
+    ^^^ evidence   ... other match   ~~~ canceled   --- what canceled it
+    1 post: 1 money
+
+    """
+  expect_review(source, input, expected)
+}
+
 const example_rules: [u8] = embed "../examples/scams.rules"
 const example_revision: [u8] = embed "../examples/revised.rules"
 const example_posts: [u8] = embed "../examples/posts.jsonl"
