@@ -348,3 +348,79 @@ test "a post has the same words, sentences and quotations in any style" {
     }
   }
 }
+
+// Each has a letter for every one from a to z, which is the plain one where it has no other.
+const fancy_alphabets: List<Text> = [
+  "ᴀʙᴄᴅᴇꜰɢʜɪᴊᴋʟᴍɴᴏᴘꞯʀꜱᴛᴜᴠᴡxʏᴢ",
+  "🅐🅑🅒🅓🅔🅕🅖🅗🅘🅙🅚🅛🅜🅝🅞🅟🅠🅡🅢🅣🅤🅥🅦🅧🅨🅩",
+  "🅰🅱🅲🅳🅴🅵🅶🅷🅸🅹🅺🅻🅼🅽🅾🅿🆀🆁🆂🆃🆄🆅🆆🆇🆈🆉",
+  "⒜⒝⒞⒟⒠⒡⒢⒣⒤⒥⒦⒧⒨⒩⒪⒫⒬⒭⒮⒯⒰⒱⒲⒳⒴⒵",
+  "🄐🄑🄒🄓🄔🄕🄖🄗🄘🄙🄚🄛🄜🄝🄞🄟🄠🄡🄢🄣🄤🄥🄦🄧🄨🄩",
+  "ab\u{3f2}đe\u{493}għijkłmnøpqrsŧuvwxyz",
+  "AB\u{3f9}ĐE\u{492}GĦIJKŁMNØPQRSŦUVWXYZ",
+]
+
+// All that a policy can tell of a post, with the offsets that a reviewer is given.
+data Outline { words: List<(Text, Int, Int)>, breaks: Breaks, quotations: List<Span> }
+
+fn outline(text: Str) -> Outline {
+  post = Post(text)
+  placed = post.words.map(word => (word.spelling, word.start.character, word.end.character))
+  Outline { words: placed, breaks: post.breaks, quotations: post.quotations }
+}
+
+test "each fancy letter is read as its plain one, next to any character" {
+  alphabet = each(fancy_alphabets)
+  settings = ["_*", "*_", "_*_", "a_*b", "a*_b", "*_ a* b", "a@_*b", "_\u{fe0f}*_\u{fe0e}"]
+  neighbors = " \n!\"$'()*-.5<>@a“σж汇💰🏽🇧\u{301}\u{345}\u{483}\u{93e}\u{200b}\u{200d}\u{20e3}"
+  for at, fancy in alphabet.char_list() {
+    plain = Char('a' + u8(at))
+    for neighbor in neighbors.chars {
+      for setting in settings {
+        text = setting.replace("*", "{neighbor}")
+        expect outline(text.replace("_", "{fancy}")) == outline(text.replace("_", "{plain}"))
+      }
+    }
+  }
+}
+
+table Fragment | text: Str {
+  pangram      | "the quick brown fox jumps over a lazy dog"
+  emoji_word   | "boap"  // In white on black, each of these letters is an emoji too.
+  title        | "dr"
+  example      | "e.g"
+  elision      | "'em"
+  possessive   | "'s"
+  space        | " "
+  stop         | "."
+  single       | "'"
+  double       | "\""
+  reply        | "\n>"
+  dollar       | "$"
+  at           | "@"
+  emoji        | "💰"
+  as_emoji     | "\u{fe0f}"
+  joiner       | "\u{200d}"
+}
+
+test "a post reads the same in any mix of fancy alphabets" (parts: List<(Fragment, u8)>) {
+  var plain = "", fancy = ""
+  for (fragment, choice) in parts {
+    alphabet = fancy_alphabets[Int(choice) % fancy_alphabets.size].char_list()
+    plain.add(fragment.text)
+    for typed in fragment.text.chars {
+      fancy.push_char(if typed is 'a'..='z' { alphabet[Int(typed) - Int('a')] } else { typed })
+    }
+  }
+
+  expect outline(fancy) == outline(plain)
+}
+
+test "a joiner doesn't tie a letter to an emoji, even if the letter is one too" {
+  emoji = each("💰", "👩🏽\u{200d}💻", "‼", "_")
+  (fancy, plain) = each(("🅰", "a"), ("🅱", "b"), ("🅾", "o"), ("🅿", "p"), ("Ⓜ", "m"), ("ℹ", "i"))
+  for joiner in ["\u{200d}", "\u{fe0f}\u{200d}"] {
+    text = "{emoji}{joiner}_x_{joiner}{emoji}"
+    expect outline(text.replace("_", fancy)) == outline(text.replace("_", plain))
+  }
+}

@@ -17,6 +17,7 @@ expect spellings("请汇款") == "请 汇 款"
 expect spellings("PayPal™ ⓖⓘⓕⓣ\u{3164}card") == "paypal tm gift card"
 
 expect spellings("1+1") == "1 + 1"
+expect spellings("a🇧🇹🇨🇦b") == "a 🇧🇹 🇨🇦 b" and spellings("σ ς Σ") == "σ σ σ"
 
 test "signs between letters make one word, unless three dollars are in a row" {
   dollar = each("$", "＄", "﹩", "$\u{200b}")
