@@ -5,10 +5,6 @@
   counts once. "Buy and send a gift card" is one request, though a rule can find it as two passages
   that share their ending. So a threshold counts the most passages that share no word.
 - **Which queue wins when several rules are met?** The spec doesn't say. The first in the file does.
-- **How far should spelling be normalized?** The spec doesn't say. Styles and accents are those that
-  Unicode itself decomposes, and look-alikes are the list in src/spelling.stet. So small capitals
-  (ɢɪꜰᴛ), white-on-black letters (🅶🅸🅵🆃), ⒢⒤⒡⒯, ø and the Greek ϲ aren't read as plain letters,
-  and each gets a post past a rule. Adding them would take a table of our own.
 - **Is a `$` at a word's edge, or before a digit, a letter?** It's read as money, so that a rule
   finds "bitcoin$" and "US$5". So "$end", "cla$$" and "ca$1no" get past a rule, and so does
   "@ccount". Catching both would mean giving a post more than one reading.
@@ -25,12 +21,16 @@
 4. A passage that's found by two routes counts once toward a threshold.
 5. A post goes to the first queue whose thresholds it meets.
 6. A comparison of two policies lists every post whose queue changed, and no other.
+7. A post in the fancy letters that are listed under Spelling gets the same queue and counts as the
+   same post in plain letters.
 
 ## Other rules
 Words
 - A word is a run of letters and digits. An emoji, a symbol beyond ASCII, a private or unassigned
   character, `$`, `%` and `+` are each a word, and so is each character of Chinese, Japanese, Thai,
   Lao, Khmer or Burmese. An emoji that's a styled letter or digit, such as Ⓜ️ or 1️⃣, is read as that.
+- A zero-width joiner doesn't tie a letter such as 🅱️ to an emoji. They have their own offsets, but
+  Unicode draws the two as one character, which is underlined as the first of them is.
 - A wide or small form of an ASCII character, such as ＠, ％, ＂ or ＞, is that character.
 - Other punctuation only separates words, in a phrase as in a post. There are no wildcards.
 - An apostrophe inside a word is dropped, so "don't" is "dont". A final "'s" is a word of its own.
@@ -44,6 +44,9 @@ Spelling
 - Case, accents, styled letters, skin tones and invisible characters are ignored. Cyrillic and Greek
   letters that look Latin are read as Latin, in rules too. Greek η, μ, ν and υ are read as their
   capitals look, as h, m, n and y.
+- These are their plain letters, in a post and in a rule's phrases, and join a word as those do: the
+  small capitals ᴀ to ᴢ, 🅐 to 🅩, 🅰 to 🆉 (as emoji too), ⒜ to ⒵, 🄐 to 🄩, and in either case ø, ł,
+  đ, ħ, ŧ, the Cyrillic ғ (f) and the Greek ϲ (c). Flags, σ and ς aren't Latin letters.
 - A combining mark is ignored unless it's on a letter of its own script, as a Hindi or Thai vowel, a
   Hebrew point or a Japanese voicing mark is.
 - In a post's word that has a Latin letter, 0, 1, 3, 4, 5, 7, `@` and `$` may stand for o, i or l,

@@ -41,10 +41,11 @@ pub fn split(text: Str) -> List<Glyph> {
   }
 
   var glyphs = List<Glyph>(), start = Offset { byte: 0, character: 0 }
-  for grapheme in unicode.graphemes(text) {
-    invariant is_place(text, start) and _rest.rest.bytes == text.bytes[start.byte..]
+  masked = mask_letter_emoji(text)
+  for outline in unicode.graphemes(masked) {
+    invariant is_place(text, start)
 
-    prove grapheme.bytes == text.bytes[start.byte..start.byte + grapheme.size]
+    grapheme = text[start.byte..start.byte + outline.size]
     proof char_counts_add_up(text, start.byte, start.byte + grapheme.size)
     end = Offset {
       byte: start.byte + grapheme.size,
@@ -62,6 +63,24 @@ pub fn split(text: Str) -> List<Glyph> {
   }
 
   glyphs
+}
+
+// A zero-width joiner makes two emoji one grapheme, but it mustn't tie 🅱 to an emoji, since it
+// wouldn't tie a b. So this replaces each letter that's an emoji with one of as many bytes that
+// isn't.
+fn mask_letter_emoji(text: Str) -> Text {
+  if not text.contains("\u{200d}") { return text }
+
+  var masked = ""
+  for character in text.chars {
+    masked.push_char(match character {
+      '🅰' | '🅱' | '🅾' | '🅿' => '𝐱'
+      'Ⓜ' | 'ℹ' => 'ｘ'
+      else => character
+    })
+  }
+
+  masked
 }
 
 fn first_visible(grapheme: Str) -> Char? {

@@ -6,16 +6,21 @@ import unicode
 pub fn normalize(word: Str) -> Text {
   if word.bytes.all(byte => byte.is_letter() or byte.is_digit()) { return word.lower_ascii() }
 
-  // Decomposing would turn "´" into a space, and folding would turn the Greek iota below into a
-  // letter.
-  decomposed = unicode.nfkd(word.replace("´", "'")).replace("\u{345}", "")
+  // Decomposing would turn "´" into a space, "⒜" into "(a)" and "ϲ" into a sigma.
+  var typed = ""
+  for character in word.chars {
+    typed.push_char(if character == '´' { '\'' } else { fancy_letter(character) else character })
+  }
+
+  // Folding would turn the Greek iota below into a letter.
+  decomposed = unicode.nfkd(typed).replace("\u{345}", "")
 
   // Decomposing can reveal a capital, and folding can make a letter that decomposes.
   folded = unicode.nfkd(unicode.fold_full(decomposed))
   var plain = "", letter = ' '
   for character in folded.chars {
     if not takes_no_room(character) and not is_apostrophe(character) {
-      letter = latin_look_alike(character)
+      letter = fancy_letter(character) else latin_look_alike(character)
       plain.push_char(letter)
     } else if is_own_mark(character, letter) {
       plain.push_char(character)
@@ -28,8 +33,54 @@ pub fn normalize(word: Str) -> Text {
 // Returns the ASCII character that this is a wide, bold or other form of, or else the same one.
 pub fn unstyled(character: Char) -> Char {
   if character.utf8_size() == 1 { return character }
+  if fancy_letter(character) is some(letter) { return letter }
+
   plain = unicode.nfkd("{character}")
   if plain.size == 1 { Char(plain[0]) } else { character }
+}
+
+// Each of these begins an alphabet that runs from a to z.
+const enclosed_alphabets: List<Char> = ['⒜', '🄐', '🅐', '🅰']
+
+// Fancy-text generators use some letters that Unicode doesn't decompose into the plain ones.
+fn fancy_letter(character: Char) -> Char? {
+  for first in enclosed_alphabets {
+    position = Int(character) - Int(first)
+    if 0 <= position < 26 { return Char('a' + u8(position)) }
+  }
+
+  reshaped_letter(character)
+}
+
+// These are the small capitals, the letters with a stroke, and the Greek sigma that's shaped like a
+// c. Its capital is listed because it decomposes. Other capitals come here once they're folded.
+table reshaped_letter(character: Char) -> Char? {
+  'ᴀ'                           => 'a'
+  'ʙ'                           => 'b'
+  'ᴄ' or '\u{3f2}' or '\u{3f9}' => 'c'
+  'ᴅ' or 'đ'                    => 'd'
+  'ᴇ'                           => 'e'
+  'ꜰ' or '\u{493}'              => 'f'
+  'ɢ'                           => 'g'
+  'ʜ' or 'ħ'                    => 'h'
+  'ɪ'                           => 'i'
+  'ᴊ'                           => 'j'
+  'ᴋ'                           => 'k'
+  'ʟ' or 'ł'                    => 'l'
+  'ᴍ'                           => 'm'
+  'ɴ'                           => 'n'
+  'ᴏ' or 'ø'                    => 'o'
+  'ᴘ'                           => 'p'
+  'ꞯ'                           => 'q'
+  'ʀ'                           => 'r'
+  'ꜱ'                           => 's'
+  'ᴛ' or 'ŧ'                    => 't'
+  'ᴜ'                           => 'u'
+  'ᴠ'                           => 'v'
+  'ᴡ'                           => 'w'
+  'ʏ'                           => 'y'
+  'ᴢ'                           => 'z'
+  else                          => none
 }
 
 // People type any of these for one.

@@ -51,7 +51,11 @@ test "every character that isn't a letter, a number, a mark or invisible ends a 
     if is_styled_letter or is_hidden or "’‘‛´′".chars.has(character) { continue }
 
     words = split("a{character}b").words
-    expect words[0].spelling == "a" and words[words.size - 1].spelling == "b"
+    if character is '⒜'..='⒵' | '🄐'..='🄩' | '🅐'..='🅩' | '🅰'..='🆉' {
+      expect words.size == 1
+    } else {
+      expect words[0].spelling == "a" and words[words.size - 1].spelling == "b"
+    }
   }
 }
 
