@@ -412,6 +412,36 @@ test "a rule can be written in fancy letters" with scenarios {
   expect_review(source, input, expected)
 }
 
+test "half of an emoji is one code point in a post's text" with scenarios {
+  input = """
+    \{"id": "a", "text": "\\ude00 \\ud83d\\udcb0 send bitcoin \\ud83d"}
+    \{"id": "b", "text": "Type \\\\ud83d here"}
+    """
+  expected = """
+    a: fraud (line 6: scam)
+      | \u{fffd} 💰 send bitcoin \u{fffd}
+             ^^^^^^^^^^^^
+      scam: 1 counted
+        evidence  "send bitcoin" at 4..16
+
+    b: allow (no rule was met)
+      | Type \\ud83d here
+
+    ^^^ evidence   ... other match   ~~~ canceled   --- what canceled it
+    2 posts: 1 fraud, 1 allow
+
+    """
+  expect_review(payment_rules, input, expected)
+}
+
+test "half of an emoji in an id refuses the batch" with scenarios {
+  input = `{"id": "a", "text": "send bitcoin"}` + "\n" + `{"id": "b\ud83d", "text": "Hello"}`
+  with_tool(() => {
+    expect run_command("review rules -", input: input)
+      == refusal(1, `-:2: "*": has half of a surrogate pair`)
+  })
+}
+
 const example_rules: [u8] = embed "../examples/scams.rules"
 const example_revision: [u8] = embed "../examples/revised.rules"
 const example_posts: [u8] = embed "../examples/posts.jsonl"
