@@ -1,0 +1,66 @@
+// What an export may write in a string, and how each reads by itself.
+table Unit     | written: Str | alone: Str {
+  high         | `\ud83d`     | "\u{fffd}"
+  capital_high | `\uD83D`     | "\u{fffd}"
+  low          | `\udcb0`     | "\u{fffd}"
+  escape       | `\u00e9`     | "é"
+  backslash    | `\\`         | `\`
+  quote        | `\"`         | `"`
+  digits       | "ud83d"      | "ud83d"
+  emoji        | "💰"         | "💰"
+}
+
+fn expect_reading(units: [Unit]) {
+  var text = "", at = 0
+  while at < units.size {
+    is_pair = units[at..] is [:high | :capital_high, :low, ..]
+    text.add(if is_pair { "💰" } else { units[at].alone })
+    at += if is_pair { 2 } else { 1 }
+  }
+
+  line = `{"text": "` + units.map(unit => unit.written).join("") + `", "id": "\ud83d\udcb0"}`
+  expect parse(line) == [Entry { id: "💰", text }]
+}
+
+test "a text that's cut anywhere keeps its pairs, and has U+FFFD for each half" (
+  units: List<Unit>,
+) {
+  for cut in 0..=units.size {
+    expect_reading(units[..cut])
+    expect_reading(units[cut..])
+  }
+}
+
+test "every half is read in a text, refused in an id and ignored in another field" {
+  for code in 0xd800..=0xdfff {
+    half = "\\u{code.hex(4)}"
+    expect parse(`{"id": "a", "text": "x_y", "bio": "_"}`.replace("_", half))
+      == [Entry { id: "a", text: "x\u{fffd}y" }]
+    expect parse(`{"text": "_", "id": "a_"}`.replace("_", half)) fails BadLine { line: 1, .. }
+  }
+}
+
+fn refusal_of(line: Str) -> Text? {
+  _ = parse(line) catch bad { return bad.message }
+  none
+}
+
+test "a bad line gets the same refusal when its text has a half" {
+  line = each(
+    `{"text": "_"}`,
+    `{"text": "_", "id": ""}`,
+    `{"text": "_", "id": 7}`,
+    `{"text": ["_"], "id": "a"}`,
+    `{"text": null, "id": "a", "bio": "_"}`,
+    `{"id": "a", "bio": "_"}`,
+    `{"text": "_", "id": "a", "text": "b"}`,
+    `{"text": "_", "id": "a", "n": 1, "n": 2}`,
+    `{"text": "_", "id": "a", "n": NaN}`,
+    `{"text": "_", "id": "a",}`,
+    `{"text": "_", "id": "a"} // note`,
+    `{"text": "_\ude0", "id": "a"}`,
+    `{"id": "a", "text": "_`,
+  )
+  expected = refusal_of(line.replace("_", `\ufffd`))
+  expect expected is not none and refusal_of(line.replace("_", `\ud83d`)) == expected
+}
