@@ -17,7 +17,8 @@
 ## Rules that must always hold
 1. An exception cancels the passages that it covers, and leaves every other match in the post alive.
 2. A canceled match is shown with its cause, and never counts toward a queue.
-3. A highlight points to the exact characters that the author typed, however they were spelled.
+3. A highlight points to the exact characters that the author typed, however they were spelled, and
+   also after a cut-off emoji.
 4. A passage that's found by two routes counts once toward a threshold.
 5. A post goes to the first queue whose thresholds it meets.
 6. A comparison of two policies lists every post whose queue changed, and no other.
@@ -75,6 +76,8 @@ Quotations
 Input and output
 - A bad line or a repeated id refuses the whole batch, before anything is printed. An id is a string
   that isn't empty. Blank lines and other fields are ignored.
+- Half of a surrogate pair in a post's text, such as `\ud83d`, is read as U+FFFD, which is a word and
+  one code point. A line is bad if its id has a half, or if its bytes aren't UTF-8.
 - A review lists the matches of the passages that some `queue` line names. `explain` lists all.
 - If a match has several causes for being canceled, one is shown.
 - A listed passage of over 100 bytes is shortened in the middle. The post itself is always whole.

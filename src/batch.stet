@@ -13,10 +13,7 @@ pub fn parse(source: [u8]) -> List<Entry> {
     line += 1
     if row.trim().is_empty() { continue }
 
-    entry = json.decode_strict<Entry>(row, ignores_unknown_names: true) catch e {
-      fail BadLine { line, message: "{e}" }
-    }
-
+    entry = decode_entry(row) catch e { fail BadLine { line, message: "{e}" } }
     if lines_by_id.get(entry.id) is some(first) {
       fail BadLine { line, message: "line {first} has the same id" }
     }
@@ -26,4 +23,18 @@ pub fn parse(source: [u8]) -> List<Entry> {
   }
 
   entries
+}
+
+// An entry whose text is left as it was written.
+data RawEntry is Json { id: Id, text: json.RawJson }
+
+// An export that cuts an emoji in two leaves half of a surrogate pair. A text may have one, which
+// `json.decode` reads as U+FFFD, but the rest of its line is checked as strictly as any other.
+fn decode_entry(row: [u8]) -> Entry {
+  if not json.has_lone_surrogate(row) {
+    return json.decode_strict<Entry>(row, ignores_unknown_names: true)
+  }
+
+  _ = json.decode_strict<RawEntry>(row, ignores_unknown_names: true)
+  json.decode<Entry>(row)
 }

@@ -40,6 +40,12 @@ test "every half is read in a text, refused in an id and ignored in another fiel
   }
 }
 
+test "another field is ignored even if it's repeated" {
+  text = each(`\ufffd`, `\ud83d`)
+  expect parse(`{"text": "_", "id": "a", "n": 1, "n": 2}`.replace("_", text))
+    == [Entry { id: "a", text: "\u{fffd}" }]
+}
+
 fn refusal_of(line: Str) -> Text? {
   _ = parse(line) catch bad { return bad.message }
   none
@@ -54,7 +60,7 @@ test "a bad line gets the same refusal when its text has a half" {
     `{"text": null, "id": "a", "bio": "_"}`,
     `{"id": "a", "bio": "_"}`,
     `{"text": "_", "id": "a", "text": "b"}`,
-    `{"text": "_", "id": "a", "n": 1, "n": 2}`,
+    `{"text": "_", "id": "a", "id": "b"}`,
     `{"text": "_", "id": "a", "n": NaN}`,
     `{"text": "_", "id": "a",}`,
     `{"text": "_", "id": "a"} // note`,
