@@ -48,6 +48,18 @@ expect_line '  scam: 1 counted' review rules posts
 { printf 'send bitcoin'; repeat 500000 '$@'; printf ' '; repeat 500000 '»«'; } | save_post
 expect_line '  scam: 1 counted' review rules posts
 
+{ repeat 500000 '>'; repeat 50000 '> send bitcoin <\\n> send bitcoin\\n'; } | save_post
+expect_line '  scam: 50000 counted' review rules posts
+
+{ printf 'send bitcoin'; repeat 300000 '$$@'; printf '$$$now'; } | save_post
+expect_line '  scam: 1 counted' review rules posts
+
+{ printf 'ꜱᴇɴᴅ '; repeat 300000 '🅱\\u200d'; printf 'itcoin'; } | save_post
+expect_line '  scam: 1 counted' review rules posts
+
+{ repeat 500000 '\\ud83d'; printf 'send bitcoin'; } | save_post
+expect_line '    evidence  "send bitcoin" at 500000..500012' review rules posts
+
 cat > nested <<'END'
 let two = "a" then "a" within 20 words
 let four = two then two within 20 words
