@@ -1,18 +1,7 @@
 # Notes
 
 ## Open questions
-- **Do overlapping passages count separately?** The spec says that a passage found by two routes
-  counts once. "Buy and send a gift card" is one request, though a rule can find it as two passages
-  that share their ending. So a threshold counts the most passages that share no word.
-- **Which queue wins when several rules are met?** The spec doesn't say. The first in the file does.
-- **Is a `$` at a word's edge, or before a digit, a letter?** It's read as money, so that a rule
-  finds "bitcoin$" and "US$5". So "$end", "cla$$" and "ca$1no" get past a rule, and so does
-  "@ccount". Catching both would mean giving a post more than one reading.
-- **Should a doubtful quotation or sentence cancel a match?** "Never.Send bitcoin" is one
-  sentence, as a web address is. The other way, a straight mark with a letter right after
-  it closes nothing, so the Korean "…"라고 isn't a quotation.
-- **Should there be a limit on a post's size, or on a distance?** There's none, and every match is
-  listed, so a long post under a very large distance can print hundreds of megabytes.
+None.
 
 ## Rules that must always hold
 1. An exception cancels the passages that it covers, and leaves every other match in the post alive.
@@ -20,12 +9,16 @@
 3. A highlight points to the exact characters that the author typed, however they were spelled, and
    also after a cut-off emoji.
 4. A passage that's found by two routes counts once toward a threshold.
-5. A post goes to the first queue whose thresholds it meets.
+5. A post goes to the first queue in the file whose thresholds it meets.
 6. A comparison of two policies lists every post whose queue changed, and no other.
 7. A post in the fancy letters that are listed under Spelling gets the same queue and counts as the
    same post in plain letters.
 
 ## Other rules
+Counting
+- Overlapping passages count once, so "Buy and send a gift card" is one request. A threshold counts
+  the most passages that share no word.
+
 Words
 - A word is a run of letters and digits. An emoji, a symbol beyond ASCII, a private or unassigned
   character, `$`, `%` and `+` are each a word, and so is each character of Chinese, Japanese, Thai,
@@ -36,8 +29,9 @@ Words
 - Other punctuation only separates words, in a phrase as in a post. There are no wildcards.
 - An apostrophe inside a word is dropped, so "don't" is "dont". A final "'s" is a word of its own.
   ’, ‘, ‛, ʼ, ´, ′ and the backtick are apostrophes too.
-- `$` and `@` between two of a word's letters are part of it (p@$$word). A `$` just before a digit
-  (US$5) isn't, and nor is the `@` of a mail address.
+- `$` and `@` between two of a word's letters are part of it (p@$$word). A `$` at a word's edge, or
+  just before a digit (US$5), is money, so "$end" isn't "send". An `@` at a word's edge, or in a
+  mail address, is punctuation.
 - Three or more `$` in a row are never part of a word. Each is a word of its own, and counts toward
   a distance. An `@` beside them only separates words.
 
@@ -58,7 +52,7 @@ Sentences
 - A sentence ends at `.`, `!`, `?` or `…`, at any other mark that Unicode says ends one, at a blank
   line, and where quoted lines start or stop. One line break doesn't end one.
 - A period doesn't end one just before a letter or a digit, or after Mr, Mrs, Ms, Dr, Prof, vs, e.g
-  or i.e.
+  or i.e. So "Never.Send" is one sentence.
 - A phrase doesn't match across a sentence break, unless it has one at the same place.
 
 Quotations
@@ -69,6 +63,8 @@ Quotations
   ends the run, and a sign that's a word isn't punctuation, so "> >_<" and ">$5" are quoted.
 - A mark that's never closed quotes nothing. The mark in 5", '90s, 'em or a few words like it opens
   nothing, but one that ends a word, as in 5" or kids', does close a quotation that's open.
+- A straight mark with a letter right after it closes nothing, so the Korean "…"라고 isn't a
+  quotation.
 - A mark that's joined only to the word before it opens nothing, unless it follows a colon or an
   apostrophe. One that's joined only to the word after it closes nothing. So »this« isn't a
   quotation, and nor is the text between two of them. „, 「」 and 『』 count wherever they are.
@@ -82,4 +78,5 @@ Input and output
 - If a match has several causes for being canceled, one is shown.
 - A listed passage of over 100 bytes is shortened in the middle. The post itself is always whole.
 - Control characters and direction marks are shown as a space or as U+FFFD.
+- There's no limit on a post's size or on a distance, and every match is listed.
 - Parentheses in a policy nest fewer than 500 deep.
