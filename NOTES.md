@@ -1,7 +1,11 @@
 # Notes
 
 ## Open questions
-None.
+- Should a link run on through Chinese, Japanese or Thai? It doesn't, since those have no spaces to
+  end it. So https://例子.中国 is the link "https://", which is `to` no host.
+- What should `to` say of an address that's cut short, as in `https://bank.example!@evil.test`? The
+  link ends at the `!`, but a browser that's given the whole goes to evil.test. Rule 8 comes first,
+  so it's `to` no host. The exact rule is under Hosts.
 
 ## Rules that must always hold
 1. An exception cancels the passages that it covers, and leaves every other match in the post alive.
@@ -12,12 +16,18 @@ None.
 5. A post goes to the first queue in the file whose thresholds it meets.
 6. A comparison of two policies lists every post whose queue changed, and no other.
 7. A post in the fancy letters that are listed under Spelling gets the same queue and counts as the
-   same post in plain letters.
+   same post in plain letters. The one exception is a host that `to` compares.
+8. A link or an email is `to` a host only if it really goes there or under it, whatever else it says
+   or looks like.
+9. No word is in two items, and each item's highlight is exactly what was typed.
+10. Items make no difference to the review of a post that has none.
 
 ## Other rules
 Counting
 - Overlapping passages count once, so "Buy and send a gift card" is one request. A threshold counts
   the most passages that share no word.
+- A distance counts an item once if any of its words are between the two passages, even if one of
+  the passages is in that item too.
 
 Words
 - A word is a run of letters and digits. An emoji, a symbol beyond ASCII, a private or unassigned
@@ -53,7 +63,9 @@ Sentences
   line, and where quoted lines start or stop. One line break doesn't end one.
 - A period doesn't end one just before a letter or a digit, or after Mr, Mrs, Ms, Dr, Prof, vs, e.g
   or i.e. So "Never.Send" is one sentence.
-- A phrase doesn't match across a sentence break, unless it has one at the same place.
+- No sentence ends inside an item.
+- A phrase doesn't match across a sentence break, unless it has one at the same place. A `?` in a
+  phrase is such a place, even in a link.
 
 Quotations
 - A quotation is the words between a pair of "", '', “”, ‘’, „“, «», 「」 or 『』 in one paragraph,
@@ -68,6 +80,31 @@ Quotations
 - A mark that's joined only to the word before it opens nothing, unless it follows a colon or an
   apostrophe. One that's joined only to the word after it closes nothing. So »this« isn't a
   quotation, and nor is the text between two of them. „, 「」 and 『』 count wherever they are.
+
+Items
+- An item's letters and digits are those that join in a word, in any script. So an emoji or a Chinese
+  character ends a link, and is no part of an email or a handle.
+- A word with an apostrophe, `$` or `@` inside it can be before an email's `@`, or in a link once
+  that has begun. It's no part of a host, a number or a handle, so ca$h.com and $1'000 aren't items.
+- A host's parts are taken whole, so paypal.com-login.test has no part `com`. An email or a link
+  doesn't begin or end with a hyphen. ‐ and ‑ are hyphens too, and any one blank is a space.
+- A currency sign is any that Unicode lists. An amount has one sign or name, so that of "$5 USD" is
+  "$5".
+- A phone's run of digits starts after the item before it, and stops before a second group in
+  parentheses.
+- A `queue` line above `let link = …` means the built-in, and so does `link` within that `let`.
+
+Hosts
+- `to` keeps a passage that has all of one link's or email's words, and no others. `to` can still be
+  a name, and there's no `unless to`.
+- A host is compared as it was typed. With an invisible character, a wide period, a `%` escape or a
+  final period (bank.example./), it's another site. A `-` or `_` just before a link is compared as
+  part of its host, so my_bank.example/ isn't `to "bank.example"`.
+- A link is `to` no host if its port isn't a number up to 65535, if its host has a `%`, or if a wide
+  or small form of `/`, `\`, `?`, `#`, `@` or `:` is between its `://` and its path.
+- An email, or a link with no path, is `to` no host if its address seems to go on: a letter or a digit
+  follows an `@` or a single period, before the next space, `/`, `\`, `?`, `#`, link or email. A 。
+  counts as a period, except before a script that has no spaces.
 
 Input and output
 - A bad line or a repeated id refuses the whole batch, before anything is printed. An id is a string
