@@ -1,5 +1,6 @@
-// A post, read into words, sentences and quotations.
+// A post, read into words, sentences, quotations and items.
 import ./glyphs { Offset, is_range }
+import ./items { Item }
 import ./property { Property }
 import ./quotations
 import ./span { Span }
@@ -14,6 +15,7 @@ pub type Post {
   pub readonly words: List<Word>,
   pub readonly breaks: Breaks,
   pub readonly quotations: List<Span>,
+  pub readonly items: List<Item>,
 }
   claim are_placed(@text, @words)
 
@@ -38,7 +40,7 @@ pub fn Post.new(text: Str) -> Post {
 
   breaks.retain(position => 0 < position < reading.words.size)
   breaks.dedup()
-  Post { text, words: reading.words, breaks, quotations: quoted }
+  Post { text, words: reading.words, breaks, quotations: quoted, items: items.find(reading) }
 }
 
 pub fn Post.sentences(self) -> List<Span> {

@@ -42,8 +42,7 @@ pub fn find(paragraph: [Piece], is_quoted: Bool, all_words: [Word]) -> List<Span
   }
 
   if is_quoted and paragraph is [first, .., last] {
-    end = last.words_before + if last.kind is :letter | :sign { 1 } else { 0 }
-    add_unless_empty(edit found, first.words_before, end)
+    add_unless_empty(edit found, first.words_before, last.words_so_far())
   }
 
   found

@@ -6,9 +6,38 @@ import ./spelling
 pub data Word { start: Offset, end: Offset, spelling: Text }
 
 // A word, or one glyph between words. A word has the kind and the base of its first glyph.
-pub data Piece { kind: glyphs.Kind, base: Char, words_before: Size }
+pub data Piece {
+  kind: glyphs.Kind,
+  base: Char,
+  is_plain: Bool,  // It's a word of letters and digits alone, unlike "don't" or "c@$h".
+  words_before: Size,
+  start: Offset,
+  end: Offset,
+}
+
+pub fn Piece.is_word(self) -> Bool { @kind is :letter | :sign }
+
+// Counts the words up to this piece's end.
+pub fn Piece.words_so_far(self) -> Size {
+  @words_before + if @is_word() { 1 } else { 0 }
+}
 
 pub data Reading { words: List<Word>, pieces: List<Piece> }
+
+// These three look at one piece, and return none beyond either end of the text.
+pub fn Reading.kind_at(self, at: Int) -> glyphs.Kind? { @pieces.get(at)?.kind }
+
+// Returns the piece's base, with every hyphen as the ASCII one.
+pub fn Reading.mark_at(self, at: Int) -> Char? {
+  base = try @pieces.get(at)?.base
+  if base is '\u{2010}' | '\u{2011}' { '-' } else { base }
+}
+
+// Returns the piece's spelling, if it's a word of letters and digits alone.
+pub fn Reading.plain_word_at(self, at: Int) -> Str? {
+  piece = try @pieces.get(at)
+  if piece.is_plain { @words[piece.words_before].spelling[..] } else { none }
+}
 
 // Each word is a range of the text. They're in order, and no two share a character.
 pub spec fn are_placed(text: [u8], words: [Word]) -> Bool {
@@ -32,11 +61,24 @@ pub fn split(text: Str) -> Reading {
     invariant every word in words { at > 0 and word.end.byte <= all[at - 1].end.byte }
 
     first = all[at]
-    pieces.push(Piece { kind: first.kind, base: first.base, words_before: words.size })
+    var is_plain = first.kind is :letter
     at += 1
-    while first.kind is :letter and next_in_word(all[at..]) is some(letter) { at += letter + 1 }
+    while first.kind is :letter and next_in_word(all[at..]) is some(letter) {
+      if letter > 0 { is_plain = false }
+      at += letter + 1
+    }
+
+    end = all[at - 1].end
+    pieces.push(Piece {
+      kind: first.kind,
+      base: first.base,
+      is_plain,
+      words_before: words.size,
+      start: first.start,
+      end,
+    })
+
     if first.kind is :letter | :sign {
-      end = all[at - 1].end
       typed = text[first.start.byte..end.byte]
       words.push(Word { start: first.start, end, spelling: spelling.normalize(typed) })
     }

@@ -1,0 +1,55 @@
+// Finds a post's items: the runs of words that are one thing, such as an amount or a phone number.
+import ./glyphs { Offset }
+import ./numbers
+import ./span { Span }
+import ./words { Reading }
+
+// Of two items that begin at the same word, the kind that's listed first wins.
+pub type Kind = amount | phone
+
+// `start..end` has all of the item's characters, even the punctuation that's outside its words.
+pub data Item { kind: Kind, span: Span, start: Offset, end: Offset }
+
+// What came of looking for one kind of item at a word. All of the positions are those of pieces.
+pub type Attempt =
+  | found(start: Size, end: Size)
+  // None begins before this piece either. Without that, a long row of words that's nearly an item
+  // would be read again from each of them.
+  | none_before(Size)
+
+fn attempt(kind: Kind, reading: Reading, at: Size) -> Attempt {
+  match kind {
+    :amount => numbers.amount_at(reading, at)
+    :phone => numbers.phone_at(reading, at)
+  }
+}
+
+// Takes the items from left to right.
+pub fn find(reading: Reading) -> List<Item> {
+  var found = List<Item>(), taken = 0, ruled_out = List.filled(Kind.all.size, 0)
+  for at, piece in reading.pieces {
+    if at < taken or not piece.is_word() { continue }
+
+    for kind in Kind.all {
+      if at < ruled_out[Int(kind)] { continue }
+
+      match attempt(kind, reading, at) {
+        :none_before(next) => ruled_out[Int(kind)] = next
+        :found(start, end) => {
+          found.push(item_of(kind, reading, start, end))
+          taken = end
+          break
+        }
+      }
+    }
+  }
+
+  found
+}
+
+fn item_of(kind: Kind, reading: Reading, start: Size, end: Size) -> Item {
+  first = reading.pieces[start]
+  last = reading.pieces[end - 1]
+  span = Span { start: first.words_before, end: last.words_so_far() }
+  Item { kind, span, start: first.start, end: last.end }
+}
