@@ -1,11 +1,12 @@
-// Finds a post's items: the runs of words that are one thing, such as an amount or a phone number.
+// Finds a post's items: the runs of words that are one thing, such as a link or a phone number.
+import ./addresses
 import ./glyphs { Offset }
 import ./numbers
 import ./span { Span }
 import ./words { Reading }
 
 // Of two items that begin at the same word, the kind that's listed first wins.
-pub type Kind = amount | phone
+pub type Kind = email | link | amount | phone | handle
 
 // `start..end` has all of the item's characters, even the punctuation that's outside its words.
 pub data Item { kind: Kind, span: Span, start: Offset, end: Offset }
@@ -19,8 +20,11 @@ pub type Attempt =
 
 fn attempt(kind: Kind, reading: Reading, at: Size) -> Attempt {
   match kind {
+    :email => addresses.email_at(reading, at)
+    :link => addresses.link_at(reading, at)
     :amount => numbers.amount_at(reading, at)
     :phone => numbers.phone_at(reading, at)
+    :handle => addresses.handle_at(reading, at)
   }
 }
 

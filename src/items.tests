@@ -74,3 +74,74 @@ test "styled digits and invisible characters make no difference to a number" {
   ])
   expect_whole(:phone, ["（５５５）０１０－４５６７", "＋⑤⑤⑤\u{200b}-\u{ad}010-45\u{200b}67"])
 }
+
+test "an email is joined words, an @ and a host" {
+  expect_whole(:email, ["a@b.test", "a.b+c_d-5@my--mail.5.test", "o'shea@münchen.example"])
+  expect_whole(:email, ["www.evil.com@bank.test", "5550104567@sms.test", "a@-b-.t5"])
+  expect found("a..b@c.test, a++b@c.test") == ["email b@c.test", "email b@c.test"]
+  expect found("a@b.test- c@d.test.5 e@f.test/g")
+    == ["email a@b.test", "email c@d.test", "email e@f.test"]
+  expect_none(["a@b", "a@b..test", "a @ b.test", "a@\nb.test", "a@1.2.3.4", "a@b_c.test"])
+}
+
+test "a link begins with a scheme, or with a host that looks like a site's" {
+  expect_whole(:link, ["http://a", "HTTPS://1.2.3.4", "https://", "www.a", "WWW.5.test"])
+  expect_whole(:link, ["a.com", "a.b.NET", "shop.org.test", "5.com.5", "my--a.test/", "a.test-/"])
+  expect_whole(:link, ["bank.com@167772161", "www.bank@evil/x"])
+  expect_none(["a.test", "com.test", "a.community", "a.com-b.test", "a.b-com", "www", "www.5"])
+  expect_none(["a..com", "a. com", "1.2.3.4/a", "a.b.5/", "a/b", "http:/a", "ftp://a", "xhttp://a"])
+  expect_none(["ca$h.com", "a.co'm", "awww.test", "www-a.test", "a.test /", "evil dot com"])
+}
+
+test "a link can begin after other parts that make none" {
+  expect found("Go.www.a.test") == ["link www.a.test"]
+  expect found("Go.to-https://a, 1.2-http://b") == ["link https://a", "link http://b"]
+  expect found("-a.com--, a_b.com") == ["link a.com", "link b.com"]
+}
+
+test "a link runs on through its own marks, and ends with a word or a slash" {
+  for byte in 0x20..0x7f {
+    mark = Char(u8(byte))
+    is_word = mark is 'a'..='z' | 'A'..='Z' | '0'..='9' | '%' | '+'
+    last = if is_word or mark == '/' { "{mark}" } else { "" }
+    expect found("www.a/{mark}") == ["link www.a/{last}"]
+
+    runs_on = is_word or "-._~/?#@:&=".chars.has(mark)
+    expect found("www.a/{mark}b") == [if runs_on { "link www.a/{mark}b" } else { "link www.a/" }]
+  }
+
+  expect found("www.a/don't") == ["link www.a/don't"] and found("a.com's") == ["link a.com"]
+  expect found("请看www.a.test谢谢 a.com💰b a.com/\nb")
+    == ["link www.a.test", "link a.com", "link a.com/"]
+}
+
+test "a handle is an @ and a run that has a letter" {
+  expect_whole(:handle, ["@joe", "@joe_99", "@_5__a_", "@99j", "@жди"])
+  expect found("@@joe's @a.test @b-c") == ["handle @joe", "handle @a", "handle @b"]
+  expect_none(["@", "@5", "@_", "@5_5", "@ joe", "joe@home", "@ca$h", "@a_don't", "@💰"])
+}
+
+test "of two items that begin at one word, the kind that's listed first wins" {
+  expect found("@evil.com/x") == ["link evil.com/x"]
+  expect found("@joe@mail.test") == ["email joe@mail.test"]
+  expect found("@5550104567_a") == ["phone 5550104567"]
+  expect found("5550104567.com") == ["link 5550104567.com"]
+}
+
+test "an item takes its words from any that would begin inside it" {
+  expect_whole(:link, ["a.test/bob@b.test", "https://a/5550104567", "a.com/@joe"])
+  expect found("$5.com") == ["amount $5"]
+  expect found("@a_b.com") == ["handle @a_b"]
+  expect found("+15550104567@sms.test") == ["phone +15550104567", "handle @sms"]
+}
+
+test "case, styles and invisible characters make no difference to an address" {
+  expect_whole(:email, ["ʙᴏʙ＠𝐦𝐚𝐢𝐥．test", "a\u{200b}@\u{200b}b.\u{ad}test"])
+  expect_whole(:link, [
+    "ｈｔｔｐｓ：\u{ff0f}\u{ff0f}ａ\u{ff0f}",
+    "🆆🆆🆆.a",
+    "evil\u{200b}.ᴄ\u{200b}ᴏᴍ",
+    "my\u{2011}a.test/",
+  ])
+  expect_whole(:handle, ["＠\u{200b}🅙🅞🅔＿"])
+}
