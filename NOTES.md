@@ -86,6 +86,7 @@ Items
   character ends a link, and is no part of an email or a handle.
 - A word with an apostrophe, `$` or `@` inside it can be before an email's `@`, or in a link once
   that has begun. It's no part of a host, a number or a handle, so ca$h.com and $1'000 aren't items.
+  But a link's host may end at such an `@`, as in bank.com@167772161.
 - A host's parts are taken whole, so paypal.com-login.test has no part `com`. An email or a link
   doesn't begin or end with a hyphen. ‐ and ‑ are hyphens too, and any one blank is a space.
 - A currency sign is any that Unicode lists. An amount has one sign or name, so that of "$5 USD" is

@@ -26,8 +26,8 @@ pub fn link_at(reading: Reading, start: Size) -> Attempt {
   parts = parts_at(reading, start)
   if is_link_host(reading, start, parts) { return :found(start, link_end(reading, start)) }
 
-  // A link can only begin later in these parts with "www.", or with a scheme as their last word.
-  var next = if parts.host_end is none { parts.end - 1 } else { start + 1 }
+  // A link can only begin later in these parts at their first "www.", or at a final scheme.
+  var next = if is_www(reading, start) { parts.end - 1 } else { start + 1 }
   while next < parts.end - 1 and not is_www(reading, next) { next += 1 }
   :none_before(next)
 }

@@ -87,7 +87,7 @@ test "an email is joined words, an @ and a host" {
 test "a link begins with a scheme, or with a host that looks like a site's" {
   expect_whole(:link, ["http://a", "HTTPS://1.2.3.4", "https://", "www.a", "WWW.5.test"])
   expect_whole(:link, ["a.com", "a.b.NET", "shop.org.test", "5.com.5", "my--a.test/", "a.test-/"])
-  expect_whole(:link, ["bank.com@167772161", "www.bank@evil/x"])
+  expect_whole(:link, ["bank.com@167772161", "www.bank@evil/x", "a.com--don't"])
   expect_none(["a.test", "com.test", "a.community", "a.com-b.test", "a.b-com", "www", "www.5"])
   expect_none(["a..com", "a. com", "1.2.3.4/a", "a.b.5/", "a/b", "http:/a", "ftp://a", "xhttp://a"])
   expect_none(["ca$h.com", "a.co'm", "awww.test", "www-a.test", "a.test /", "evil dot com"])
@@ -96,6 +96,7 @@ test "a link begins with a scheme, or with a host that looks like a site's" {
 test "a link can begin after other parts that make none" {
   expect found("Go.www.a.test") == ["link www.a.test"]
   expect found("Go.to-https://a, 1.2-http://b") == ["link https://a", "link http://b"]
+  expect found("5-www.5.a@b") == ["link www.5.a@b"]
   expect found("-a.com--, a_b.com") == ["link a.com", "link b.com"]
 }
 
