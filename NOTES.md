@@ -112,7 +112,8 @@ Input and output
   that isn't empty. Blank lines and other fields are ignored.
 - Half of a surrogate pair in a post's text, such as `\ud83d`, is read as U+FFFD, which is a word and
   one code point. A line is bad if its id has a half, or if its bytes aren't UTF-8.
-- A review lists the matches of the passages that some `queue` line names. `explain` lists all.
+- A review lists the matches of the passages that some `queue` line names. `explain` lists all,
+  apart from the kinds of item that the text lacks or the policy has replaced.
 - If a match has several causes for being canceled, one is shown.
 - A listed passage of over 100 bytes is shortened in the middle. The post itself is always whole.
 - Control characters and direction marks are shown as a space or as U+FFFD.

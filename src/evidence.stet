@@ -70,13 +70,26 @@ pub fn groups(policy: Policy, review: Review) -> List<Group> {
   )
 }
 
-// Returns a group for every passage that the policy has, for seeing how a match was built.
+spec fn is_explained(policy: Policy, finding: Finding, passage: Int) -> Bool {
+  0 <= passage < policy.passages.size
+    and (policy.passages[passage].status is :ordinary
+      or (policy.passages[passage].status is :item and finding.matches.all.size > 0))
+}
+
+// Returns a group for every passage that the policy has, for seeing how a match was built. A kind
+// of item is left out if the text has none, or if the policy has replaced it.
 pub fn all_groups(policy: Policy, review: Review) -> List<Group> {
   claim every passage, finding in review.findings {
-    any each in result { shows(each, finding, has_decided(policy, review, passage)) }
+    if is_explained(policy, finding, passage) {
+      any each in result { shows(each, finding, has_decided(policy, review, passage)) }
+    }
   }
 
-  groups_where(policy, review, _ => true)
+  groups_where(policy, review, passage => match policy.passages[passage].status {
+    :ordinary => true
+    :item => not review.findings[passage].matches.all.is_empty()
+    :replaced_item => false
+  })
 }
 
 fn groups_where(policy: Policy, review: Review, is_shown: fn(Size) -> Bool) -> List<Group> {

@@ -4,12 +4,16 @@
 //     choice     = operand { "or" operand }
 //     operand    = PHRASE | NAME | "(" expression ")"
 //     reach      = ["within" NUMBER "words"] ["in the same sentence"]
+import ./items
 import ./phrases { Phrase }
 import ./relation { Placement, Reach, Relation }
 import ./search { Exception, Search, StepId }
 import ./tokens { Token, Tokens }
 
-pub data Named { name: Text, step: StepId }
+// A policy may take the name of a kind of item for a passage of its own, and of no other built-in.
+pub type Status = ordinary | item | replaced_item
+
+pub data Named { name: Text, step: StepId, status: Status }
 
 pub type Parser {
   pub tokens: Tokens,
@@ -24,12 +28,17 @@ pub fn Parser.new(source: Str) -> Parser {
   parser.define("sentence", sentences)
   quotations = parser.search.add(:quotations)
   parser.define("quotation", quotations)
+  for kind in items.Kind.all {
+    step = parser.search.add(:items(kind))
+    parser.define(kind.name, step, :item)
+  }
+
   parser
 }
 
-fn Parser.define(edit self, name: Str, step: StepId) {
+fn Parser.define(edit self, name: Str, step: StepId, status: Status = :ordinary) {
   @positions[name] = @passages.size
-  @passages.push(Named { name, step })
+  @passages.push(Named { name, step, status })
 }
 
 // The other words of the language, such as "words", can't be confused with a name.
@@ -54,7 +63,14 @@ pub fn Parser.look_up(self, name: Token) -> Size {
 // Parses `NAME = expression`.
 pub fn Parser.definition(edit self) {
   name = @name("a name for the passage")
-  if @positions.has(name.text) { fail name.mistake("'{name.text}' is already defined") }
+  if @positions.get(name.text) is some(earlier) {
+    if @passages[earlier].status is not :item {
+      fail name.mistake("'{name.text}' is already defined")
+    }
+
+    @passages[earlier].status = :replaced_item
+  }
+
   @tokens.eat_all("=")
   step = @expression() catch TooDeep(_) {
     fail @tokens.peek().mistake("parentheses nest too deeply here, so give a part its own name")

@@ -230,6 +230,13 @@ fn expect_review(source: Str, input: Str, expected: Str) {
   })
 }
 
+fn expect_explanation(source: Str, text: Str, expected: Str) {
+  with_tool(() => {
+    write_file("rules", source)
+    expect run_command("explain rules '{text}'") == CommandResult { stdout: expected }
+  })
+}
+
 test "arrows and faces don't quote a line" with scenarios {
   input = """
     \{"id": "a", "text": ">>> SEND BITCOIN NOW <<< "}
@@ -440,6 +447,22 @@ test "half of an emoji in an id refuses the batch" with scenarios {
     expect run_command("review rules -", input: input)
       == refusal(1, `-:2: "*": has half of a surrogate pair`)
   })
+}
+
+test "an explanation lists the kinds of item that the text has, in their order" with scenarios {
+  expected = """
+    o (no rule was met)
+      | 5 EUR at a.com
+      sentence: 1 counted
+        found     "5 EUR at a.com" at 0..14
+      quotation: 0 counted
+      link: 1 counted
+        found     "a.com" at 9..14
+      amount: 1 counted
+        found     "5 EUR" at 0..5
+
+    """
+  expect_explanation("queue q when phone otherwise o", "5 EUR at a.com", expected)
 }
 
 const example_rules: [u8] = embed "../examples/scams.rules"

@@ -350,7 +350,7 @@ fn expect_agreement(world: World, draft: Draft) {
     if naming.has(true) and not found[at].listed.is_empty() { in_review.push(group) }
   }
 
-  expect reviewed.findings.size == found.size + 2
+  expect reviewed.findings.size == found.size + 7
   expect evidence.groups(rules, reviewed) == in_review
 }
 

@@ -13,12 +13,13 @@ test "a policy has its passages, its rules in order and a fallback" {
     queue later when quotation
     otherwise allow
     """)
-  expect policy.passages.map(each => each.name) == ["sentence", "quotation", "a", "b"]
+  expect policy.passages.map(each => each.name)
+    == ["sentence", "quotation", "email", "link", "amount", "phone", "handle", "a", "b"]
   expect policy.rules == [
     Rule {
       queue: "urgent",
       line: 3,
-      thresholds: [Threshold { passage: 2, at_least: 2 }, Threshold { passage: 3, at_least: 1 }],
+      thresholds: [Threshold { passage: 7, at_least: 2 }, Threshold { passage: 8, at_least: 1 }],
     },
     Rule { queue: "later", line: 4, thresholds: [Threshold { passage: 1, at_least: 1 }] },
   ]
@@ -34,6 +35,15 @@ test "a mistake says where it is" {
   expect mistake(`let near = "a"`) == "4: expected a name for the passage, but found 'near'"
   expect mistake("queue q when a") == "13: no passage named 'a' is defined above"
   expect mistake("queue q when at least 0 sentence") == "22: every post would meet a threshold of 0"
+}
+
+test "a policy can take an item's name once, and no other built-in's" {
+  name = each("email", "link", "amount", "phone", "handle")
+  expect mistake("let {name} = {name} otherwise o") == "none"
+  expect mistake("let {name} = sentence let {name} = sentence")
+    == "{20 + name.size}: '{name}' is already defined"
+  expect mistake(`let sentence = "a"`) == "4: 'sentence' is already defined"
+  expect mistake(`let quotation = "a"`) == "4: 'quotation' is already defined"
 }
 
 test "a keyword can't be a name" {

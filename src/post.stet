@@ -56,6 +56,10 @@ pub fn Post.sentences(self) -> List<Span> {
   sentences
 }
 
+pub fn Post.items_of(self, kind: items.Kind) -> List<Span> {
+  @items.filter(item => item.kind == kind).map(item => item.span)
+}
+
 pub fn Post.begins_sentence(self, position: Size) -> Bool {
   position == 0 or @breaks.get(@breaks.partition_point(each => each < position)) == position
 }

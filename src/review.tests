@@ -35,3 +35,19 @@ test "a passage that's found by two routes counts once" {
   expect queue_for("A gift card") == "allow"
   expect queue_for("Buy and send a gift card") == "fraud"
 }
+
+test "an item's name means the built-in until a policy takes it" {
+  rules = policy.parse("""
+    let early = link
+    queue built_in when at least 2 link
+    let link = "here" or (link inside quotation)
+    let late = link
+    queue replaced when late
+    queue kept when early
+    otherwise allow
+    """)
+  expect review(rules, Post("a.com b.com here")).queue == "built_in"
+  expect review(rules, Post("a.com here")).queue == "replaced"
+  expect review(rules, Post("“a.com”")).queue == "replaced"
+  expect review(rules, Post("a.com")).queue == "kept"
+}

@@ -1,5 +1,6 @@
 // A policy's expressions, as a list of steps. A step only uses earlier ones, so each is worked out
 // once for a post, however many names refer to it.
+import ./items
 import ./matches {
   Cause, Matches, is_alive, is_all_of, is_excepted, is_filtered, is_joined, is_union,
 }
@@ -14,6 +15,7 @@ pub type Step =
   | phrases(list: Size)
   | sentences
   | quotations
+  | items(items.Kind)
   | either(StepId, StepId)
   | then(StepId, StepId, Reach)
   | keeping(StepId, Relation, StepId)
@@ -63,6 +65,7 @@ spec fn follows(
     :phrases(list) => list < literals.size and is_all_of(found[at].all, literals[list])
     :sentences => is_all_of(found[at].all, sentences)
     :quotations => is_all_of(found[at].all, post.quotations)
+    :items(kind) => is_all_of(found[at].all, post.items_of(kind))
     :either(one, other) => Int(one) < at
       and Int(other) < at
       and is_union(found[at].all, found[Int(one)].all, found[Int(other)].all)
@@ -167,6 +170,7 @@ pub fn Search.run(self, post: Post) -> Results {
       :phrases(list) => Matches.of(literals[list])
       :sentences => Matches.of(post.sentences())
       :quotations => Matches.of(post.quotations)
+      :items(kind) => Matches.of(post.items_of(kind))
       :either(one, other) => done.of(one).union(done.of(other))
       :then(first, second, reach) => done.of(first).then(done.of(second), reach, post.breaks)
       :keeping(subject, relation, context) =>
