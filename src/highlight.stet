@@ -53,10 +53,14 @@ pub fn draw(post: Post, groups: [Group], has_color: Bool) -> Text {
   output
 }
 
-// The byte is in the passage, which runs from its first word's start to its last word's end.
+// The byte is in the passage, which runs from its first word's start to its last word's end, or
+// else in an item that the passage has all the words of.
 spec fn has_byte(post: Post, span: Span, at: Int) -> Bool {
   span.end <= post.words.size
-    and post.words[span.start].start.byte <= at < post.words[span.end - 1].end.byte
+    and (post.words[span.start].start.byte <= at < post.words[span.end - 1].end.byte
+      or any item in post.items {
+        span.contains(item.span) and item.start.byte <= at < item.end.byte
+      })
 }
 
 // This is what the legend says of each ink.

@@ -141,3 +141,11 @@ test "any passages are drawn as the model draws them" (parts: Parts, first: Role
   lines = columns.split_where(each => each.shown == "")
   expect draw(Post(text), groups, false) == lines.map(line => model_line(line, exhibits)).join("")
 }
+
+test "an item is underlined with all of its characters, and none around it" {
+  groups = [
+    group_of([exhibit(:evidence, 0, 1), exhibit(:canceled, 1, 3, Span { start: 3, end: 4 })]),
+  ]
+  expect draw(Post("(＠joe_) a.com/? @\u{200b}no"), groups, false).lines()[1]
+    == "     ^^^^^^  ~~~~~~  ---"
+}

@@ -1,15 +1,40 @@
 // Finds a post's items: the runs of words that are one thing, such as a link or a phone number.
 import ./addresses
-import ./glyphs { Offset }
+import ./glyphs { Offset, is_range }
 import ./numbers
 import ./span { Span }
-import ./words { Reading }
+import ./words { Reading, Word }
 
 // Of two items that begin at the same word, the kind that's listed first wins.
 pub type Kind = email | link | amount | phone | handle
 
 // `start..end` has all of the item's characters, even the punctuation that's outside its words.
 pub data Item { kind: Kind, span: Span, start: Offset, end: Offset }
+
+// The item is a range of the text that has all of its own words, and nothing of any other.
+spec fn is_placed(text: [u8], all_words: [Word], item: Item) -> Bool {
+  is_range(text, item.start, item.end)
+    and item.span.end <= all_words.size
+    and every at, word in all_words {
+      (if at < item.span.start {
+        word.end.byte <= item.start.byte
+      } else {
+        item.start.byte <= word.start.byte
+      })
+        and (if at < item.span.end {
+          word.end.byte <= item.end.byte
+        } else {
+          item.end.byte <= word.start.byte
+        })
+    }
+}
+
+// The items are in order, and no word is in two of them.
+pub spec fn are_placed(text: [u8], all_words: [Word], all: [Item]) -> Bool {
+  (every item in all { is_placed(text, all_words, item) }) and every j in 0..all.size {
+    every i in 0..j { all[i].span.end <= all[j].span.start }
+  }
+}
 
 // What came of looking for one kind of item at a word. All of the positions are those of pieces.
 pub type Attempt =

@@ -465,6 +465,116 @@ test "an explanation lists the kinds of item that the text has, in their order" 
   expect_explanation("queue q when phone otherwise o", "5 EUR at a.com", expected)
 }
 
+test "items are found and highlighted, and what's only like one isn't" with scenarios {
+  source = """
+    let item = email or link or amount or phone or handle
+    queue seen when item
+    otherwise allow
+    """
+  input = """
+    \{"id": "a", "text": "Never.Send 3.50/month @5 on 2027-01-09 to 4111 1111 1111 1111"}
+    \{"id": "b", "text": "Send $500 555.010.4567 or 0.5 BTC"}
+    \{"id": "c", "text": "(See @evil.com/x, or shop.org.test!)"}
+    \{"id": "d", "text": "Ring ５５５-０１０-４５６７ or (555)010-4567"}
+    """
+  expected = """
+    a: allow (no rule was met)
+      | Never.Send 3.50/month @5 on 2027-01-09 to 4111 1111 1111 1111
+
+    b: seen (line 2: item)
+      | Send $500 555.010.4567 or 0.5 BTC
+             ^^^^ ^^^^^^^^^^^^    ^^^^^^^
+      item: 3 counted
+        evidence  "$500" at 5..9
+        evidence  "555.010.4567" at 10..22
+        evidence  "0.5 BTC" at 26..33
+
+    c: seen (line 2: item)
+      | (See @evil.com/x, or shop.org.test!)
+              ^^^^^^^^^^     ^^^^^^^^^^^^^
+      item: 2 counted
+        evidence  "evil.com/x" at 6..16
+        evidence  "shop.org.test" at 21..34
+
+    d: seen (line 2: item)
+      | Ring ５５５-０１０-４５６７ or (555)010-4567
+             ^^^^^^^^^^^^^^^^^^^^^^    ^^^^^^^^^^^^^
+      item: 2 counted
+        evidence  "５５５-０１０-４５６７" at 5..17
+        evidence  "(555)010-4567" at 21..34
+
+    ^^^ evidence   ... other match   ~~~ canceled   --- what canceled it
+    4 posts: 1 allow, 3 seen
+
+    """
+  expect_review(source, input, expected)
+}
+
+test "items are canceled and counted as other passages are" with scenarios {
+  source = """
+    let contact = handle or phone or "joe"
+      unless inside quotation
+    queue urgent when at least 2 contact
+    queue watch when contact
+    otherwise allow
+    """
+  input = """
+    \{"id": "a", "text": "Ask @joe now"}
+    \{"id": "b", "text": "He wrote \\"call 555-010-4567\\" so ask @ann"}
+    \{"id": "c", "text": "@ann or +44 7700 900123"}
+    """
+  expected = """
+    a: watch (line 4: contact)
+      | Ask @joe now
+            ^^^^
+      contact: 1 counted
+        evidence  "@joe" at 4..8
+
+    b: watch (line 4: contact)
+      | He wrote "call 555-010-4567" so ask @ann
+                  -----~~~~~~~~~~~~         ^^^^
+      contact: 1 counted
+        canceled  "555-010-4567" at 15..27
+                  by "call 555-010-4567" at 10..27
+                  line 2: unless inside quotation
+        evidence  "@ann" at 36..40
+
+    c: urgent (line 3: at least 2 contact)
+      | @ann or +44 7700 900123
+        ^^^^    ^^^^^^^^^^^^^^^
+      contact: 2 counted
+        evidence  "@ann" at 0..4
+        evidence  "+44 7700 900123" at 8..23
+
+    ^^^ evidence   ... other match   ~~~ canceled   --- what canceled it
+    3 posts: 2 watch, 1 urgent
+
+    """
+  expect_review(source, input, expected)
+}
+
+test "an explanation leaves out a kind of item that the policy has replaced" with scenarios {
+  source = """
+    let link = "click here"
+    queue spam when link
+    otherwise allow
+    """
+  expected = """
+    spam (line 2: link)
+      | Click here: www.a.test or @joe
+        ^^^^^^^^^^
+      sentence: 1 counted
+        found     "Click here: www.a.test or @joe" at 0..30
+      quotation: 0 counted
+      handle: 1 counted
+        found     "@joe" at 26..30
+      link: 1 counted
+        evidence  "Click here" at 0..10
+
+    """
+  expect_explanation(source, "Click here: www.a.test or @joe", expected)
+}
+
 const example_rules: [u8] = embed "../examples/scams.rules"
 const example_revision: [u8] = embed "../examples/revised.rules"
 const example_posts: [u8] = embed "../examples/posts.jsonl"

@@ -18,6 +18,7 @@ pub type Post {
   pub readonly items: List<Item>,
 }
   claim are_placed(@text, @words)
+  claim items.are_placed(@text, @words, @items)
 
 pub fn Post.new(text: Str) -> Post {
   // A post keeps its text as it was typed, and each word points to what it was read from.
@@ -64,11 +65,17 @@ pub fn Post.begins_sentence(self, position: Size) -> Bool {
   position == 0 or @breaks.get(@breaks.partition_point(each => each < position)) == position
 }
 
+// Returns the item that a word is in.
+fn Post.item_at(self, position: Int) -> read Item? {
+  item = try @items.get(@items.partition_point(each => each.span.end <= position))
+  if item.span.start <= position { item } else { none }
+}
+
 // Returns where a passage starts and ends in the original text.
 pub fn Post.offsets(self, span: Span) -> (Offset, Offset) {
   claim is_range(@text, result.0, result.1)
 
-  // The range has all of the passage's words, nothing of any other, and no margin.
+  // The range has all of the passage's words, and nothing of any other.
   claim every at, word in @words {
     if span.start <= at < span.end {
       result.0.byte <= word.start.byte and word.end.byte <= result.1.byte
@@ -77,9 +84,28 @@ pub fn Post.offsets(self, span: Span) -> (Offset, Offset) {
     }
   }
 
-  claim span.end <= @words.size and result == (@words[span.start].start, @words[span.end - 1].end)
+  // It has all the characters of each item whose words it has, and no other margin.
+  claim every item in @items {
+    if span.contains(item.span) {
+      result.0.byte <= item.start.byte and item.end.byte <= result.1.byte
+    }
+  }
 
-  (@words[span.start].start, @words[span.end - 1].end)
+  claim span.end <= @words.size
+  claim result.0 == @words[span.start].start
+    or any item in @items { span.contains(item.span) and result.0 == item.start }
+  claim result.1 == @words[span.end - 1].end
+    or any item in @items { span.contains(item.span) and result.1 == item.end }
+
+  // An item is shown just as it was typed.
+  claim every item in @items {
+    if span == item.span { result == (item.start, item.end) }
+  }
+
+  var start = @words[span.start].start, end = @words[span.end - 1].end
+  if @item_at(span.start) is some(item) and span.contains(item.span) { start = item.start }
+  if @item_at(span.end - 1) is some(item) and span.contains(item.span) { end = item.end }
+  (start, end)
 }
 
 // Returns a passage just as it was typed.

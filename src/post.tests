@@ -424,3 +424,22 @@ test "a joiner doesn't tie a letter to an emoji, even if the letter is one too" 
     expect outline(text.replace("_", fancy)) == outline(text.replace("_", plain))
   }
 }
+
+test "a passage has an item's outer characters only if it has all of its words" {
+  post = Post("(@_a_b_) x (555) 010-4567, a.com/.")
+  cited = [(0, 2), (0, 1), (1, 2), (0, 3), (1, 4), (3, 6), (3, 5), (2, 8), (6, 7), (7, 8)].map(
+    ((start, end)) => "{post.typed(Span { start, end })}"
+  )
+  expect cited == [
+    "@_a_b_",
+    "a",
+    "b",
+    "@_a_b_) x",
+    "b_) x (555",
+    "(555) 010-4567",
+    "555) 010",
+    "x (555) 010-4567, a.com/",
+    "a",
+    "com",
+  ]
+}
