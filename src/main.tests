@@ -575,6 +575,38 @@ test "an explanation leaves out a kind of item that the policy has replaced" wit
   expect_explanation(source, "Click here: www.a.test or @joe", expected)
 }
 
+test "an explanation shows each kind of item as it was typed" with scenarios {
+  source = """
+    queue contact when phone and handle
+    otherwise allow
+    """
+  expected = """
+    contact (line 1: phone and handle)
+      | @joe_99 has €5k. Ring (555) 010-4567, a.b+c@mail.test or www.a.test/?x/.
+        ^^^^^^^               ^^^^^^^^^^^^^^
+      sentence: 2 counted
+        found     "@joe_99 has €5k" at 0..15
+        found     "Ring (555) 010-4567, a.b+c@mail.test or www.a.test/?x/" at 17..71
+      quotation: 0 counted
+      email: 1 counted
+        found     "a.b+c@mail.test" at 38..53
+      link: 1 counted
+        found     "www.a.test/?x/" at 57..71
+      amount: 1 counted
+        found     "€5k" at 12..15
+      phone: 1 counted
+        evidence  "(555) 010-4567" at 22..36
+      handle: 1 counted
+        evidence  "@joe_99" at 0..7
+
+    """
+  expect_explanation(
+    source,
+    "@joe_99 has €5k. Ring (555) 010-4567, a.b+c@mail.test or www.a.test/?x/.",
+    expected,
+  )
+}
+
 const example_rules: [u8] = embed "../examples/scams.rules"
 const example_revision: [u8] = embed "../examples/revised.rules"
 const example_posts: [u8] = embed "../examples/posts.jsonl"

@@ -6,9 +6,10 @@ import ./spelling
 
 pub type Phrase { spellings: List<Text>, breaks: Breaks } where not spellings.is_empty()
 
-// A phrase is read just as a post is. Returns none if it has no words.
+// A phrase is read just as a post is, but keeps the sentence breaks in its items, since a post may
+// have the same words in no item. Returns none if it has no words.
 pub fn Phrase.read(text: Str) -> Phrase? {
-  post = Post(text)
+  post = Post(text, finds_items: false)
   if post.words.is_empty() { return none }
   Phrase { spellings: post.words.map(word => word.spelling), breaks: post.breaks }
 }

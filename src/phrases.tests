@@ -79,3 +79,12 @@ test "a word is found however the letters inside it are disguised" {
     expect found("w{first.plain}{second.plain}{third.plain}w", "a {start}w b") == expected
   }
 }
+
+test "a phrase matches the words inside an item" {
+  expect found("bitcoin", "www.bitcoin.test") == ["bitcoin"]
+  expect found("send bitcoin", "a.com/send?bitcoin") == ["send?bitcoin"]
+}
+
+test "a phrase that has a link still matches the same words where they aren't one" {
+  expect found("a.com/?x", "a.com/?x, a com? X") == ["a.com/?x", "a com? X"]
+}

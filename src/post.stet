@@ -20,7 +20,7 @@ pub type Post {
   claim are_placed(@text, @words)
   claim items.are_placed(@text, @words, @items)
 
-pub fn Post.new(text: Str) -> Post {
+pub fn Post.new(text: Str, finds_items: Bool = true) -> Post {
   // A post keeps its text as it was typed, and each word points to what it was read from.
   claim result.text == text
   claim every word in result.words {
@@ -28,12 +28,15 @@ pub fn Post.new(text: Str) -> Post {
   }
 
   reading = words.split(text)
+  found = if finds_items { items.find(reading) } else { List<Item>() }
   var breaks = List<Size>(), quoted = List<Span>()
   for paragraph in paragraphs(reading.pieces) {
     pieces = reading.pieces[paragraph.start..paragraph.end]
     breaks.push(pieces[0].words_before)
     for at, piece in pieces {
-      if ends_sentence(pieces, at, reading.words) { breaks.push(piece.words_before) }
+      if ends_sentence(pieces, at, reading.words) and not is_in_item(piece, found) {
+        breaks.push(piece.words_before)
+      }
     }
 
     quoted.append(quotations.find(pieces, paragraph.is_quoted, reading.words))
@@ -41,7 +44,7 @@ pub fn Post.new(text: Str) -> Post {
 
   breaks.retain(position => 0 < position < reading.words.size)
   breaks.dedup()
-  Post { text, words: reading.words, breaks, quotations: quoted, items: items.find(reading) }
+  Post { text, words: reading.words, breaks, quotations: quoted, items: found }
 }
 
 pub fn Post.sentences(self) -> List<Span> {
@@ -161,6 +164,11 @@ fn ends_sentence(pieces: [Piece], at: Size, all_words: [Word]) -> Bool {
     '…' | '︙' => true
     mark => sentence_endings.has(mark)
   }
+}
+
+fn is_in_item(piece: Piece, all: [Item]) -> Bool {
+  begun = all.partition_point(item => item.start.byte <= piece.start.byte)
+  all[..begun].last() is some(item) and piece.start.byte < item.end.byte
 }
 
 fn ends_with_abbreviation(before: [Piece], all_words: [Word]) -> Bool {

@@ -443,3 +443,15 @@ test "a passage has an item's outer characters only if it has all of its words" 
     "com",
   ]
 }
+
+test "no sentence ends inside an item, and one can end just after it" {
+  link = each("a.com/b?c", "a.com/?/", "a.com/b./", "a.com/../c", "http://a？b", "www.a.-b.c")
+  expect sentences_of("Never {link} pay") == ["Never {link} pay"]
+  for mark in [".", "?", "!"] {
+    expect sentences_of("Never {link}{mark} Pay") == ["Never {link}", "Pay"]
+    expect sentences_of("Never{mark} {link} pay") == ["Never", "{link} pay"]
+  }
+}
+
+expect sentences_of("Ring 1.(555).010.4567. Go") == ["Ring 1.(555).010.4567", "Go"]
+expect sentences_of("Never a.test?b") == ["Never a.test", "b"]
