@@ -108,3 +108,20 @@ test "parentheses nest 499 deep, and no deeper" {
   expect mistake("(".repeat(500) + `"a"` + ")".repeat(500))
     == "parentheses nest too deeply here, so give a part its own name"
 }
+
+test "an item is one word toward any distance" {
+  item = each("x.y@z.test", "https://x.test/y?z", "$1,000.50", "+1 (555) 010-4567", "@x_y_z")
+  text = "a {item} {item} b"
+  for rule in [`"a" before "b"`, `"b" after "a"`, `"a" near "b"`, `"a" then "b"`, `"b" with "a"`] {
+    expect found("{rule} within 2 words in the same sentence", text).size == 1
+    expect found("{rule} within 1 word", text).is_empty()
+  }
+}
+
+test "what's between two passages of an item is one word, even if one of them is in it" {
+  text = each("a x.com/y/b", "x.com/a/y/z b", "x.com/a/y/z/b")
+  expect found(`"a" before "b" within 1 word`, text) == ["a"]
+  expect found(`"a" before "b" within 0 words`, text).is_empty()
+}
+
+expect found(`"a" then "b" within 0 words`, "x.com/a/b x.com/a b.com") == ["a/b", "a b"]

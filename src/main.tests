@@ -607,6 +607,59 @@ test "an explanation shows each kind of item as it was typed" with scenarios {
   )
 }
 
+test "an item counts as one word, and no sentence ends in it" with scenarios {
+  source = """
+    let payment = "gift card" or "bitcoin"
+    let request = "send" or "pay"
+      unless after "never" within 4 words in the same sentence
+    let scam = request then payment within 4 words in the same sentence
+    queue fraud when scam
+    otherwise allow
+    """
+  input = """
+    \{"id": "a", "text": "Send me $1,000 in bitcoin"}
+    \{"id": "b", "text": "Pay the 49.99€ fee by gift card"}
+    \{"id": "c", "text": "Pay the 49.99 fee by gift card"}
+    \{"id": "d", "text": "Never open https://a.test/b?x=1 or send bitcoin"}
+    \{"id": "e", "text": "Send it to www.bitcoin.test"}
+    """
+  expected = """
+    a: fraud (line 5: scam)
+      | Send me $1,000 in bitcoin
+        ^^^^^^^^^^^^^^^^^^^^^^^^^
+      scam: 1 counted
+        evidence  "Send me $1,000 in bitcoin" at 0..25
+
+    b: fraud (line 5: scam)
+      | Pay the 49.99€ fee by gift card
+        ^^^^^^^^^^^^^^^^^^^^^^^^^^^^^^^
+      scam: 1 counted
+        evidence  "Pay the 49.99€ fee by gift card" at 0..31
+
+    c: allow (no rule was met)
+      | Pay the 49.99 fee by gift card
+
+    d: allow (no rule was met)
+      | Never open https://a.test/b?x=1 or send bitcoin
+        -----                              ~~~~~~~~~~~~
+      scam: 0 counted
+        canceled  "send bitcoin" at 35..47
+                  by "Never" at 0..5, through "send" at 35..39
+                  line 3: unless after "never" within 4 words in the same sentence
+
+    e: fraud (line 5: scam)
+      | Send it to www.bitcoin.test
+        ^^^^^^^^^^^^^^^^^^^^^^
+      scam: 1 counted
+        evidence  "Send it to www.bitcoin" at 0..22
+
+    ^^^ evidence   ... other match   ~~~ canceled   --- what canceled it
+    5 posts: 3 fraud, 2 allow
+
+    """
+  expect_review(source, input, expected)
+}
+
 const example_rules: [u8] = embed "../examples/scams.rules"
 const example_revision: [u8] = embed "../examples/revised.rules"
 const example_posts: [u8] = embed "../examples/posts.jsonl"

@@ -1,6 +1,6 @@
 // The value of an expression in a policy: the passages that it found in one post. An exception
 // marks a passage as canceled and doesn't remove it, so that a reviewer can still see it.
-import ./post { Breaks }
+import ./layout { Layout }
 import ./relation { Finder, Reach, Relation, is_in_reach, leads_to, relates }
 import ./span { Span }
 
@@ -97,10 +97,10 @@ pub spec fn has_partner(
   subject: Span,
   relation: Relation,
   others: [Match],
-  breaks: [Size],
+  layout: Layout,
 ) -> Bool {
   any other in others {
-    other.cause is none and relates(subject, relation, other.span, breaks)
+    other.cause is none and relates(subject, relation, other.span, layout)
   }
 }
 
@@ -110,7 +110,7 @@ pub spec fn is_excepted(
   subjects: [Match],
   relation: Relation,
   context: [Match],
-  breaks: [Size],
+  layout: Layout,
   exception: Size,
 ) -> Bool {
   // No match is lost, added or moved.
@@ -120,14 +120,14 @@ pub spec fn is_excepted(
     // canceled.
     and every i in 0..subjects.size {
       if subjects[i].cause is not none
-          or not has_partner(subjects[i].span, relation, context, breaks) {
+          or not has_partner(subjects[i].span, relation, context, layout) {
         found[i] == subjects[i]
       } else {
         found[i].cause is some(cause)
           and cause.exception == exception
           and cause.target == subjects[i].span
           and is_alive(context, cause.by)
-          and relates(cause.target, relation, cause.by, breaks)
+          and relates(cause.target, relation, cause.by, layout)
       }
     }
 }
@@ -137,14 +137,14 @@ pub fn Matches.unless(
   self,
   relation: Relation,
   context: Matches,
-  breaks: Breaks,
+  layout: Layout,
   exception: Size,
 ) -> Matches {
-  claim is_excepted(result.all, @all, relation, context.all, breaks, exception)
+  claim is_excepted(result.all, @all, relation, context.all, layout, exception)
 
   finder = Finder(relation, context.alive())
   all = @all.map(each => {
-    if each.cause is none and finder.find(each.span, breaks) is some(by) {
+    if each.cause is none and finder.find(each.span, layout) is some(by) {
       Match { span: each.span, cause: Cause { exception, target: each.span, by } }
     } else {
       each
@@ -160,32 +160,32 @@ pub spec fn is_filtered(
   subjects: [Match],
   relation: Relation,
   context: [Match],
-  breaks: [Size],
+  layout: Layout,
 ) -> Bool {
   (every span: Span {
     is_alive(found, span)
-      == (is_alive(subjects, span) and has_partner(span, relation, context, breaks))
+      == (is_alive(subjects, span) and has_partner(span, relation, context, layout))
   })
     and (every span: Span {
       is_listed(found, span)
         == (is_listed(subjects, span)
-          and any other in context { relates(span, relation, other.span, breaks) })
+          and any other in context { relates(span, relation, other.span, layout) })
     })
     // A match keeps its own cause, or has that of one of its partners when none of them is alive.
     and every each in found {
       subjects.has(each)
-        or (not has_partner(each.span, relation, context, breaks) and any other in context {
-          other.cause == each.cause and relates(each.span, relation, other.span, breaks)
+        or (not has_partner(each.span, relation, context, layout) and any other in context {
+          other.cause == each.cause and relates(each.span, relation, other.span, layout)
         })
     }
 }
 
 // Keeps the matches that stand in the relation to one of `context`. A match that only has canceled
 // partners is canceled with them.
-pub fn Matches.keeping(self, relation: Relation, context: Matches, breaks: Breaks) -> Matches {
-  claim is_filtered(result.all, @all, relation, context.all, breaks)
+pub fn Matches.keeping(self, relation: Relation, context: Matches, layout: Layout) -> Matches {
+  claim is_filtered(result.all, @all, relation, context.all, layout)
 
-  partners = context.partners_of(@all, relation, breaks)
+  partners = context.partners_of(@all, relation, layout)
   var kept = List<Match>()
   for at, each in @all {
     invariant every one in kept {
@@ -213,25 +213,25 @@ fn Matches.partners_of(
   self,
   subjects: [Match],
   relation: Relation,
-  breaks: Breaks,
+  layout: Layout,
 ) -> List<Match?> {
   claim result.size == subjects.size
   claim every i in 0..subjects.size {
     if result[i] is some(partner) {
       @all.has(partner)
-        and relates(subjects[i].span, relation, partner.span, breaks)
-        and (partner.cause is none) == has_partner(subjects[i].span, relation, @all, breaks)
+        and relates(subjects[i].span, relation, partner.span, layout)
+        and (partner.cause is none) == has_partner(subjects[i].span, relation, @all, layout)
     } else {
-      every other in @all { not relates(subjects[i].span, relation, other.span, breaks) }
+      every other in @all { not relates(subjects[i].span, relation, other.span, layout) }
     }
   }
 
   alive = Finder(relation, @alive())
   listed = Finder(relation, @all.map(each => each.span))
   subjects.map(subject => {
-    if alive.find(subject.span, breaks) is some(span) { return Match { span } }
-    prove not has_partner(subject.span, relation, @all, breaks)
-    listed.find(subject.span, breaks).map(span => @match_at(span))
+    if alive.find(subject.span, layout) is some(span) { return Match { span } }
+    prove not has_partner(subject.span, relation, @all, layout)
+    listed.find(subject.span, layout).map(span => @match_at(span))
   })
 }
 
@@ -244,8 +244,8 @@ fn Matches.match_at(self, span: Span) -> Match {
 
 // `joined` runs from the start of `first` to the end of `second`, which follows it within reach.
 // If either is canceled, then so is `joined`, with the cause of one that is.
-spec fn is_join(joined: Match, first: Match, second: Match, reach: Reach, breaks: [Size]) -> Bool {
-  leads_to(first.span, second.span, reach, breaks)
+spec fn is_join(joined: Match, first: Match, second: Match, reach: Reach, layout: Layout) -> Bool {
+  leads_to(first.span, second.span, reach, layout)
     and joined.span.start == first.span.start
     and joined.span.end == second.span.end
     and (joined.cause is none) == (first.cause is none and second.cause is none)
@@ -258,16 +258,16 @@ pub spec fn is_joined(
   earlier: [Match],
   later: [Match],
   reach: Reach,
-  breaks: [Size],
+  layout: Layout,
 ) -> Bool {
   (every joined in found {
     any first in earlier {
-      any second in later { is_join(joined, first, second, reach, breaks) }
+      any second in later { is_join(joined, first, second, reach, layout) }
     }
   })
     and every first in earlier {
       every second in later {
-        if leads_to(first.span, second.span, reach, breaks) {
+        if leads_to(first.span, second.span, reach, layout) {
           any joined in found {
             joined.span.start == first.span.start
               and joined.span.end == second.span.end
@@ -280,14 +280,14 @@ pub spec fn is_joined(
 
 // Joins each match to every one of `later` that follows it within reach. It isn't enough to join
 // the nearest, since an exception may cancel that pair, and mustn't take the others with it.
-pub fn Matches.then(self, later: Matches, reach: Reach, breaks: Breaks) -> Matches {
-  claim is_joined(result.all, @all, later.all, reach, breaks)
+pub fn Matches.then(self, later: Matches, reach: Reach, layout: Layout) -> Matches {
+  claim is_joined(result.all, @all, later.all, reach, layout)
 
   var joined = List<Match>(), at = 0
   while at < @all.size {
     start = @all[at].span.start
     end = @all.partition_point(each => each.span.start <= start)
-    joined.extend(Matches { all: copy @all[at..end] }.then_from(start, later, reach, breaks).all)
+    joined.extend(Matches { all: copy @all[at..end] }.then_from(start, later, reach, layout).all)
     at = end
   }
 
@@ -296,15 +296,15 @@ pub fn Matches.then(self, later: Matches, reach: Reach, breaks: Breaks) -> Match
 
 // All of these matches have the same start, so each of `later` only needs one of them to follow.
 // Listing every pair would cost far more than the answer does, where joins are nested.
-fn Matches.then_from(self, start: Size, later: Matches, reach: Reach, breaks: Breaks) -> Matches {
+fn Matches.then_from(self, start: Size, later: Matches, reach: Reach, layout: Layout) -> Matches {
   proved require @all.size > 0, every each in @all { each.span.start == start }
-  claim is_joined(result.all, @all, later.all, reach, breaks)
+  claim is_joined(result.all, @all, later.all, reach, layout)
 
-  seconds = later.starting_between(@all[0].span.end, @all[@all.size - 1].span.end, reach, breaks)
-  firsts = @partners_of(seconds, Relation { placement: :after, reach }, breaks)
+  seconds = later.starting_between(@all[0].span.end, @all[@all.size - 1].span.end, reach, layout)
+  firsts = @partners_of(seconds, Relation { placement: :after, reach }, layout)
   prove every first in @all {
     every second in later.all {
-      if leads_to(first.span, second.span, reach, breaks) { seconds.has(second) }
+      if leads_to(first.span, second.span, reach, layout) { seconds.has(second) }
     }
   }
 
@@ -312,13 +312,13 @@ fn Matches.then_from(self, start: Size, later: Matches, reach: Reach, breaks: Br
   for at, second in seconds {
     invariant every one in joined {
       any first in @all {
-        any i in 0..at { is_join(one, first, seconds[i], reach, breaks) }
+        any i in 0..at { is_join(one, first, seconds[i], reach, layout) }
       }
     }
 
     invariant every i in 0..at {
       if firsts[i] is some(first) {
-        any one in joined { is_join(one, first, seconds[i], reach, breaks) }
+        any one in joined { is_join(one, first, seconds[i], reach, layout) }
       }
     }
 
@@ -339,15 +339,15 @@ fn Matches.starting_between(
   earliest: Size,
   latest: Size,
   reach: Reach,
-  breaks: Breaks,
+  layout: Layout,
 ) -> [Match] {
   claim every each in result { @all.has(each) }
   claim every each in @all {
-    if earliest <= each.span.start and is_in_reach(reach, breaks, latest, each.span.start) {
+    if earliest <= each.span.start and is_in_reach(reach, layout, latest, each.span.start) {
       result.has(each)
     }
   }
 
   following = @all[@all.partition_point(each => each.span.start < earliest)..]
-  following[..following.partition_point(each => reach.bridges(breaks, latest, each.span.start))]
+  following[..following.partition_point(each => reach.bridges(layout, latest, each.span.start))]
 }

@@ -1,6 +1,6 @@
 // Compares the whole path, from a policy's text and a post's text to the exhibits, with a slow
-// model that's written from README.md. The model is told where words, sentences and quotations are,
-// since it builds the post, and it calls none of the program's code.
+// model that's written from README.md. The model is told where words, sentences, quotations and
+// items are, since it builds the post, and it calls none of the program's code.
 import random
 import ./evidence { Group }
 import ./policy
@@ -17,17 +17,28 @@ table Word | typed: Str            | plain: Str {
 }
 
 // How a word is joined to the one before it.
-type Joint = space | comma | stop | quotation_mark
+// `mention` begins a handle, and `underscore` makes one longer if it comes next.
+type Joint = space | comma | stop | quotation_mark | mention | underscore
 
 data Placed { plain: Text, sentence: Int, start: Int, end: Int }
 data Passage { first: Int, last: Int }
-data World { text: Text, words: List<Placed>, quotations: List<Passage> }
+data World { text: Text, words: List<Placed>, quotations: List<Passage>, handles: List<Passage> }
 
 fn build(parts: [(Joint, Word)]) -> World {
-  var world = World { text: "", words: [], quotations: [] }, sentence = 0, opened: Int? = none
+  var world = World { text: "", words: [], quotations: [], handles: [] }
+  var sentence = 0, opened: Int? = none
   for at, (joint, word) in parts {
-    match joint {
+    // This word has a sign inside it, so it can't be in a handle.
+    match if word is :bold_pay and joint is :mention | :underscore { Joint.space } else { joint } {
       :space => world.text.add(" ")
+      :mention => {
+        world.text.add(" @")
+        world.handles.push(Passage { first: at, last: at })
+      }
+      :underscore => {
+        world.text.add("_")
+        if edit world.handles.last() is some(handle) and handle.last == at - 1 { handle.last = at }
+      }
       :comma => world.text.add(", ")
       :stop => {
         world.text.add(". ")
@@ -57,6 +68,7 @@ table Operand | source: Str {
   pay_card    | `"pay card"`
   sentence    | "sentence"
   quotation   | "quotation"
+  handle      | "handle"
 }
 
 type Gap = Int where 0 <= it <= 3
@@ -149,13 +161,26 @@ fn World.is_operand(self, operand: Operand, passage: Passage) -> Bool {
   match operand {
     :sentence => inner == whole_sentence
     :quotation => @quotations.has(passage)
+    :handle => @handles.has(passage)
     else => inner.all(word => word.sentence == inner[0].sentence)
       and "\"{inner.map(word => word.plain).join(" ")}\"" == operand.source
   }
 }
 
+// Counts the different things between two passages, each of which is a handle or a word in none.
+fn World.distance(self, a: Passage, b: Passage) -> Int {
+  var things = Set<Passage>()
+  for at in a.last + 1..b.first {
+    handle = @handles.first_where(each => each.first <= at <= each.last)
+    things.add(handle else Passage { first: at, last: at })
+  }
+
+  things.size
+}
+
 fn World.leads(self, a: Passage, b: Passage, limit: Limit) -> Bool {
-  0 <= b.first - a.last - 1 <= (limit.words else @words.size)
+  a.last < b.first
+    and @distance(a, b) <= (limit.words else @words.size)
     and (not limit.same_sentence or @words[a.last].sentence == @words[b.first].sentence)
 }
 
@@ -288,8 +313,10 @@ fn most_separate(passages: [Passage], word_count: Int) -> Int {
 // Returns the model's passage that has just the characters which the program points to.
 fn World.passage_at(self, post: Post, span: Span) -> Passage {
   (from, to) = post.offsets(span)
-  first = @words.find_where(word => word.start == from.character) else panic("no word starts here")
   last = @words.find_where(word => word.end == to.character) else panic("no word ends here")
+  first = @words.find_where(word => word.start >= from.character) else panic("no word starts here")
+  has_at_sign = @handles.any(handle => handle.first == first and handle.last <= last)
+  expect @words[first].start - from.character == if has_at_sign { 1 } else { 0 }
   Passage { first, last }
 }
 
@@ -342,7 +369,8 @@ fn expect_agreement(world: World, draft: Draft) {
   expect reviewed.queue == if chosen is some(at) { draft.rules[at].queue } else { "none" }
 
   var in_review = List<Group>()
-  for at, group in evidence.all_groups(rules, reviewed)[2..] {  // The first two are built in.
+  built_in = if world.handles.is_empty() { 2 } else { 3 }
+  for at, group in evidence.all_groups(rules, reviewed)[built_in..] {
     naming = draft.rules.map(rule => rule.thresholds.any(each => each.name == at))
     expect group.name == "p{at}"
     expect_group(world, post, group, found[at], chosen is some(rule) and naming[rule])

@@ -1,6 +1,7 @@
 // Finds a policy's literal phrases. They all share one index, so a post is only read once however
 // many there are.
-import ./post { Breaks, Post }
+import ./layout { Breaks }
+import ./post { Post }
 import ./span { Span }
 import ./spelling
 
@@ -11,7 +12,7 @@ pub type Phrase { spellings: List<Text>, breaks: Breaks } where not spellings.is
 pub fn Phrase.read(text: Str) -> Phrase? {
   post = Post(text, finds_items: false)
   if post.words.is_empty() { return none }
-  Phrase { spellings: post.words.map(word => word.spelling), breaks: post.breaks }
+  Phrase { spellings: post.words.map(word => word.spelling), breaks: post.layout.breaks }
 }
 
 // A phrase only runs past the end of a sentence where it has a sentence break of its own.

@@ -1,24 +1,27 @@
 // A post, read into words, sentences, quotations and items.
 import ./glyphs { Offset, is_range }
 import ./items { Item }
+import ./layout { Layout }
 import ./property { Property }
 import ./quotations
 import ./span { Span }
 import ./spelling
 import ./words { Piece, Word, are_placed }
 
-// The positions of the words that begin a sentence, apart from the post's first.
-pub type Breaks = List<Size> where it.is_sorted()
-
 pub type Post {
   pub readonly text: Text,
   pub readonly words: List<Word>,
-  pub readonly breaks: Breaks,
+  pub readonly layout: Layout,
   pub readonly quotations: List<Span>,
   pub readonly items: List<Item>,
 }
   claim are_placed(@text, @words)
   claim items.are_placed(@text, @words, @items)
+
+  // The words that count as one toward a distance are just those of one item.
+  claim every position: Size {
+    @layout.joins.has(position) == continues_item(@items, position)
+  }
 
 pub fn Post.new(text: Str, finds_items: Bool = true) -> Post {
   // A post keeps its text as it was typed, and each word points to what it was read from.
@@ -44,14 +47,31 @@ pub fn Post.new(text: Str, finds_items: Bool = true) -> Post {
 
   breaks.retain(position => 0 < position < reading.words.size)
   breaks.dedup()
-  Post { text, words: reading.words, breaks, quotations: quoted, items: found }
+  layout = Layout { breaks, joins: joins_of(found) }
+  Post { text, words: reading.words, layout, quotations: quoted, items: found }
+}
+
+// The word is in an item, and isn't its first.
+spec fn continues_item(all: [Item], position: Int) -> Bool {
+  any item in all { item.span.start < position < item.span.end }
+}
+
+fn joins_of(all: [Item]) -> List<Size> {
+  claim every position: Size { result.has(position) == continues_item(all, position) }
+
+  var joins = List<Size>()
+  for item in all {
+    for position in item.span.start + 1..item.span.end { joins.push(position) }
+  }
+
+  joins
 }
 
 pub fn Post.sentences(self) -> List<Span> {
   if @words.is_empty() { return [] }
 
   var sentences = List<Span>(), start: Size = 0
-  for end in @breaks {
+  for end in @layout.breaks {
     sentences.push(Span { start, end })
     start = end
   }
@@ -65,7 +85,8 @@ pub fn Post.items_of(self, kind: items.Kind) -> List<Span> {
 }
 
 pub fn Post.begins_sentence(self, position: Size) -> Bool {
-  position == 0 or @breaks.get(@breaks.partition_point(each => each < position)) == position
+  breaks = @layout.breaks
+  position == 0 or breaks.get(breaks.partition_point(each => each < position)) == position
 }
 
 // Returns the item that a word is in.

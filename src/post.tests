@@ -278,7 +278,7 @@ test "every stand-in for an apostrophe is read as one inside a word, and opens n
   for text in ["I don't pay the kids’ bill", "‘Al's bill isn't mine’", "O'Shea's. L'an"] {
     (plain, typed) = (Post(text), Post(text.replace("'", mark)))
     expect typed.words.map(word => word.spelling) == plain.words.map(word => word.spelling)
-    expect typed.breaks == plain.breaks and typed.quotations == plain.quotations
+    expect typed.layout == plain.layout and typed.quotations == plain.quotations
   }
 }
 
@@ -344,7 +344,7 @@ test "a post has the same words, sentences and quotations in any style" {
       text = setting.replace("_", "{Char(u8(byte))}")
       (plain, styled) = (Post(text), Post(restyled(text, style)))
       expect styled.words.map(word => word.spelling) == plain.words.map(word => word.spelling)
-      expect styled.breaks == plain.breaks and styled.quotations == plain.quotations
+      expect styled.layout == plain.layout and styled.quotations == plain.quotations
     }
   }
 }
@@ -361,12 +361,18 @@ const fancy_alphabets: List<Text> = [
 ]
 
 // All that a policy can tell of a post, with the offsets that a reviewer is given.
-data Outline { words: List<(Text, Int, Int)>, breaks: Breaks, quotations: List<Span> }
+data Outline {
+  words: List<(Text, Int, Int)>,
+  layout: Layout,
+  quotations: List<Span>,
+  items: List<(items.Kind, Int, Int)>,
+}
 
 fn outline(text: Str) -> Outline {
   post = Post(text)
   placed = post.words.map(word => (word.spelling, word.start.character, word.end.character))
-  Outline { words: placed, breaks: post.breaks, quotations: post.quotations }
+  found = post.items.map(item => (item.kind, item.start.character, item.end.character))
+  Outline { words: placed, layout: post.layout, quotations: post.quotations, items: found }
 }
 
 test "each fancy letter is read as its plain one, next to any character" {
@@ -391,6 +397,9 @@ table Fragment | text: Str {
   example      | "e.g"
   elision      | "'em"
   possessive   | "'s"
+  site         | "www.bank.com"
+  scheme       | "https://"
+  price        | "5k usd"
   space        | " "
   stop         | "."
   single       | "'"

@@ -1,8 +1,8 @@
 // How one passage can stand to another, and a fast search for a passage that stands that way.
-import ./post { Breaks }
+import ./layout { Layout, gap }
 import ./span { Span }
 
-// How far apart two passages may be. `max_gap` counts the words between them.
+// How far apart two passages may be. `max_gap` counts the words between them, and an item as one.
 pub data Reach { max_gap: Size? = none, same_sentence: Bool = false }
 
 // The reach only matters to the last three.
@@ -10,22 +10,22 @@ pub type Placement = inside | containing | overlapping | before | after | near
 pub data Relation { placement: Placement, reach: Reach = Reach {} }
 
 // The gap from the `end` of one passage to the `start` of a later one is within reach.
-pub spec fn is_in_reach(reach: Reach, breaks: [Size], end: Int, start: Int) -> Bool {
-  (if reach.max_gap is some(max_gap) { start - end <= max_gap })
+pub spec fn is_in_reach(reach: Reach, layout: Layout, end: Int, start: Int) -> Bool {
+  (if reach.max_gap is some(max_gap) { gap(layout.joins, end, start) <= max_gap })
     and (if reach.same_sentence {
-      every position in breaks { not end <= position <= start }
+      every position in layout.breaks { not end <= position <= start }
     })
 }
 
-pub spec fn leads_to(first: Span, second: Span, reach: Reach, breaks: [Size]) -> Bool {
-  first.end <= second.start and is_in_reach(reach, breaks, first.end, second.start)
+pub spec fn leads_to(first: Span, second: Span, reach: Reach, layout: Layout) -> Bool {
+  first.end <= second.start and is_in_reach(reach, layout, first.end, second.start)
 }
 
 // This is what each relation means. Read it as "subject is inside other", and so on.
-pub spec fn relates(subject: Span, relation: Relation, other: Span, breaks: [Size]) -> Bool {
+pub spec fn relates(subject: Span, relation: Relation, other: Span, layout: Layout) -> Bool {
   shares_a_word = max(subject.start, other.start) < min(subject.end, other.end)
-  is_before = leads_to(subject, other, relation.reach, breaks)
-  is_after = leads_to(other, subject, relation.reach, breaks)
+  is_before = leads_to(subject, other, relation.reach, layout)
+  is_after = leads_to(other, subject, relation.reach, layout)
   match relation.placement {
     :inside => other.start <= subject.start and subject.end <= other.end
     :containing => subject.start <= other.start and other.end <= subject.end
@@ -36,14 +36,14 @@ pub spec fn relates(subject: Span, relation: Relation, other: Span, breaks: [Siz
   }
 }
 
-pub fn Reach.bridges(self, breaks: Breaks, end: Size, start: Size) -> Bool {
-  claim result == is_in_reach(self, breaks, end, start)
+pub fn Reach.bridges(self, layout: Layout, end: Size, start: Size) -> Bool {
+  claim result == is_in_reach(self, layout, end, start)
 
-  if @max_gap is some(max_gap) and start - end > max_gap { return false }
+  if @max_gap is some(max_gap) and layout.words_between(end, start) > max_gap { return false }
   if not @same_sentence { return true }
 
-  next = breaks.partition_point(position => position < end)
-  next == breaks.size or breaks[next] > start
+  next = layout.breaks.partition_point(position => position < end)
+  next == layout.breaks.size or layout.breaks[next] > start
 }
 
 // Every relation is a test of each of two numbers of the other passage: its cost has to be low
@@ -61,24 +61,24 @@ table worth(placement: Placement, other: Span) -> Int {
   :before                                    | _ => -other.start
 }
 
-fn Relation.can_afford(self, subject: Span, other: Span, breaks: Breaks) -> Bool {
+fn Relation.can_afford(self, subject: Span, other: Span, layout: Layout) -> Bool {
   match @placement {
     :inside => other.start <= subject.start
     :containing => other.end <= subject.end
     :overlapping => other.start < subject.end
     :before => subject.end <= other.start
     :after => other.end <= subject.start
-    :near => @reach.bridges(breaks, subject.end, other.start)
+    :near => @reach.bridges(layout, subject.end, other.start)
   }
 }
 
-fn Relation.is_worth_enough(self, subject: Span, other: Span, breaks: Breaks) -> Bool {
+fn Relation.is_worth_enough(self, subject: Span, other: Span, layout: Layout) -> Bool {
   match @placement {
     :inside => subject.end <= other.end
     :containing => subject.start <= other.start
     :overlapping => subject.start < other.end
-    :before => @reach.bridges(breaks, subject.end, other.start)
-    :after | :near => @reach.bridges(breaks, other.end, subject.start)
+    :before => @reach.bridges(layout, subject.end, other.start)
+    :after | :near => @reach.bridges(layout, other.end, subject.start)
   }
 }
 
@@ -128,16 +128,16 @@ pub fn Finder.new(relation: Relation, others: [Span]) -> Finder {
 }
 
 // Returns a passage that the subject stands in the relation to, if there is any.
-pub fn Finder.find(self, subject: Span, breaks: Breaks) -> Span? {
+pub fn Finder.find(self, subject: Span, layout: Layout) -> Span? {
   claim if result is some(other) {
-    @others.has(other) and relates(subject, @relation, other, breaks)
+    @others.has(other) and relates(subject, @relation, other, layout)
   }
 
   claim if result is none {
-    every other in @others { not relates(subject, @relation, other, breaks) }
+    every other in @others { not relates(subject, @relation, other, layout) }
   }
 
-  affordable = @steps.partition_point(step => @relation.can_afford(subject, step, breaks))
+  affordable = @steps.partition_point(step => @relation.can_afford(subject, step, layout))
   best = try @steps[..affordable].last()
-  if @relation.is_worth_enough(subject, best, breaks) { best } else { none }
+  if @relation.is_worth_enough(subject, best, layout) { best } else { none }
 }

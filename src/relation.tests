@@ -2,7 +2,7 @@ fn span(start: Size, end: Size) -> Span { Span { start, end } }
 
 // The post has two sentences, and the second begins at word 10.
 fn find(subject: Span, relation: Relation, others: [Span]) -> Span? {
-  Finder(relation, others).find(subject, [10])
+  Finder(relation, others).find(subject, Layout { breaks: [10] })
 }
 
 test "containment includes equal passages, and overlap needs a shared word" {

@@ -1,6 +1,7 @@
 // A policy's expressions, as a list of steps. A step only uses earlier ones, so each is worked out
 // once for a post, however many names refer to it.
 import ./items
+import ./layout { Layout }
 import ./matches {
   Cause, Matches, is_alive, is_all_of, is_excepted, is_filtered, is_joined, is_union,
 }
@@ -76,7 +77,7 @@ spec fn follows(
         found[Int(first)].all,
         found[Int(second)].all,
         reach,
-        post.breaks,
+        post.layout,
       )
     :keeping(subject, relation, context) => Int(subject) < at
       and Int(context) < at
@@ -85,7 +86,7 @@ spec fn follows(
         found[Int(subject)].all,
         relation,
         found[Int(context)].all,
-        post.breaks,
+        post.layout,
       )
     :unless(subject, relation, context, exception) => Int(subject) < at
       and Int(context) < at
@@ -94,7 +95,7 @@ spec fn follows(
         found[Int(subject)].all,
         relation,
         found[Int(context)].all,
-        post.breaks,
+        post.layout,
         exception,
       )
   }
@@ -102,21 +103,21 @@ spec fn follows(
 
 // The step is the "unless" that the cause names, and it did cancel `target`: that was alive until
 // then, and stands to `by` as the step says, and `by` is alive.
-spec fn gave(step: Step, cause: Cause, found: [Matches], breaks: [Size]) -> Bool {
+spec fn gave(step: Step, cause: Cause, found: [Matches], layout: Layout) -> Bool {
   step is :unless(subject, relation, context, exception)
     and cause.exception == exception
     and Int(subject) < found.size
     and is_alive(found[Int(subject)].all, cause.target)
     and Int(context) < found.size
     and is_alive(found[Int(context)].all, cause.by)
-    and relates(cause.target, relation, cause.by, breaks)
+    and relates(cause.target, relation, cause.by, layout)
 }
 
 // However operators are nested, no match is canceled without a true cause.
 pub proof fn no_cause_is_made_up(search: Search, post: Post) {
   claim if search.run(post) returns results {
     every matches in results.by_step {
-      has_true_causes(matches, search.steps, results.by_step, post.breaks)
+      has_true_causes(matches, search.steps, results.by_step, post.layout)
     }
   }
 
@@ -131,10 +132,10 @@ pub proof fn no_cause_is_made_up(search: Search, post: Post) {
   )
 }
 
-spec fn has_true_causes(matches: Matches, steps: [Step], found: [Matches], breaks: [Size]) -> Bool {
+spec fn has_true_causes(matches: Matches, steps: [Step], found: [Matches], layout: Layout) -> Bool {
   every each in matches.all {
     if each.cause is some(cause) {
-      any step in steps { gave(step, cause, found, breaks) }
+      any step in steps { gave(step, cause, found, layout) }
     }
   }
 }
@@ -149,7 +150,7 @@ proof fn causes_are_true(
 ) {
   require 0 <= count <= steps.size, found.size == steps.size
   require every at, step in steps { follows(step, at, found, literals, sentences, post) }
-  claim every at in 0..count { has_true_causes(found[at], steps, found, post.breaks) }
+  claim every at in 0..count { has_true_causes(found[at], steps, found, post.layout) }
   decreases count
 
   if count > 0 {
@@ -172,11 +173,11 @@ pub fn Search.run(self, post: Post) -> Results {
       :quotations => Matches.of(post.quotations)
       :items(kind) => Matches.of(post.items_of(kind))
       :either(one, other) => done.of(one).union(done.of(other))
-      :then(first, second, reach) => done.of(first).then(done.of(second), reach, post.breaks)
+      :then(first, second, reach) => done.of(first).then(done.of(second), reach, post.layout)
       :keeping(subject, relation, context) =>
-        done.of(subject).keeping(relation, done.of(context), post.breaks)
+        done.of(subject).keeping(relation, done.of(context), post.layout)
       :unless(subject, relation, context, exception) =>
-        done.of(subject).unless(relation, done.of(context), post.breaks, exception)
+        done.of(subject).unless(relation, done.of(context), post.layout, exception)
     }
 
     done.by_step.push(found)
