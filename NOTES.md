@@ -101,11 +101,12 @@ Hosts
 - A host is compared as it was typed. With an invisible character, a wide period, a `%` escape or a
   final period (bank.example./), it's another site. A `-` or `_` just before a link is compared as
   part of its host, so my_bank.example/ isn't `to "bank.example"`.
-- A link is `to` no host if its port isn't a number up to 65535, if its host has a `%`, or if a wide
-  or small form of `/`, `\`, `?`, `#`, `@` or `:` is between its `://` and its path.
-- An email, or a link with no path, is `to` no host if its address seems to go on: a letter or a digit
-  follows an `@` or a single period, before the next space, `/`, `\`, `?`, `#`, link or email. A 。
-  counts as a period, except before a script that has no spaces.
+- A link is `to` no host if its port isn't a number up to 65535, if its host has an ASCII mark other
+  than `-._~&=+`, or if a wide or small form of `/`, `\`, `?`, `#`, `@` or `:` is between its `://`
+  and its path.
+- An email, or a link with no path, is `to` no host if its address seems to go on: before the next
+  space, `/`, `\`, `?`, `#`, link or email, there's an `@`, or a letter or a digit after a `%` or a
+  single period. A 。 counts as a period, except before a script that has no spaces.
 
 Input and output
 - A bad line or a repeated id refuses the whole batch, before anything is printed. An id is a string

@@ -122,7 +122,7 @@ fn is_www(reading: Reading, at: Size) -> Bool {
   reading.mark_at(at + 1) == '.' and reading.plain_word_at(at) == "www"
 }
 
-fn has_scheme(reading: Reading, at: Size) -> Bool {
+pub fn has_scheme(reading: Reading, at: Size) -> Bool {
   reading.mark_at(at + 1) == ':'
     and reading.mark_at(at + 2) == '/'
     and reading.mark_at(at + 3) == '/'

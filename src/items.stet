@@ -1,6 +1,7 @@
 // Finds a post's items: the runs of words that are one thing, such as a link or a phone number.
 import ./addresses
 import ./glyphs { Offset, is_range }
+import ./hosts
 import ./numbers
 import ./span { Span }
 import ./words { Reading, Word }
@@ -9,7 +10,8 @@ import ./words { Reading, Word }
 pub type Kind = email | link | amount | phone | handle
 
 // `start..end` has all of the item's characters, even the punctuation that's outside its words.
-pub data Item { kind: Kind, span: Span, start: Offset, end: Offset }
+// `host` is where a link or an email goes, if that's sure, with A to Z in lower case.
+pub data Item { kind: Kind, span: Span, start: Offset, end: Offset, host: Text? }
 
 // The item is a range of the text that has all of its own words, and nothing of any other.
 spec fn is_placed(text: [u8], all_words: [Word], item: Item) -> Bool {
@@ -53,9 +55,12 @@ fn attempt(kind: Kind, reading: Reading, at: Size) -> Attempt {
   }
 }
 
+// An item as the pieces `start..end`.
+data Stretch { kind: Kind, start: Size, end: Size }
+
 // Takes the items from left to right.
-pub fn find(reading: Reading) -> List<Item> {
-  var found = List<Item>(), taken = 0, ruled_out = List.filled(Kind.all.size, 0)
+fn stretches(reading: Reading) -> List<Stretch> {
+  var found = List<Stretch>(), taken = 0, ruled_out = List.filled(Kind.all.size, 0)
   for at, piece in reading.pieces {
     if at < taken or not piece.is_word() { continue }
 
@@ -65,7 +70,7 @@ pub fn find(reading: Reading) -> List<Item> {
       match attempt(kind, reading, at) {
         :none_before(next) => ruled_out[Int(kind)] = next
         :found(start, end) => {
-          found.push(item_of(kind, reading, start, end))
+          found.push(Stretch { kind, start, end })
           taken = end
           break
         }
@@ -76,9 +81,31 @@ pub fn find(reading: Reading) -> List<Item> {
   found
 }
 
-fn item_of(kind: Kind, reading: Reading, start: Size, end: Size) -> Item {
-  first = reading.pieces[start]
-  last = reading.pieces[end - 1]
-  span = Span { start: first.words_before, end: last.words_so_far() }
-  Item { kind, span, start: first.start, end: last.end }
+pub fn find(text: Str, reading: Reading) -> List<Item> {
+  all = stretches(reading)
+  var found = List<Item>()
+  for at, stretch in all {
+    first = reading.pieces[stretch.start]
+    last = reading.pieces[stretch.end - 1]
+    found.push(Item {
+      kind: stretch.kind,
+      span: Span { start: first.words_before, end: last.words_so_far() },
+      start: first.start,
+      end: last.end,
+      host: host_of(text, reading, stretch, all[at + 1..]),
+    })
+  }
+
+  found
+}
+
+fn host_of(text: Str, reading: Reading, stretch: Stretch, later: [Stretch]) -> Text? {
+  if stretch.kind is not :email | :link { return none }
+
+  next = later.first_where(each => each.kind is :email | :link)?.start else reading.pieces.size
+  if stretch.kind is :link {
+    hosts.of_link(text, reading, stretch.start, stretch.end, next)
+  } else {
+    hosts.of_email(text, reading, stretch.start, stretch.end, next)
+  }
 }

@@ -31,7 +31,7 @@ pub fn Post.new(text: Str, finds_items: Bool = true) -> Post {
   }
 
   reading = words.split(text)
-  found = if finds_items { items.find(reading) } else { List<Item>() }
+  found = if finds_items { items.find(text, reading) } else { List<Item>() }
   var breaks = List<Size>(), quoted = List<Span>()
   for paragraph in paragraphs(reading.pieces) {
     pieces = reading.pieces[paragraph.start..paragraph.end]
