@@ -54,6 +54,15 @@ pub fn handle_at(reading: Reading, word: Size) -> Attempt {
   if has_letter and is_whole { :found(start, end) } else { :none_before(end) }
 }
 
+// Returns whether the whole of a text is one host.
+pub fn is_host(text: Str) -> Bool {
+  reading = words.split(text)
+  [first, .., last] = reading.pieces[..] else return false
+  first.start.byte == 0
+    and last.end.byte == text.size
+    and parts_at(reading, 0).host_end == reading.pieces.size
+}
+
 // A row of parts that are joined by single periods. `host_end` is where the longest host that it
 // begins with ends, which is short of `end` in "a.test.5".
 data Parts { end: Size, host_end: Size? }

@@ -1,13 +1,17 @@
 // Parses the expressions that define passages, and adds their steps to a search.
 //
-//     expression = choice { ("then" | "with") choice reach | ["unless"] placement choice [reach] }
+//     expression = choice { operation }
+//     operation  = ("then" | "with") choice reach | ["unless"] placement choice [reach] | to
+//     to         = "to" HOST { "or" HOST }
 //     choice     = operand { "or" operand }
 //     operand    = PHRASE | NAME | "(" expression ")"
 //     reach      = ["within" NUMBER "words"] ["in the same sentence"]
+import ./addresses
 import ./items
 import ./phrases { Phrase }
 import ./relation { Placement, Reach, Relation }
 import ./search { Exception, Search, StepId }
+import ./sites { Sites }
 import ./tokens { Token, Tokens }
 
 // A policy may take the name of a kind of item for a passage of its own, and of no other built-in.
@@ -88,6 +92,7 @@ fn Parser.expression(edit self) -> StepId {
     match next.text[..] {
       "then" | "with" => subject = @join(subject)
       "unless" => subject = @exception(subject)
+      "to" => subject = @destination(subject)
       "or" => fail next.mistake("use parentheses to show what this 'or' applies to")
       word if Placement.from_name(word) is not none => {
         (relation, context) = @relation()
@@ -121,6 +126,21 @@ fn Parser.exception(edit self, subject: StepId) -> StepId {
   (relation, context) = @relation()
   exception = @search.add_exception(Exception { line, wording: @tokens.wording_since(start) })
   @search.add(:unless(subject, relation, context, exception))
+}
+
+fn Parser.destination(edit self, subject: StepId) -> StepId {
+  @tokens.eat_all("to")
+  var sites = Sites()
+  loop {
+    token = @tokens.next()
+    host = token.text.trim_chars("\"")
+    if token.kind is not :phrase or not addresses.is_host(host) {
+      fail token.unexpected("a quoted host, such as \"bank.example\"")
+    }
+
+    sites.add(host)
+    if not @tokens.eat("or") { return @search.add(:to(subject, sites)) }
+  }
 }
 
 fn Parser.relation(edit self) -> (Relation, StepId) {

@@ -125,3 +125,53 @@ test "what's between two passages of an item is one word, even if one of them is
 }
 
 expect found(`"a" then "b" within 0 words`, "x.com/a/b x.com/a b.com") == ["a/b", "a b"]
+
+test "'to' keeps the passages that are just a link or an email, and go to one of its hosts" {
+  text = "www.a.test, b@A.test, c.test/ www.d.test @a.test a.test. Www.a.test"
+  expect found(`link or email or handle to "a.test" or "C.Test"`, text)
+    == ["www.a.test", "b@A.test", "c.test/", "Www.a.test"]
+  expect found(`"a.test" to "a.test"`, text).is_empty()
+  expect found(`sentence to "a.test"`, text) == ["Www.a.test"]
+}
+
+test "'to' applies from left to right, and a canceled match stays canceled" {
+  text = "“www.a.test www.b.test” go a.test/"
+  expect found(`link unless inside quotation to "a.test"`, text) == ["~www.a.test", "a.test/"]
+  expect found(`link to "a.test" unless inside quotation`, text) == ["~www.a.test", "a.test/"]
+  expect found(`"go" then link within 0 words to "a.test"`, text).is_empty()
+  expect found(`"go" then (link to "a.test") within 0 words`, text) == ["go a.test/"]
+}
+
+test "a policy's host in other letters is another site" {
+  text = "www.bank.example www.ʙᴀɴᴋ.example www.bänk.example www.BÄNK.example"
+  expect found(`link to "ʙᴀɴᴋ.example" or "Bänk.example"`, text)
+    == ["www.ʙᴀɴᴋ.example", "www.bänk.example"]
+}
+
+test "only quoted hosts can follow 'to'" {
+  expected = `expected a quoted host, such as "bank.example", but found`
+  for host in [
+    "",
+    "bank",
+    "a.test.",
+    ".a.test",
+    "a..test",
+    " a.test",
+    "a.test/",
+    "a.test:80",
+    "*.a.test",
+    "a@b.test",
+    "a_b.test",
+    "1.2.3.4",
+    "a.-test",
+    "ca$h.test",
+    "\u{200b}a.test",
+    "a.test\u{200b}",
+  ] {
+    expect mistake(`link to "` + host + `"`) == "{expected} the phrase \"{host}\""
+  }
+
+  expect mistake("link to") == "{expected} the end of the policy"
+  expect mistake(`link to ("a.test")`) == "{expected} '('"
+  expect mistake(`link to "a.test" or email`) == "{expected} 'email'"
+}

@@ -660,6 +660,137 @@ test "an item counts as one word, and no sentence ends in it" with scenarios {
   expect_review(source, input, expected)
 }
 
+test "a link in place of a host is a mistake in the policy" with scenarios {
+  with_tool(() => {
+    write_file(
+      "rules",
+      "let safe = link\nlet ours = safe to \"https://bank.example\"\notherwise allow\n",
+    )
+    expected = `expected a quoted host, such as "bank.example", but found the phrase`
+    expect run_command("explain rules Hello")
+      == refusal(1, "rules:2:20: {expected} \"https://bank.example\"")
+  })
+}
+
+test "a link or an email is only ours if it goes to our hosts" with scenarios {
+  source = """
+    let ours = link or email to "bank.example" or "bank.test"
+    let foreign = link or email unless inside ours
+    queue phishing when foreign
+    otherwise allow
+    """
+  input = """
+    \{"id": "a", "text": "See HTTPS://Help.Bank.Example:8080/a."}
+    \{"id": "b", "text": "Mail fraud@bank.test or fraud@mybank.test"}
+    \{"id": "c", "text": "https://bank.example.evil.test"}
+    \{"id": "d", "text": "https://bank.example:80@evil.test/bank.example"}
+    \{"id": "e", "text": "evil.test/?u=https://bank.example"}
+    \{"id": "f", "text": "my--bank.example/"}
+    """
+  expected = """
+    a: allow (no rule was met)
+      | See HTTPS://Help.Bank.Example:8080/a.
+            ~~~~~~~~~~~~~~~~~~~~~~~~~~~~~~~~
+      foreign: 0 counted
+        canceled  "HTTPS://Help.Bank.Example:8080/a" at 4..36
+                  by "HTTPS://Help.Bank.Example:8080/a" at 4..36
+                  line 2: unless inside ours
+
+    b: phishing (line 3: foreign)
+      | Mail fraud@bank.test or fraud@mybank.test
+             ~~~~~~~~~~~~~~~    ^^^^^^^^^^^^^^^^^
+      foreign: 1 counted
+        canceled  "fraud@bank.test" at 5..20
+                  by "fraud@bank.test" at 5..20
+                  line 2: unless inside ours
+        evidence  "fraud@mybank.test" at 24..41
+
+    c: phishing (line 3: foreign)
+      | https://bank.example.evil.test
+        ^^^^^^^^^^^^^^^^^^^^^^^^^^^^^^
+      foreign: 1 counted
+        evidence  "https://bank.example.evil.test" at 0..30
+
+    d: phishing (line 3: foreign)
+      | https://bank.example:80@evil.test/bank.example
+        ^^^^^^^^^^^^^^^^^^^^^^^^^^^^^^^^^^^^^^^^^^^^^^
+      foreign: 1 counted
+        evidence  "https://bank.example:80@evil.test/bank.example" at 0..46
+
+    e: phishing (line 3: foreign)
+      | evil.test/?u=https://bank.example
+        ^^^^^^^^^^^^^^^^^^^^^^^^^^^^^^^^^
+      foreign: 1 counted
+        evidence  "evil.test/?u=https://bank.example" at 0..33
+
+    f: phishing (line 3: foreign)
+      | my--bank.example/
+        ^^^^^^^^^^^^^^^^^
+      foreign: 1 counted
+        evidence  "my--bank.example/" at 0..17
+
+    ^^^ evidence   ... other match   ~~~ canceled   --- what canceled it
+    6 posts: 1 allow, 5 phishing
+
+    """
+  expect_review(source, input, expected)
+}
+
+test "a host in disguise is another site, though a phrase finds it" with scenarios {
+  source = """
+    let own = link unless inside quotation
+    let ours = own to "bank.example"
+    let named = own containing "bank.example"
+    queue fine when ours
+    queue phishing when named
+    otherwise allow
+    """
+  input = """
+    \{"id": "a", "text": "https://b4nk.example"}
+    \{"id": "b", "text": "https://ʙᴀɴᴋ.example"}
+    \{"id": "c", "text": "https://bank.example"}
+    \{"id": "d", "text": "It says \\"go to www.bank.example\\" here"}
+    """
+  expected = """
+    a: phishing (line 5: named)
+      | https://b4nk.example
+        ^^^^^^^^^^^^^^^^^^^^
+      named: 1 counted
+        evidence  "https://b4nk.example" at 0..20
+
+    b: phishing (line 5: named)
+      | https://ʙᴀɴᴋ.example
+        ^^^^^^^^^^^^^^^^^^^^
+      named: 1 counted
+        evidence  "https://ʙᴀɴᴋ.example" at 0..20
+
+    c: fine (line 4: ours)
+      | https://bank.example
+        ^^^^^^^^^^^^^^^^^^^^
+      ours: 1 counted
+        evidence  "https://bank.example" at 0..20
+      named: 1 counted
+        found     "https://bank.example" at 0..20
+
+    d: allow (no rule was met)
+      | It says "go to www.bank.example" here
+                 ------~~~~~~~~~~~~~~~~
+      ours: 0 counted
+        canceled  "www.bank.example" at 15..31
+                  by "go to www.bank.example" at 9..31
+                  line 1: unless inside quotation
+      named: 0 counted
+        canceled  "www.bank.example" at 15..31
+                  by "go to www.bank.example" at 9..31
+                  line 1: unless inside quotation
+
+    ^^^ evidence   ... other match   ~~~ canceled   --- what canceled it
+    4 posts: 2 phishing, 1 fine, 1 allow
+
+    """
+  expect_review(source, input, expected)
+}
+
 const example_rules: [u8] = embed "../examples/scams.rules"
 const example_revision: [u8] = embed "../examples/revised.rules"
 const example_posts: [u8] = embed "../examples/posts.jsonl"

@@ -1,7 +1,9 @@
 // The value of an expression in a policy: the passages that it found in one post. An exception
 // marks a passage as canceled and doesn't remove it, so that a reviewer can still see it.
 import ./layout { Layout }
+import ./post { Post, is_to }
 import ./relation { Finder, Reach, Relation, is_in_reach, leads_to, relates }
+import ./sites { Sites }
 import ./span { Span }
 
 // `exception` identifies an "unless" in the policy. It canceled `target` because of the passage
@@ -240,6 +242,19 @@ fn Matches.match_at(self, span: Span) -> Match {
   claim @all.has(result) and result.span == span
 
   @all[@all.partition_point(each => (each.span.start, each.span.end) < (span.start, span.end))]
+}
+
+// This is what "to" means. Each match that's kept is as it was, so a canceled one stays canceled.
+pub spec fn is_directed(found: [Match], subjects: [Match], post: Post, sites: Sites) -> Bool {
+  every each: Match {
+    found.has(each) == (subjects.has(each) and is_to(post, each.span, sites))
+  }
+}
+
+pub fn Matches.going_to(self, post: Post, sites: Sites) -> Matches {
+  claim is_directed(result.all, @all, post, sites)
+
+  Matches { all: @all.filter(each => post.goes_to(each.span, sites)) }
 }
 
 // `joined` runs from the start of `first` to the end of `second`, which follows it within reach.

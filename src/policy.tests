@@ -46,6 +46,10 @@ test "a policy can take an item's name once, and no other built-in's" {
   expect mistake(`let quotation = "a"`) == "4: 'quotation' is already defined"
 }
 
+test "a policy that has 'to' as a name is still read" {
+  expect mistake(`let to = link let a = to to "a.test" queue to when to otherwise to`) == "none"
+}
+
 test "a keyword can't be a name" {
   for word in "let queue when otherwise and at or then with unless within in".words() {
     expect mistake("let {word} = sentence")

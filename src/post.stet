@@ -4,6 +4,7 @@ import ./items { Item }
 import ./layout { Layout }
 import ./property { Property }
 import ./quotations
+import ./sites { Sites, is_under }
 import ./span { Span }
 import ./spelling
 import ./words { Piece, Word, are_placed }
@@ -93,6 +94,22 @@ pub fn Post.begins_sentence(self, position: Size) -> Bool {
 fn Post.item_at(self, position: Int) -> read Item? {
   item = try @items.get(@items.partition_point(each => each.span.end <= position))
   if item.span.start <= position { item } else { none }
+}
+
+// The passage is a link or an email whose host is one of the sites, or is under one.
+pub spec fn is_to(post: Post, span: Span, sites: Sites) -> Bool {
+  any item in post.items {
+    item.span == span
+      and item.host is some(host)
+      and any site in sites.hosts { is_under(host, site) }
+  }
+}
+
+pub fn Post.goes_to(self, span: Span, sites: Sites) -> Bool {
+  claim result == is_to(self, span, sites)
+
+  item = @item_at(span.start) else return false
+  item.span == span and item.host is some(host) and sites.covers(host)
 }
 
 // Returns where a passage starts and ends in the original text.

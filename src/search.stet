@@ -3,11 +3,12 @@
 import ./items
 import ./layout { Layout }
 import ./matches {
-  Cause, Matches, is_alive, is_all_of, is_excepted, is_filtered, is_joined, is_union,
+  Cause, Matches, is_alive, is_all_of, is_directed, is_excepted, is_filtered, is_joined, is_union,
 }
 import ./phrases { Phrase, PhraseBook }
 import ./post { Post }
 import ./relation { Reach, Relation, relates }
+import ./sites { Sites }
 import ./span { Span }
 
 pub type StepId = index of Search.steps
@@ -20,6 +21,7 @@ pub type Step =
   | either(StepId, StepId)
   | then(StepId, StepId, Reach)
   | keeping(StepId, Relation, StepId)
+  | to(StepId, Sites)
   | unless(StepId, Relation, StepId, exception: Size)
 
 // An "unless" as the policy has it, for telling a reviewer why a match was canceled.
@@ -29,7 +31,7 @@ pub type Search { steps: List<Step>, phrases: PhraseBook, pub readonly exception
 
 pub fn Search.new() -> Search { Search { steps: [], phrases: PhraseBook(), exceptions: [] } }
 
-pub fn Search.add(edit self, step: Step) -> StepId {
+pub fn Search.add(edit self, take step: Step) -> StepId {
   @steps.push(step)
   StepId.at(@steps, @steps.size - 1)
 }
@@ -88,6 +90,8 @@ spec fn follows(
         found[Int(context)].all,
         post.layout,
       )
+    :to(subject, sites) =>
+      Int(subject) < at and is_directed(found[at].all, found[Int(subject)].all, post, sites)
     :unless(subject, relation, context, exception) => Int(subject) < at
       and Int(context) < at
       and is_excepted(
@@ -176,6 +180,7 @@ pub fn Search.run(self, post: Post) -> Results {
       :then(first, second, reach) => done.of(first).then(done.of(second), reach, post.layout)
       :keeping(subject, relation, context) =>
         done.of(subject).keeping(relation, done.of(context), post.layout)
+      :to(subject, sites) => done.of(subject).going_to(post, sites)
       :unless(subject, relation, context, exception) =>
         done.of(subject).unless(relation, done.of(context), post.layout, exception)
     }
