@@ -822,3 +822,23 @@ test "the example policies decide as their comments say" with scenarios {
       == ["reminder: allow -> fraud", "advice: fraud -> allow"]
   })
 }
+
+const contact_rules: [u8] = embed "../examples/contacts.rules"
+const contact_posts: [u8] = embed "../examples/contacts.jsonl"
+
+test "the example policy that uses items decides as its comments say" with scenarios {
+  with_tool(() => {
+    write_file("rules", contact_rules)
+    write_file("posts", contact_posts)
+    expect headlines(run_command("review rules posts").stdout) == [
+      "ours: allow",
+      "prefix: phishing",
+      "user: phishing",
+      "look-alike: phishing",
+      "reported: allow",
+      "phone: fraud",
+      "handle: fraud",
+      "warning: allow",
+    ]
+  })
+}
