@@ -76,3 +76,36 @@ awk 'BEGIN {
   print "\nqueue listed when at least 2 listed\notherwise allow"
 }' > long-list
 expect_line 'listed (line 2: at least 2 listed)' explain long-list 'bitcoin word99999'
+
+cat > items <<'END'
+let ours = link or email to "bank.example"
+let item = link or email or amount or phone or handle
+let ask = "send" then item within 1 word
+queue ours when ours
+queue ask when ask
+queue item when item
+otherwise allow
+END
+
+# Each of these rows is nearly an item from every one of its words.
+for row in a. a- a+ 1, 1. '1 ' 1-www. a.www- a@1. _ a_ '(1)' '+1 '; do
+  { repeat 200000 "$row"; printf ', send $5'; } | save_post
+  expect_line '  ask: 1 counted' review items posts
+done
+
+repeat 50000 'send $1,000 (555) 010-4567,a@bank.example,https://bank.example/?a,@joe ' | save_post
+expect_line '  ours: 100000 counted' review items posts
+
+repeat 100000 'www.bank.example,' | save_post
+expect_line '  ours: 100000 counted' review items posts
+
+{ printf 'https://'; repeat 300000 'send.'; printf 'bank.example'; } | save_post
+expect_line '  ours: 1 counted' review items posts
+
+awk 'BEGIN {
+  printf "let listed = link to \"bank.example\""
+  for (i = 0; i < 100000; i++) printf " or \"site%d.test\"", i
+  print "\nqueue listed when listed\notherwise allow"
+}' > many-hosts
+repeat 100000 'www.site99999.test www.other.test ' | save_post
+expect_line '  listed: 100000 counted' review many-hosts posts
