@@ -62,7 +62,7 @@ data Stretch { kind: Kind, start: Size, end: Size }
 fn stretches(reading: Reading) -> List<Stretch> {
   var found = List<Stretch>(), taken = 0, ruled_out = List.filled(Kind.all.size, 0)
   for at, piece in reading.pieces {
-    if at < taken or not piece.is_word() { continue }
+    if at < taken or not piece.is_word() or is_lone_word(reading, at) { continue }
 
     for kind in Kind.all {
       if at < ruled_out[Int(kind)] { continue }
@@ -79,6 +79,13 @@ fn stretches(reading: Reading) -> List<Stretch> {
   }
 
   found
+}
+
+// Most words begin with a letter and have a space on each side, and those can't begin an item.
+fn is_lone_word(reading: Reading, at: Size) -> Bool {
+  reading.pieces[at].base is 'a'..='z' | 'A'..='Z'
+    and reading.kind_at(at - 1) is none | some(:space)
+    and reading.kind_at(at + 1) is none | some(:space)
 }
 
 pub fn find(text: Str, reading: Reading) -> List<Item> {

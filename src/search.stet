@@ -170,6 +170,7 @@ pub fn Search.run(self, post: Post) -> Results {
 
   literals = @phrases.find(post)
   var done = Results { by_step: [] }
+  done.by_step.reserve(@steps.size)
   for step in @steps {
     found = match step {
       :phrases(list) => Matches.of(literals[list])

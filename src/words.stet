@@ -56,6 +56,7 @@ pub fn split(text: Str) -> Reading {
 
   all = glyphs.split(text)
   var words = List<Word>(), pieces = List<Piece>(), at = 0
+  pieces.reserve(all.size)
   while at < all.size {
     invariant are_placed(text, words)
     invariant every word in words { at > 0 and word.end.byte <= all[at - 1].end.byte }
