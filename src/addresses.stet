@@ -1,9 +1,11 @@
 // Recognizes emails, links and handles. Each position is that of a piece.
 import unicode
-import ./items { Attempt }
+import ./items { Attempt, begins_at }
 import ./words { Reading }
 
 pub fn email_at(reading: Reading, start: Size) -> Attempt {
+  claim begins_at(result, reading.pieces, start)
+
   if reading.kind_at(start) != :letter { return :none_before(start + 1) }
 
   var end = start + 1
@@ -20,6 +22,8 @@ pub fn email_at(reading: Reading, start: Size) -> Attempt {
 }
 
 pub fn link_at(reading: Reading, start: Size) -> Attempt {
+  claim begins_at(result, reading.pieces, start)
+
   if has_scheme(reading, start) { return :found(start, link_end(reading, start)) }
   if reading.plain_word_at(start) is none { return :none_before(start + 1) }
 
@@ -34,9 +38,16 @@ pub fn link_at(reading: Reading, start: Size) -> Attempt {
 
 // `word` is the handle's first word, so its "@" comes before it.
 pub fn handle_at(reading: Reading, word: Size) -> Attempt {
+  claim begins_at(result, reading.pieces, word)
+
   var start = word - 1
-  while reading.mark_at(start) == '_' { start -= 1 }
-  if reading.mark_at(start) != '@' { return :none_before(word + 1) }
+  while reading.has_punctuation(start, '_') {
+    invariant every at in start + 1..word { reading.has_punctuation(at, '_') }
+
+    start -= 1
+  }
+
+  if not reading.has_punctuation(start, '@') { return :none_before(word + 1) }
 
   var end = word, has_letter = false
   loop {
@@ -68,6 +79,8 @@ pub fn is_host(text: Str) -> Bool {
 data Parts { end: Size, host_end: Size? }
 
 fn parts_at(reading: Reading, start: Size) -> Parts {
+  claim if result.host_end is some(end) { start < end }
+
   var parts = Parts { end: part_end(reading, start), host_end: none }
   while parts.end > start and reading.mark_at(parts.end) == '.' {
     next = parts.end + 1
@@ -93,6 +106,8 @@ fn begins_with_letter(word: Str) -> Bool { word.first_chars(1).chars.any(unicode
 
 // Leaves out any hyphens at the end of a host.
 fn after_last_word(reading: Reading, host_end: Size) -> Size {
+  claim every at in result..host_end { reading.mark_at(at) == '-' }
+
   var end = host_end
   while reading.mark_at(end - 1) == '-' { end -= 1 }
   end
@@ -143,7 +158,7 @@ fn is_link_mark(mark: Char) -> Bool {
 }
 
 fn link_end(reading: Reading, start: Size) -> Size {
-  var end = start, at = start
+  var end = start + 1, at = start + 1
   while reading.mark_at(at) is some(mark)
       and (reading.kind_at(at) == :letter or is_link_mark(mark)) {
     if reading.pieces[at].is_word() or mark == '/' { end = at + 1 }

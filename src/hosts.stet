@@ -31,18 +31,38 @@ pub fn of_email(text: Str, reading: Reading, start: Size, end: Size, next: Size)
   if is_usable(host) and not goes_on(reading, end, next) { host.lower_ascii() } else { none }
 }
 
+spec fn is_before_path(address: [u8], at: Int) -> Bool {
+  every i in 0..at { address[i] is not '/' | '\\' | '?' | '#' }
+}
+
+// This is where the URL standard finds a host: all that's after the last "@" and before the port or
+// the path. So no user name, port, path, query or fragment can pass for one.
+spec fn is_host_at(address: [u8], start: Int, end: Int) -> Bool {
+  0 <= start < end <= address.size
+    and is_before_path(address, end)
+    and (start == 0 or address[start - 1] == '@')
+    and (every at in start..address.size {
+      if address[at] == '@' { not is_before_path(address, at) }
+    })
+    and (every at in start..end { address[at] != ':' })
+    and (end == address.size or address[end] is ':' | '/' | '\\' | '?' | '#')
+}
+
 // Returns the host that a browser would visit, given a link without its scheme.
 fn visited(address: Str) -> Str? {
+  claim if result is some(host) {
+    any start in 0..address.size {
+      is_host_at(address, start, start + host.size)
+        and address.bytes[start..start + host.size] == host.bytes
+    }
+  }
+
   authority = address[..(address.find_in(authority_ends) else address.size)]
   if authority.chars.any(is_styled_delimiter) { return none }
 
-  after_user = if authority.find_last('@') is some(sign) {
-    authority[sign + 1..]
-  } else {
-    authority
-  }
-
-  (host, port) = after_user.cut(':')
+  start = if authority.find_last('@') is some(sign) { sign + 1 } else { 0 }
+  (host, port) = authority[start..].cut(':')
+  prove if host.size > 0 { is_host_at(address, start, start + host.size) }
   if is_usable(host) and is_port(port else "") { host } else { none }
 }
 

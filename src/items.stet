@@ -4,7 +4,7 @@ import ./glyphs { Offset, is_range }
 import ./hosts
 import ./numbers
 import ./span { Span }
-import ./words { Reading, Word }
+import ./words { Piece, Reading, Word, are_cut }
 
 // Of two items that begin at the same word, the kind that's listed first wins.
 pub type Kind = email | link | amount | phone | handle
@@ -45,7 +45,20 @@ pub type Attempt =
   // would be read again from each of them.
   | none_before(Size)
 
+// The pieces `start..end` have this word, and no earlier one.
+spec fn has_first_word(pieces: [Piece], start: Int, end: Int, word: Int) -> Bool {
+  0 <= start <= word < end
+    and word < pieces.size
+    and every at in start..word { not pieces[at].is_word() }
+}
+
+pub spec fn begins_at(attempt: Attempt, pieces: [Piece], word: Int) -> Bool {
+  if attempt is :found(start, end) { has_first_word(pieces, start, end, word) }
+}
+
 fn attempt(kind: Kind, reading: Reading, at: Size) -> Attempt {
+  claim begins_at(result, reading.pieces, at)
+
   match kind {
     :email => addresses.email_at(reading, at)
     :link => addresses.link_at(reading, at)
@@ -55,13 +68,23 @@ fn attempt(kind: Kind, reading: Reading, at: Size) -> Attempt {
   }
 }
 
-// An item as the pieces `start..end`.
-data Stretch { kind: Kind, start: Size, end: Size }
+// An item as the pieces `start..end`, of which `word` is the first word.
+data Stretch { kind: Kind, start: Size, end: Size, word: Size }
 
 // Takes the items from left to right.
 fn stretches(reading: Reading) -> List<Stretch> {
+  claim every each in result {
+    has_first_word(reading.pieces, each.start, each.end, each.word)
+  }
+
+  claim every j in 0..result.size {
+    every i in 0..j { result[i].end <= result[j].word }
+  }
+
   var found = List<Stretch>(), taken = 0, ruled_out = List.filled(Kind.all.size, 0)
   for at, piece in reading.pieces {
+    invariant every each in found { each.end <= taken }
+
     if at < taken or not piece.is_word() or is_lone_word(reading, at) { continue }
 
     for kind in Kind.all {
@@ -70,7 +93,7 @@ fn stretches(reading: Reading) -> List<Stretch> {
       match attempt(kind, reading, at) {
         :none_before(next) => ruled_out[Int(kind)] = next
         :found(start, end) => {
-          found.push(Stretch { kind, start, end })
+          found.push(Stretch { kind, start, end, word: at })
           taken = end
           break
         }
@@ -89,9 +112,19 @@ fn is_lone_word(reading: Reading, at: Size) -> Bool {
 }
 
 pub fn find(text: Str, reading: Reading) -> List<Item> {
+  proved require words.are_placed(text, reading.words), are_cut(text, reading.words, reading.pieces)
+  claim are_placed(text, reading.words, result)
+
   all = stretches(reading)
   var found = List<Item>()
   for at, stretch in all {
+    invariant are_placed(text, reading.words, found) and found.size == at
+    invariant every i in 0..at {
+      all[i].end <= reading.pieces.size
+        and found[i].span.end == reading.pieces[all[i].end - 1].words_so_far()
+    }
+
+    proof no_words_are_passed(reading.pieces, stretch.start, stretch.word)
     first = reading.pieces[stretch.start]
     last = reading.pieces[stretch.end - 1]
     found.push(Item {
@@ -104,6 +137,16 @@ pub fn find(text: Str, reading: Reading) -> List<Item> {
   }
 
   found
+}
+
+proof fn no_words_are_passed(pieces: [Piece], start: Int, word: Int) {
+  require 0 <= start <= word < pieces.size
+  require every at in start..word { not pieces[at].is_word() }
+  require every i in 1..pieces.size { pieces[i].words_before == pieces[i - 1].words_so_far() }
+  claim pieces[start].words_before == pieces[word].words_before
+  decreases word
+
+  if start < word { no_words_are_passed(pieces, start, word - 1) }
 }
 
 fn host_of(text: Str, reading: Reading, stretch: Stretch, later: [Stretch]) -> Text? {

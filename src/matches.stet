@@ -1,6 +1,6 @@
 // The value of an expression in a policy: the passages that it found in one post. An exception
 // marks a passage as canceled and doesn't remove it, so that a reviewer can still see it.
-import ./layout { Layout }
+import ./layout { Layout, gaps_only_grow }
 import ./post { Post, is_to }
 import ./relation { Finder, Reach, Relation, is_in_reach, leads_to, relates }
 import ./sites { Sites }
@@ -317,6 +317,7 @@ fn Matches.then_from(self, start: Size, later: Matches, reach: Reach, layout: La
 
   seconds = later.starting_between(@all[0].span.end, @all[@all.size - 1].span.end, reach, layout)
   firsts = @partners_of(seconds, Relation { placement: :after, reach }, layout)
+  proof gaps_only_grow(layout.joins)
   prove every first in @all {
     every second in later.all {
       if leads_to(first.span, second.span, reach, layout) { seconds.has(second) }
@@ -363,6 +364,7 @@ fn Matches.starting_between(
     }
   }
 
+  proof gaps_only_grow(layout.joins)
   following = @all[@all.partition_point(each => each.span.start < earliest)..]
   following[..following.partition_point(each => reach.bridges(layout, latest, each.span.start))]
 }

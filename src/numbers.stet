@@ -1,9 +1,11 @@
 // Recognizes amounts of money and phone numbers. Each position is that of a piece.
 import unicode
-import ./items { Attempt }
+import ./items { Attempt, begins_at }
 import ./words { Reading }
 
 pub fn amount_at(reading: Reading, start: Size) -> Attempt {
+  claim begins_at(result, reading.pieces, start)
+
   has_sign = is_currency_sign(reading, start)
   end = number_end(reading, if has_sign { start + 1 } else { start })
     else return :none_before(start + 1)
@@ -40,7 +42,7 @@ const max_phone_digits = 15
 data Group { digits: Size, is_enclosed: Bool, end: Size }
 
 fn group_at(reading: Reading, start: Int) -> Group? {
-  is_enclosed = reading.mark_at(start) == '('
+  is_enclosed = reading.has_punctuation(start, '(')
   word = try reading.plain_word_at(if is_enclosed { start + 1 } else { start })
   if not is_digits(word) or (is_enclosed and reading.mark_at(start + 2) != ')') { return none }
   Group { digits: word.char_count(), is_enclosed, end: start + if is_enclosed { 3 } else { 1 } }
@@ -48,12 +50,17 @@ fn group_at(reading: Reading, start: Int) -> Group? {
 
 // `word` is the phone's first word, so a parenthesis may come before it.
 pub fn phone_at(reading: Reading, word: Size) -> Attempt {
+  claim begins_at(result, reading.pieces, word)
+
   start = if group_at(reading, word - 1)?.is_enclosed == true { word - 1 } else { word }
   var at = if reading.mark_at(start) == '+' { start + 1 } else { start }
   var end = at, digits = 0, has_parentheses = false
 
   // Two words of digits never touch, so only parentheses can stand in for a separator.
   while group_at(reading, at) is some(group) and not (group.is_enclosed and has_parentheses) {
+    invariant at >= start and (digits == 0 or (word < end and word < reading.pieces.size))
+    invariant at >= word or (at == start and digits == 0)
+
     digits += group.digits
     if group.is_enclosed { has_parentheses = true }
     end = group.end

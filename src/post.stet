@@ -7,7 +7,7 @@ import ./quotations
 import ./sites { Sites, is_under }
 import ./span { Span }
 import ./spelling
-import ./words { Piece, Word, are_placed }
+import ./words { Piece, Reading, Word, are_placed }
 
 pub type Post {
   pub readonly text: Text,
@@ -33,12 +33,18 @@ pub fn Post.new(text: Str, finds_items: Bool = true) -> Post {
 
   reading = words.split(text)
   found = if finds_items { items.find(text, reading) } else { List<Item>() }
+  (breaks, quoted) = breaks_and_quotations(reading, found)
+  layout = Layout { breaks, joins: joins_of(found) }
+  Post { text, words: reading.words, layout, quotations: quoted, items: found }
+}
+
+fn breaks_and_quotations(reading: Reading, all_items: [Item]) -> (List<Size>, List<Span>) {
   var breaks = List<Size>(), quoted = List<Span>()
   for paragraph in paragraphs(reading.pieces) {
     pieces = reading.pieces[paragraph.start..paragraph.end]
     breaks.push(pieces[0].words_before)
     for at, piece in pieces {
-      if ends_sentence(pieces, at, reading.words) and not is_in_item(piece, found) {
+      if ends_sentence(pieces, at, reading.words) and not is_in_item(piece, all_items) {
         breaks.push(piece.words_before)
       }
     }
@@ -48,8 +54,7 @@ pub fn Post.new(text: Str, finds_items: Bool = true) -> Post {
 
   breaks.retain(position => 0 < position < reading.words.size)
   breaks.dedup()
-  layout = Layout { breaks, joins: joins_of(found) }
-  Post { text, words: reading.words, layout, quotations: quoted, items: found }
+  (breaks, quoted)
 }
 
 // The word is in an item, and isn't its first.

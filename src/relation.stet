@@ -1,5 +1,5 @@
 // How one passage can stand to another, and a fast search for a passage that stands that way.
-import ./layout { Layout, gap }
+import ./layout { Layout, gap, gaps_only_grow }
 import ./span { Span }
 
 // How far apart two passages may be. `max_gap` counts the words between them, and an item as one.
@@ -137,6 +137,7 @@ pub fn Finder.find(self, subject: Span, layout: Layout) -> Span? {
     every other in @others { not relates(subject, @relation, other, layout) }
   }
 
+  proof gaps_only_grow(layout.joins)
   affordable = @steps.partition_point(step => @relation.can_afford(subject, step, layout))
   best = try @steps[..affordable].last()
   if @relation.is_worth_enough(subject, best, layout) { best } else { none }

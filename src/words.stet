@@ -24,6 +24,10 @@ pub fn Piece.words_so_far(self) -> Size {
 
 pub data Reading { words: List<Word>, pieces: List<Piece> }
 
+pub fn Reading.has_punctuation(self, at: Int, mark: Char) -> Bool {
+  @pieces.get(at) is some(piece) and piece.kind is :punctuation and piece.base == mark
+}
+
 // These three look at one piece, and return none beyond either end of the text.
 pub fn Reading.kind_at(self, at: Int) -> glyphs.Kind? { @pieces.get(at)?.kind }
 
@@ -46,12 +50,36 @@ pub spec fn are_placed(text: [u8], words: [Word]) -> Bool {
   }
 }
 
+// The piece is a range of the text, which is its own word or else lies between two.
+spec fn is_among(text: [u8], words: [Word], piece: Piece) -> Bool {
+  before = piece.words_before
+  after = before + if piece.is_word() { 1 } else { 0 }
+  is_range(text, piece.start, piece.end)
+    and after <= words.size
+    and (if before > 0 { words[before - 1].end.byte <= piece.start.byte })
+    and (if after > before {
+      words[before].start == piece.start and words[before].end == piece.end
+    })
+    and (if after < words.size { piece.end.byte <= words[after].start.byte })
+}
+
+// Each piece is where it says among the words, and counts the words of the pieces before it.
+pub spec fn are_cut(text: [u8], words: [Word], pieces: [Piece]) -> Bool {
+  (every piece in pieces { is_among(text, words, piece) })
+    and (every i in 1..pieces.size { pieces[i].words_before == pieces[i - 1].words_so_far() })
+    and every j in 0..pieces.size {
+      every i in 0..j { pieces[i].words_so_far() <= pieces[j].words_before }
+    }
+}
+
 pub fn split(text: Str) -> Reading {
   claim are_placed(text, result.words)
+  claim are_cut(text, result.words, result.pieces)
 
   // A word points to the very characters that its spelling was read from.
   claim every word in result.words {
-    word.spelling == spelling.normalize(text[word.start.byte..word.end.byte])
+    is_utf8(text.bytes[word.start.byte..word.end.byte])
+      and word.spelling == spelling.normalize(text[word.start.byte..word.end.byte])
   }
 
   all = glyphs.split(text)
@@ -60,6 +88,9 @@ pub fn split(text: Str) -> Reading {
   while at < all.size {
     invariant are_placed(text, words)
     invariant every word in words { at > 0 and word.end.byte <= all[at - 1].end.byte }
+    invariant are_cut(text, words, pieces)
+    invariant every piece in pieces { at > 0 and piece.end.byte <= all[at - 1].end.byte }
+    invariant words.size == (pieces.last()?.words_so_far() else 0)
 
     first = all[at]
     var is_plain = first.kind is :letter
