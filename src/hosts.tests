@@ -1,3 +1,4 @@
+import url
 import ./post { Post }
 
 // Returns where a text's first item goes.
@@ -128,3 +129,25 @@ test "what ordinarily follows an address leaves its host alone" {
 }
 
 expect host_of("a@bank.example...thanks") == "bank.example"
+
+// The URL library knows nothing of words or items, so it shares none of this program's beliefs.
+test "a link never hides another host from the URL library, whatever is between its hosts" {
+  (first, second) = each(("bank.example", "evil.test"), ("evil.test", "bank.example"))
+  bits = "|a|80|.|-|_|@|:|/|?|#|%2f|!|,|$|'|=|+".split('|').list()
+  for one in bits {
+    for two in bits {
+      for three in bits {
+        text = "https://{first}{one}{two}{three}{second}/"
+        post = Post(text)
+        visited = url.parse(text)?.raw_host else continue
+        host = post.items[0].host else continue
+        if post.items[0].end.byte == text.size {
+          expect (text, host) == (text, visited)
+        } else if visited == second or visited.ends_with(".{second}") {
+          // The link was cut short, so the host that's visited has to be an item of its own.
+          expect post.items[1..].any(item => item.host is some(later) and later.ends_with(second))
+        }
+      }
+    }
+  }
+}
