@@ -70,6 +70,11 @@ pub fn review(policy: Policy, post: Post) -> Review {
 
 fn meets(findings: [Finding], rule: Rule) -> Bool {
   claim result == is_met(rule, findings)
+  claim if result {
+    every threshold in rule.thresholds {
+      any each in findings[threshold.passage].matches.all { each.cause is none }
+    }
+  }
 
   rule.thresholds.all(threshold => findings[threshold.passage].counted.size >= threshold.at_least)
 }
