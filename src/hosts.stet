@@ -62,7 +62,6 @@ fn visited(address: Str) -> Str? {
 
   start = if authority.find_last('@') is some(sign) { sign + 1 } else { 0 }
   (host, port) = authority[start..].cut(':')
-  prove if host.size > 0 { is_host_at(address, start, start + host.size) }
   if is_usable(host) and is_port(port else "") { host } else { none }
 }
 

@@ -364,6 +364,7 @@ fn Matches.starting_between(
     }
   }
 
+  // Once one match is out of reach, so is every later one.
   proof gaps_only_grow(layout.joins)
   following = @all[@all.partition_point(each => each.span.start < earliest)..]
   following[..following.partition_point(each => reach.bridges(layout, latest, each.span.start))]

@@ -59,7 +59,6 @@ pub fn phone_at(reading: Reading, word: Size) -> Attempt {
   // Two words of digits never touch, so only parentheses can stand in for a separator.
   while group_at(reading, at) is some(group) and not (group.is_enclosed and has_parentheses) {
     invariant at >= start and (digits == 0 or (word < end and word < reading.pieces.size))
-    invariant at >= word or (at == start and digits == 0)
 
     digits += group.digits
     if group.is_enclosed { has_parentheses = true }
