@@ -5,7 +5,8 @@
   end it. So https://例子.中国 is the link "https://", which is `to` no host.
 - What should `to` say of an address that's cut short, as in `https://bank.example!@evil.test`? The
   link ends at the `!`, but a browser that's given the whole goes to evil.test. Rule 8 comes first,
-  so it's `to` no host. The exact rule is under Hosts.
+  so it's `to` no host. The exact rule is under Hosts. But `https://bank.example,x@evil.test` is read
+  as a list of our link and a foreign email, so a policy has to look at emails too to catch it.
 
 ## Rules that must always hold
 1. An exception cancels the passages that it covers, and leaves every other match in the post alive.
