@@ -1,12 +1,9 @@
 # Notes
 
 ## Open questions
-- Should a link run on through Chinese, Japanese or Thai? It doesn't, since those have no spaces to
-  end it. So https://例子.中国 is the link "https://", which is `to` no host.
-- What should `to` say of an address that's cut short, as in `https://bank.example!@evil.test`? The
-  link ends at the `!`, but a browser that's given the whole goes to evil.test. Rule 8 comes first,
-  so it's `to` no host. The exact rule is under Hosts. But `https://bank.example,x@evil.test` is read
-  as a list of our link and a foreign email, so a policy has to look at emails too to catch it.
+- Should a canceled match make a later one a repeat? The ticket that added `different` says "an
+  earlier match". But then quoting an address once would hide every later use of it, and the
+  exception would reach past the passage that it covers. Rule 1 comes first, so it doesn't.
 
 ## Rules that must always hold
 1. An exception cancels the passages that it covers, and leaves every other match in the post alive.
@@ -22,6 +19,9 @@
    or looks like.
 9. No word is in two items, and each item's highlight is exactly what was typed.
 10. Items make no difference to the review of a post that has none.
+11. No two matches that count toward a `different` threshold say the same.
+12. A policy that doesn't ask for different passages gives exactly the output that it did before
+    there was a `different`.
 
 ## Other rules
 Counting
@@ -29,6 +29,16 @@ Counting
   the most passages that share no word.
 - A distance counts an item once if any of its words are between the two passages, even if one of
   the passages is in that item too.
+
+Different passages
+- A live match is a repeat if an earlier live match of its name says the same, even if that one is
+  an overlap. Earlier means that it starts first. A canceled match is never a repeat.
+- A `different` threshold leaves the repeats out, and then counts the most passages that share no
+  word. A repeat that overlaps one of those is listed as a repeat.
+- A match that has all of a phone's words reads it as one word of its digits, without the `+`. One
+  that has only some of them reads those as they are. Digits of different scripts differ.
+- After `at least N`, `different` is a name unless another name follows it.
+- A chosen `at least 1 different` is shown in full, though a plain `at least 1` is left out.
 
 Words
 - A word is a run of letters and digits. An emoji, a symbol beyond ASCII, a private or unassigned
@@ -84,7 +94,8 @@ Quotations
 
 Items
 - An item's letters and digits are those that join in a word, in any script. So an emoji or a Chinese
-  character ends a link, and is no part of an email or a handle.
+  character ends a link, and is no part of an email or a handle. The same goes for Japanese and
+  Thai. So https://例子.中国 is the link "https://", which is `to` no host.
 - A word with an apostrophe, `$` or `@` inside it can be before an email's `@`, or in a link once
   that has begun. It's no part of a host, a number or a handle, so ca$h.com and $1'000 aren't items.
   But a link's host may end at such an `@`, as in bank.com@167772161.
@@ -108,6 +119,8 @@ Hosts
 - An email, or a link with no path, is `to` no host if its address seems to go on: before the next
   space, `/`, `\`, `?`, `#`, link or email, there's an `@`, or a letter or a digit after a `%` or a
   single period. A 。 counts as a period, except before a script that has no spaces.
+- `https://bank.example,x@evil.test` is a list of our link and a foreign email, so a policy has to
+  look at emails too to catch it.
 
 Input and output
 - A bad line or a repeated id refuses the whole batch, before anything is printed. An id is a string
