@@ -52,9 +52,11 @@ fn is_keyword(word: Str) -> Bool {
     or word is "or" | "then" | "with" | "unless" | "within" | "in"
 }
 
+pub fn is_name(token: Token) -> Bool { token.kind is :word and not is_keyword(token.text) }
+
 pub fn Parser.name(edit self, expected: Str) -> Token {
   token = @tokens.next()
-  if token.kind is not :word or is_keyword(token.text) { fail token.unexpected(expected) }
+  if not is_name(token) { fail token.unexpected(expected) }
   token
 }
 

@@ -170,6 +170,14 @@ test "a decision gives each threshold of its rule" with scenarios {
   })
 }
 
+test "a decision says 'different', even for a threshold of 1" with scenarios {
+  with_tool(() => {
+    write_file("rules", "queue q when at least 1 different link and at least 1 link otherwise o")
+    expect run_command("explain rules a.com").stdout.lines()[0]
+      == "q (line 1: at least 1 different link and link)"
+  })
+}
+
 test "one bad line refuses the batch, whichever command reads it" with scenarios {
   command = each("review rules -", "compare rules rules -")
   line =

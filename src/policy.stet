@@ -2,12 +2,12 @@
 //
 //     policy    = { "let" NAME "=" expression | rule } "otherwise" NAME
 //     rule      = "queue" NAME "when" threshold { "and" threshold }
-//     threshold = ["at least" NUMBER] NAME
-import ./expressions { Named, Parser }
+//     threshold = ["at least" NUMBER ["different"]] NAME
+import ./expressions { Named, Parser, is_name }
 import ./search { Search }
 
-// `passage` is a position in the policy's `passages`.
-pub data Threshold { passage: Size, at_least: Size } where at_least > 0
+// `passage` is a position in the policy's `passages`. `is_different` leaves its repeats out.
+pub data Threshold { passage: Size, at_least: Size, is_different: Bool = false } where at_least > 0
 
 pub data Rule { queue: Text, line: Int, thresholds: List<Threshold> }
 
@@ -48,7 +48,7 @@ fn parse_rule(edit parser: Parser) -> Rule {
 }
 
 fn parse_threshold(edit parser: Parser) -> Threshold {
-  var at_least: Size = 1
+  var at_least: Size = 1, is_different = false
   if parser.tokens.eat("at") {
     parser.tokens.eat_all("least")
     number = copy parser.tokens.peek()
@@ -56,8 +56,13 @@ fn parse_threshold(edit parser: Parser) -> Threshold {
     if at_least == 0 {
       fail number.mistake("every post would meet a threshold of 0")
     }
+
+    // With no name after it, "different" is the name.
+    if parser.tokens.peek_second() is some(second) and is_name(second) {
+      is_different = parser.tokens.eat("different")
+    }
   }
 
   name = parser.name("the name of a passage")
-  Threshold { passage: parser.look_up(name), at_least }
+  Threshold { passage: parser.look_up(name), at_least, is_different }
 }

@@ -50,6 +50,40 @@ test "a policy that has 'to' as a name is still read" {
   expect mistake(`let to = link let a = to to "a.test" queue to when to otherwise to`) == "none"
 }
 
+test "'different' asks for different passages only if a name follows it" {
+  policy = parse("""
+    let different = "a"
+    queue a when at least 2 different link and at least 3 different different
+    queue b when at least 2 different and different
+    queue c when at least 2 different
+    let to = different
+    queue d when at least 1 different to and at least 2 different
+    queue different when at least 2 different
+    otherwise different
+    """)
+  expect policy.rules.map(rule => rule.thresholds.map(each => (each.passage, each.is_different)))
+    == [
+      [(3, true), (7, true)],
+      [(7, false), (7, false)],
+      [(7, false)],
+      [(8, true), (7, false)],
+      [(7, false)],
+    ]
+}
+
+test "'different' comes only between 'at least N' and a name" {
+  unknown = "no passage named 'different' is defined above"
+  expect mistake("queue q when different link") == "13: {unknown}"
+  expect mistake("queue q when at least 2 different") == "24: {unknown}"
+  expect mistake(`queue q when at least 2 different "a"`) == "24: {unknown}"
+  expect mistake("queue q when at least 2 different different link") == "34: {unknown}"
+  expect mistake("let a = different link") == "8: {unknown}"
+  expect mistake("queue q when at least different link")
+    == "22: expected a number, but found 'different'"
+  expect mistake("queue q when at least 0 different link")
+    == "22: every post would meet a threshold of 0"
+}
+
 test "a keyword can't be a name" {
   for word in "let queue when otherwise and at or then with unless within in".words() {
     expect mistake("let {word} = sentence")
@@ -65,7 +99,7 @@ test "a phrase between other quotation marks is refused" {
 
 test "a damaged policy is parsed or refused, without a panic" {
   var source = `let a = "x" or ("é" with "z" within 2 words in the same sentence) unless inside `
-    + `quotation queue q when at least 2 a and a otherwise o`
+    + `quotation queue q when at least 2 a and a and at least 2 different a otherwise o`
   expect mistake(source) == "none"
   characters = source.char_list()
   replacement = each("", " ", "\"", "(", ")", "#", "9", "é")

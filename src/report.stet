@@ -11,6 +11,7 @@ pub fn decision(policy: Policy, review: Review) -> Text {
   rule = policy.rules[chosen]
   thresholds = rule.thresholds.map(threshold => {
     name = policy.passages[threshold.passage].name
+    if threshold.is_different { return "at least {threshold.at_least} different {name}" }
     if threshold.at_least == 1 { name } else { "at least {threshold.at_least} {name}" }
   })
 

@@ -1,26 +1,44 @@
 // Applies a policy to a post, and chooses its queue.
 import ./counting { are_separate }
 import ./matches { Matches, is_alive }
-import ./policy { Policy, Rule }
+import ./policy { Policy, Rule, Threshold }
 import ./post { Post }
+import ./repeats
 import ./span { Span }
+
+// `firsts` are the live matches that aren't repeats, and `counted` are those of them that count
+// toward a `different` threshold.
+pub data Different { firsts: List<Span>, counted: List<Span> }
 
 // What one named passage found in a post, and which of those matches count toward a threshold.
 pub type Finding {
   pub readonly name: Text,
   pub readonly matches: Matches,
   pub readonly counted: List<Span>,
+  pub readonly different: Different?,  // It's only worked out if some rule asks for it.
 }
   // A canceled match never counts, and no word is counted twice.
   claim every span in @counted { is_alive(@matches.all, span) }
   claim are_separate(@counted)
 
-pub fn Finding.new(name: Str, take matches: Matches) -> Finding {
+pub fn Finding.new(name: Str, take matches: Matches, post: Post, wants_different: Bool) -> Finding {
   claim result.name == name and result.matches == old matches
   claim result.counted == counting.separate((old matches).alive())
 
-  counted = counting.separate(matches.alive())
-  Finding { name, matches, counted }
+  // A canceled match makes no other one a repeat, or its exception would reach that one too.
+  alive = matches.alive()
+  different = if wants_different { different_of(post, alive) } else { none }
+  Finding { name, matches, counted: counting.separate(alive), different }
+}
+
+fn different_of(post: Post, alive: [Span]) -> Different {
+  firsts = repeats.leave_out(post, alive)
+  Different { firsts, counted: counting.separate(firsts) }
+}
+
+fn Finding.count_for(self, threshold: Threshold) -> Size {
+  if not threshold.is_different { return @counted.size }
+  @different?.counted.size else panic("a rule asks for it, so it was worked out")
 }
 
 pub data Review {
@@ -32,15 +50,43 @@ pub data Review {
 spec fn is_met(rule: Rule, findings: [Finding]) -> Bool {
   every threshold in rule.thresholds {
     threshold.passage < findings.size
-      and findings[threshold.passage].counted.size >= threshold.at_least
+      and if threshold.is_different {
+        findings[threshold.passage].different is some(different)
+          and different.counted.size >= threshold.at_least
+      } else {
+        findings[threshold.passage].counted.size >= threshold.at_least
+      }
   }
+}
+
+spec fn asks_for_different(policy: Policy, passage: Int) -> Bool {
+  any rule in policy.rules {
+    any threshold in rule.thresholds { threshold.passage == passage and threshold.is_different }
+  }
+}
+
+// Returns the positions of the passages that some rule counts with `different`.
+fn counted_as_different(policy: Policy) -> Set<Size> {
+  var passages = Set<Size>()
+  for rule in policy.rules {
+    for threshold in rule.thresholds {
+      if threshold.is_different { passages.add(threshold.passage) }
+    }
+  }
+
+  passages
 }
 
 pub fn review(policy: Policy, post: Post) -> Review {
   // The findings are what the policy's passages found in this post, under their own names.
   claim result.findings.size == policy.passages.size
   claim every at, named in policy.passages {
-    result.findings[at] == Finding(named.name, policy.search.run(post).of(named.step))
+    result.findings[at] == Finding(
+      named.name,
+      policy.search.run(post).of(named.step),
+      post,
+      asks_for_different(policy, at),
+    )
   }
 
   // A post goes to the first queue whose thresholds it meets, or else to the fallback.
@@ -62,7 +108,12 @@ pub fn review(policy: Policy, post: Post) -> Review {
   }
 
   results = policy.search.run(post)
-  findings = policy.passages.map(named => Finding(named.name, results.of(named.step)))
+  asked = counted_as_different(policy)
+  findings = List.filled_by(policy.passages.size, at => {
+    named = policy.passages[at]
+    Finding(named.name, results.of(named.step), post, asked.has(at))
+  })
+
   rule = policy.rules.find_where(rule => meets(findings, rule))
   queue = if rule is some(chosen) { policy.rules[chosen].queue } else { policy.fallback }
   Review { findings, rule, queue }
@@ -76,5 +127,7 @@ fn meets(findings: [Finding], rule: Rule) -> Bool {
     }
   }
 
-  rule.thresholds.all(threshold => findings[threshold.passage].counted.size >= threshold.at_least)
+  rule.thresholds.all(
+    threshold => findings[threshold.passage].count_for(threshold) >= threshold.at_least
+  )
 }

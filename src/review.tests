@@ -51,3 +51,35 @@ test "an item's name means the built-in until a policy takes it" {
   expect review(rules, Post("“a.com”")).queue == "replaced"
   expect review(rules, Post("a.com")).queue == "kept"
 }
+
+const varied = """
+  let contact = link or phone or handle unless inside quotation
+  let ask = "send" or "buy" then "gift card" within 3 words in the same sentence
+  queue varied when at least 2 different contact
+  queue again when at least 2 contact
+  queue one when at least 1 different contact
+  queue asks when at least 2 different ask
+  otherwise allow
+  """
+
+fn varied_queue_for(text: Str) -> Text { review(policy.parse(varied), Post(text)).queue }
+
+test "a threshold with 'different' leaves the repeats out" {
+  expect varied_queue_for("@al @bo") == "varied"
+  expect varied_queue_for("@al @AL @ál") == "again"
+  expect varied_queue_for("(555) 010-4567 or 5550104567") == "again"
+  expect varied_queue_for("@al") == "one" and varied_queue_for("") == "allow"
+}
+
+test "a canceled match doesn't count as different, and makes no other one a repeat" {
+  expect varied_queue_for("“@al” @bo") == "one"
+  expect varied_queue_for("“@al @bo” @al @bo") == "varied"
+}
+
+test "repeats are left out before overlaps are" {
+  expect varied_queue_for("Buy and send a gift card") == "allow"
+  expect varied_queue_for("Buy and send a gift card. Send a gift card") == "allow"
+  expect varied_queue_for("Send a gift card. Buy and send a gift card") == "asks"
+  expect varied_queue_for("Buy, send gift card. Buy, send gift card") == "allow"
+  expect varied_queue_for("Buy a gift card. Buy a gift card. Buy my gift card") == "asks"
+}

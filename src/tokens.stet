@@ -61,6 +61,9 @@ fn eat_token(edit scanner: scan.Scanner) -> Kind {
 
 pub fn Tokens.peek(self) -> read Token { @all[@position] }
 
+// Returns the token after the one that `peek` does, unless that one is the end.
+pub fn Tokens.peek_second(self) -> read Token? { @all.get(@position + 1) }
+
 // The last token marks the end, and is never passed.
 pub fn Tokens.next(edit self) -> Token {
   token = @all[@position]
