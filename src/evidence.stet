@@ -8,36 +8,66 @@ pub type Role =
   | evidence  // It counted toward the rule that chose the queue.
   | found     // It counted, but that rule doesn't name it, or no rule was met.
   | overlap   // It's alive, but shares a word with one that counted.
+  | repeat    // That rule only counts different ones, and an earlier one says the same.
   | canceled
 
 pub data Exhibit { span: Span, role: Role, cause: Cause? }
 
-// The matches of one named passage, in reading order.
-pub data Group { name: Text, count: Size, exhibits: List<Exhibit> }
+// The matches of one named passage, in reading order. It has a `different_count` if any rule asks
+// for one.
+pub data Group { name: Text, count: Size, different_count: Size? = none, exhibits: List<Exhibit> }
+
+// How the rule that chose the queue counts a named passage. If it does so both ways, that's
+// `plain`.
+type Use = unused | plain | different
 
 spec fn names(rule: Rule, passage: Int) -> Bool {
   any threshold in rule.thresholds { threshold.passage == passage }
 }
 
-spec fn has_decided(policy: Policy, review: Review, passage: Int) -> Bool {
-  review.rule is some(chosen)
-    and chosen < policy.rules.size
-    and names(policy.rules[chosen], passage)
+spec fn use_of(policy: Policy, review: Review, passage: Int) -> Use {
+  chosen = review.rule else return :unused
+  if chosen >= policy.rules.size or not names(policy.rules[chosen], passage) { return :unused }
+
+  is_only_different = every threshold in policy.rules[chosen].thresholds {
+    if threshold.passage == passage { threshold.is_different }
+  }
+
+  if is_only_different { :different } else { :plain }
+}
+
+// A live match at this span played this part.
+spec fn is_role(role: Role, span: Span, finding: Finding, use: Use) -> Bool {
+  if use is :different {
+    finding.different is some(different) and match role {
+      :evidence => different.counted.has(span)
+      :overlap => different.firsts.has(span) and not different.counted.has(span)
+      :repeat => not different.firsts.has(span)
+      :found | :canceled => false
+    }
+  } else {
+    match role {
+      :evidence => finding.counted.has(span) and use is :plain
+      :found => finding.counted.has(span) and use is :unused
+      :overlap => not finding.counted.has(span)
+      :repeat | :canceled => false
+    }
+  }
 }
 
 // The group shows each of the finding's matches with its cause, and says truly what part it played.
-spec fn shows(shown: Group, finding: Finding, is_decisive: Bool) -> Bool {
+spec fn shows(shown: Group, finding: Finding, use: Use) -> Bool {
   shown.name == finding.name
     and shown.count == finding.counted.size
+    and shown.different_count == finding.different?.counted.size
     and shown.exhibits.size == finding.matches.all.size
     and every i, exhibit in shown.exhibits {
       exhibit.span == finding.matches.all[i].span
         and exhibit.cause == finding.matches.all[i].cause
-        and match exhibit.role {
-          :canceled => exhibit.cause is not none
-          :overlap => exhibit.cause is none and not finding.counted.has(exhibit.span)
-          :found => exhibit.cause is none and finding.counted.has(exhibit.span) and not is_decisive
-          :evidence => exhibit.cause is none and finding.counted.has(exhibit.span) and is_decisive
+        and if exhibit.cause is none {
+          is_role(exhibit.role, exhibit.span, finding, use)
+        } else {
+          exhibit.role is :canceled
         }
     }
 }
@@ -51,14 +81,14 @@ pub fn groups(policy: Policy, review: Review) -> List<Group> {
   // None of those matches is hidden from the reviewer, and nothing else is shown.
   claim every passage, finding in review.findings {
     if is_for_reviewer(policy, finding, passage) {
-      any each in result { shows(each, finding, has_decided(policy, review, passage)) }
+      any each in result { shows(each, finding, use_of(policy, review, passage)) }
     }
   }
 
   claim every each in result {
     any passage, finding in review.findings {
       is_for_reviewer(policy, finding, passage)
-        and shows(each, finding, has_decided(policy, review, passage))
+        and shows(each, finding, use_of(policy, review, passage))
     }
   }
 
@@ -81,7 +111,7 @@ spec fn is_explained(policy: Policy, finding: Finding, passage: Int) -> Bool {
 pub fn all_groups(policy: Policy, review: Review) -> List<Group> {
   claim every passage, finding in review.findings {
     if is_explained(policy, finding, passage) {
-      any each in result { shows(each, finding, has_decided(policy, review, passage)) }
+      any each in result { shows(each, finding, use_of(policy, review, passage)) }
     }
   }
 
@@ -95,13 +125,13 @@ pub fn all_groups(policy: Policy, review: Review) -> List<Group> {
 fn groups_where(policy: Policy, review: Review, is_shown: fn(Size) -> Bool) -> List<Group> {
   claim every passage, finding in review.findings {
     if is_shown(passage) {
-      any each in result { shows(each, finding, has_decided(policy, review, passage)) }
+      any each in result { shows(each, finding, use_of(policy, review, passage)) }
     }
   }
 
   claim every each in result {
     any passage, finding in review.findings {
-      is_shown(passage) and shows(each, finding, has_decided(policy, review, passage))
+      is_shown(passage) and shows(each, finding, use_of(policy, review, passage))
     }
   }
 
@@ -110,37 +140,52 @@ fn groups_where(policy: Policy, review: Review, is_shown: fn(Size) -> Bool) -> L
     invariant every done in 0..passage {
       if is_shown(done) {
         any each in shown {
-          shows(each, review.findings[done], has_decided(policy, review, done))
+          shows(each, review.findings[done], use_of(policy, review, done))
         }
       }
     }
 
-    if not is_shown(passage) { continue }
-
-    is_decisive = review.rule is some(chosen)
-      and policy.rules[chosen].thresholds.any(each => each.passage == passage)
-    shown.push(group(finding, is_decisive))
+    if is_shown(passage) {
+      shown.push(group(finding, use_by_chosen_rule(policy, review, passage)))
+    }
   }
 
   shown
 }
 
-fn group(finding: Finding, is_decisive: Bool) -> Group {
-  claim shows(result, finding, is_decisive)
+fn use_by_chosen_rule(policy: Policy, review: Review, passage: Size) -> Use {
+  claim result == use_of(policy, review, passage)
 
-  counted = Set.of(finding.counted)
+  chosen = review.rule else return :unused
+  thresholds = policy.rules[chosen].thresholds
+  if thresholds.any(each => each.passage == passage and not each.is_different) { return :plain }
+  if thresholds.any(each => each.passage == passage) { :different } else { :unused }
+}
+
+fn group(finding: Finding, use: Use) -> Group {
+  claim shows(result, finding, use)
+
+  is_different = use is :different
+  counted = Set.of(if is_different { finding.asked_different().counted } else { finding.counted })
+  firsts = if is_different { Set.of(finding.asked_different().firsts) } else { Set<Span>() }
   exhibits = finding.matches.all.map(each => Exhibit {
     span: each.span,
-    role: role(each.cause is not none, counted.has(each.span), is_decisive),
+    role: role(each.cause is not none, use, firsts.has(each.span), counted.has(each.span)),
     cause: each.cause,
   })
 
-  Group { name: finding.name, count: finding.counted.size, exhibits }
+  Group {
+    name: finding.name,
+    count: finding.counted.size,
+    different_count: finding.different?.counted.size,
+    exhibits,
+  }
 }
 
-table role(is_canceled: Bool, is_counted: Bool, is_decisive: Bool) -> Role {
-  true  | _     | _     => :canceled
-  false | false | _     => :overlap
-  false | true  | true  => :evidence
-  false | true  | false => :found
+table role(is_canceled: Bool, use: Use, is_first: Bool, is_counted: Bool) -> Role {
+  true  | _          | _     | _     => :canceled
+  false | :different | false | _     => :repeat
+  false | _          | _     | false => :overlap
+  false | :unused    | _     | true  => :found
+  false | _          | _     | true  => :evidence
 }

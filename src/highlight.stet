@@ -19,9 +19,9 @@ const row_width = 76
 pub const legend = "^^^ evidence   ... other match   ~~~ canceled   --- what canceled it\n"
 
 table ink_for(role: Role) -> Ink {
-  :evidence          => :evidence
-  :found or :overlap => :alive
-  :canceled          => :canceled
+  :evidence                     => :evidence
+  :found or :overlap or :repeat => :alive
+  :canceled                     => :canceled
 }
 
 // A range of the post's bytes to underline.
@@ -67,7 +67,7 @@ spec fn has_byte(post: Post, span: Span, at: Int) -> Bool {
 spec fn calls_for(post: Post, exhibit: Exhibit, ink: Ink, at: Int) -> Bool {
   match ink {
     :evidence => exhibit.role is :evidence and has_byte(post, exhibit.span, at)
-    :alive => exhibit.role is :found | :overlap and has_byte(post, exhibit.span, at)
+    :alive => exhibit.role is :found | :overlap | :repeat and has_byte(post, exhibit.span, at)
     :canceled => exhibit.role is :canceled and has_byte(post, exhibit.span, at)
     :context => exhibit.cause is some(cause) and has_byte(post, cause.by, at)
   }

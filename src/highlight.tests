@@ -88,7 +88,7 @@ data Column { shown: Text, width: Int, place: Int }
 fn mark_at(place: Int, exhibits: [Exhibit]) -> Str {
   roles = exhibits.filter(each => is_at(each.span, place)).map(each => each.role)
   if roles.has(:evidence) { return "^" }
-  if roles.has(:found) or roles.has(:overlap) { return "." }
+  if roles.has(:found) or roles.has(:overlap) or roles.has(:repeat) { return "." }
   if roles.has(:canceled) { return "~" }
   if exhibits.any(each => each.cause is some(cause) and is_at(cause.by, place)) { "-" } else { " " }
 }

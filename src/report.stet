@@ -22,7 +22,8 @@ pub fn decision(policy: Policy, review: Review) -> Text {
 pub fn details(policy: Policy, post: Post, groups: [Group]) -> Text {
   var output = ""
   for group in groups {
-    output.add("  {group.name}: {group.count} counted\n")
+    different = if group.different_count is some(count) { ", {count} different" } else { "" }
+    output.add("  {group.name}: {group.count} counted{different}\n")
     for exhibit in group.exhibits { output.add(describe(policy, post, exhibit)) }
   }
 

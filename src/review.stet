@@ -36,9 +36,12 @@ fn different_of(post: Post, alive: [Span]) -> Different {
   Different { firsts, counted: counting.separate(firsts) }
 }
 
+pub fn Finding.asked_different(self) -> read Different {
+  @different else panic("a rule asks for it, so it was worked out")
+}
+
 fn Finding.count_for(self, threshold: Threshold) -> Size {
-  if not threshold.is_different { return @counted.size }
-  @different?.counted.size else panic("a rule asks for it, so it was worked out")
+  if threshold.is_different { @asked_different().counted.size } else { @counted.size }
 }
 
 pub data Review {
