@@ -8,19 +8,20 @@ import ./post { Post }
 import ./review { review }
 import ./span { Span }
 
-table Word | typed: Str            | plain: Str {
-  pay      | "pay"                 | "pay"
-  bold_pay | "𝐏@𝐲"                 | "pay"
-  card     | "card"                | "card"
-  odd_card | "CA\u{301}\u{200b}RD" | "card"
-  no       | "no"                  | "no"
+// A phrase finds a word as `plain`, and `different` compares it as `said`.
+table Word | typed: Str            | plain: Str | said: Str {
+  pay      | "pay"                 | "pay"      | "pay"
+  bold_pay | "𝐏@𝐲"                 | "pay"      | "p@y"
+  card     | "card"                | "card"     | "card"
+  odd_card | "CA\u{301}\u{200b}RD" | "card"     | "card"
+  no       | "no"                  | "no"       | "no"
 }
 
 // How a word is joined to the one before it.
 // `mention` begins a handle, and `underscore` makes one longer if it comes next.
 type Joint = space | comma | stop | quotation_mark | mention | underscore
 
-data Placed { plain: Text, sentence: Int, start: Int, end: Int }
+data Placed { plain: Text, said: Text, sentence: Int, start: Int, end: Int }
 data Passage { first: Int, last: Int }
 data World { text: Text, words: List<Placed>, quotations: List<Passage>, handles: List<Passage> }
 
@@ -55,7 +56,13 @@ fn build(parts: [(Joint, Word)]) -> World {
 
     start = world.text.char_count()
     world.text.add(word.typed)
-    world.words.push(Placed { plain: word.plain, sentence, start, end: world.text.char_count() })
+    world.words.push(Placed {
+      plain: word.plain,
+      said: word.said,
+      sentence,
+      start,
+      end: world.text.char_count(),
+    })
   }
 
   world
@@ -84,7 +91,7 @@ type Expression =
   | parenthesized(Expression)
   | apply(Expression, Operator, Expression)
 
-data Threshold { at_least: Int, name: Size }
+data Threshold { at_least: Int, name: Size, is_different: Bool = false }
 data Rule { queue: Text, thresholds: List<Threshold> }
 
 // A policy, whose definitions are named p0, p1 and so on.
@@ -137,6 +144,7 @@ fn Draft.source(self) -> Text {
   for at, definition in @definitions { source.add("let p{at} = {definition.source()}\n") }
   for rule in @rules {
     thresholds = rule.thresholds.map(each => {
+      if each.is_different { return "at least {each.at_least} different p{each.name}" }
       if each.at_least == 1 { "p{each.name}" } else { "at least {each.at_least} p{each.name}" }
     })
 
@@ -310,6 +318,20 @@ fn most_separate(passages: [Passage], word_count: Int) -> Int {
   best[word_count]
 }
 
+fn World.said(self, passage: Passage) -> List<Text> {
+  @words[passage.first..passage.last + 1].map(word => word.said)
+}
+
+fn World.without_repeats(self, alive: [Passage]) -> List<Passage> {
+  alive.filter(
+    each => not alive.any(other => other.first < each.first and @said(other) == @said(each))
+  )
+}
+
+fn World.count(self, found: Found, is_different: Bool) -> Int {
+  most_separate(if is_different { @without_repeats(found.alive) } else { found.alive }, @words.size)
+}
+
 // Returns the model's passage that has just the characters which the program points to.
 fn World.passage_at(self, post: Post, span: Span) -> Passage {
   (from, to) = post.offsets(span)
@@ -320,21 +342,31 @@ fn World.passage_at(self, post: Post, span: Span) -> Passage {
   Passage { first, last }
 }
 
-fn expect_group(world: World, post: Post, group: Group, found: Found, is_decisive: Bool) {
+// `deciding` has the chosen rule's thresholds for this group's name.
+fn expect_group(world: World, post: Post, group: Group, found: Found, deciding: [Threshold]) {
+  is_decisive = not deciding.is_empty()
+  is_different = is_decisive and deciding.all(each => each.is_different)
+  firsts = world.without_repeats(found.alive)
   expect group.exhibits.map(each => world.passage_at(post, each.span)) == found.listed
 
   var counted = List<Passage>()
   for exhibit in group.exhibits {
     passage = world.passage_at(post, exhibit.span)
     expect (exhibit.role is :canceled) == not found.alive.has(passage)
+    expect (exhibit.role is :repeat)
+      == (is_different and found.alive.has(passage) and not firsts.has(passage))
     if exhibit.role is :evidence | :found {
       expect (exhibit.role is :evidence) == is_decisive
       counted.push(passage)
     }
   }
 
-  count = most_separate(found.alive, world.words.size)
-  expect group.count == count and counted.size == count
+  count = world.count(found, is_different)
+  expect group.count == world.count(found, false) and counted.size == count
+  if is_different {
+    expect Set.of(counted.map(each => world.said(each))).size == count
+  }
+
   expect most_separate(counted, world.words.size) == count
 }
 
@@ -358,9 +390,11 @@ fn expect_causes(world: World, rules: policy.Policy, post: Post, group: Group, f
 fn expect_agreement(world: World, draft: Draft) {
   var found = List<Found>()
   for definition in draft.definitions { found.push(world.evaluate(definition, found)) }
-  counts = found.map(each => most_separate(each.alive, world.words.size))
-  chosen =
-    draft.rules.find_where(rule => rule.thresholds.all(each => counts[each.name] >= each.at_least))
+  chosen = draft.rules.find_where(
+    rule => rule.thresholds.all(
+      each => world.count(found[each.name], each.is_different) >= each.at_least
+    )
+  )
 
   rules = policy.parse(draft.source())
   post = Post(world.text)
@@ -371,11 +405,20 @@ fn expect_agreement(world: World, draft: Draft) {
   var in_review = List<Group>()
   built_in = if world.handles.is_empty() { 2 } else { 3 }
   for at, group in evidence.all_groups(rules, reviewed)[built_in..] {
-    naming = draft.rules.map(rule => rule.thresholds.any(each => each.name == at))
+    naming = draft.rules.map(rule => rule.thresholds.filter(each => each.name == at))
+    is_asked = naming.any(thresholds => thresholds.any(each => each.is_different))
     expect group.name == "p{at}"
-    expect_group(world, post, group, found[at], chosen is some(rule) and naming[rule])
+    expect group.different_count == if is_asked { world.count(found[at], true) } else { none }
+    expect_group(
+      world,
+      post,
+      group,
+      found[at],
+      if chosen is some(rule) { naming[rule] } else { [] },
+    )
     expect_causes(world, rules, post, group, found[at])
-    if naming.has(true) and not found[at].listed.is_empty() { in_review.push(group) }
+    is_named = naming.any(thresholds => not thresholds.is_empty())
+    if is_named and not found[at].listed.is_empty() { in_review.push(group) }
   }
 
   expect reviewed.findings.size == found.size + 7
@@ -409,6 +452,16 @@ type Moves = List<Move> where it.size <= 4
 
 test "any policy agrees with the model" (parts: Parts, start: Operand, moves: Moves) {
   expect_agreement(build(parts), chain(start, moves))
+}
+
+test "any policy that asks for different passages agrees with the model" (
+  parts: Parts,
+  start: Operand,
+  moves: Moves,
+) {
+  var draft = chain(start, moves)
+  for edit rule in draft.rules { rule.thresholds[0].is_different = true }
+  expect_agreement(build(parts), draft)
 }
 
 fn operators_with(limit: Limit) -> List<Operator> {
@@ -478,7 +531,11 @@ fn draw_policy(edit rng: random.Rng) -> Draft {
   for _ in 0..rng.below(5) {
     var rule = Rule { queue: "q{rng.below(3)}", thresholds: [] }
     for _ in 0..=rng.below(3) {
-      rule.thresholds.push(Threshold { at_least: 1 + rng.below(3), name: rng.below(3) })
+      rule.thresholds.push(Threshold {
+        at_least: 1 + rng.below(3),
+        name: rng.below(3),
+        is_different: rng.chance(0.3),
+      })
     }
 
     draft.rules.push(rule)

@@ -68,3 +68,55 @@ test "the first of the passages that say the same is kept" {
   expect leave_out(post, [span(0, 1), span(0, 2), span(1, 2), span(2, 3), span(3, 4), span(4, 5)])
     == [span(0, 1), span(0, 2), span(1, 2), span(3, 4)]
 }
+
+// `words` are the fragment's own, and `digits` is what it says if it's a whole phone.
+table Fragment | typed: Str       | words: Str      | digits: Str? {
+  enclosed     | "(555) 010-4567" | "555 010 4567"  | "5550104567"
+  run          | "5550104567"     | "5550104567"    | "5550104567"
+  plus         | "+5550 104567"   | "+ 5550 104567" | "5550104567"
+  other        | "555.010.9999"   | "555 010 9999"  | "5550109999"
+  short        | "010-4567"       | "010 4567"      | none
+  amount       | "$5550104567"    | "$ 5550104567"  | none
+  link         | "A.com/555"      | "a com 555"     | none
+  word         | "á"              | "a"             | none
+}
+
+// The model is told where the phones are, and shares no code with the program.
+fn model_words(fragments: [Fragment], passage: Span) -> List<Text> {
+  var all = List<Text>(), start = 0
+  for fragment in fragments {
+    words = fragment.words.words().list()
+    end = start + words.size
+    if fragment.digits is some(digits) and passage.start <= start and end <= passage.end {
+      all.push(digits)
+    } else {
+      for at, word in words {
+        if passage.start <= start + at < passage.end { all.push(word) }
+      }
+    }
+
+    start = end
+  }
+
+  all
+}
+
+type Fragments = List<Fragment> where it.size <= 6
+
+test "every passage of a post with phones is a repeat just if the model says so" (
+  fragments: Fragments,
+) {
+  post = Post(fragments.map(each => each.typed).join("; "))
+  var passages = List<Span>()
+  for start in 0..post.words.size {
+    for end in start + 1..=post.words.size { passages.push(span(start, end)) }
+  }
+
+  by_model = passages.map(passage => model_words(fragments, passage))
+  var firsts = List<Span>()
+  for at, passage in passages {
+    if not by_model[..at].has(by_model[at]) { firsts.push(passage) }
+  }
+
+  expect leave_out(post, passages) == firsts
+}
