@@ -109,3 +109,21 @@ awk 'BEGIN {
 }' > many-hosts
 repeat 100000 'www.site99999.test www.other.test ' | save_post
 expect_line '  listed: 100000 counted' review many-hosts posts
+
+cat > varied <<'END'
+let contact = link or phone or handle
+let pair = "a" or "b" then "a" or "b" within 30 words
+queue spam when at least 3 different contact
+queue pairs when at least 2 different pair
+queue long when at least 1 different sentence
+otherwise allow
+END
+
+awk 'BEGIN { for (i = 0; i < 50000; i++) printf "@a%d, (555) 01%05d, 55501%05d, ", i, i, i }' | save_post
+expect_line '  contact: 150000 counted, 100000 different' review varied posts
+
+repeat 100000 'www.cakes.test ' | save_post
+expect_line '  contact: 100000 counted, 1 different' review varied posts
+
+repeat 10000 'a b ' | save_post
+expect_line '  pair: 10000 counted, 1 different' review varied posts
