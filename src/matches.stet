@@ -19,8 +19,14 @@ pub type Matches { pub readonly all: List<Match> }
     every i in 0..j { precedes(@all[i].span, @all[j].span) }
   }
 
-spec fn precedes(a: Span, b: Span) -> Bool {
+pub spec fn precedes(a: Span, b: Span) -> Bool {
   a.start < b.start or (a.start == b.start and a.end < b.end)
+}
+
+pub spec fn are_in_order(spans: [Span]) -> Bool {
+  every j in 0..spans.size {
+    every i in 0..j { precedes(spans[i], spans[j]) }
+  }
 }
 
 pub spec fn is_alive(found: [Match], span: Span) -> Bool {
@@ -72,6 +78,8 @@ pub fn Matches.alive(self) -> List<Span> {
   claim every each in @all {
     if each.cause is none { result.has(each.span) }
   }
+
+  claim are_in_order(result)
 
   @all.filter(each => each.cause is none).map(each => each.span)
 }

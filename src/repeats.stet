@@ -1,6 +1,7 @@
 // Decides which passages of a post say the same, for a threshold that asks for different ones.
 import siphash
 import unicode
+import ./matches { are_in_order, precedes }
 import ./post { Post }
 import ./span { Span }
 
@@ -42,11 +43,35 @@ fn add_digits(edit said: Text, post: Post, phone: Span) {
 // enough of them to slow that down.
 const hash_key: [u8; 16] = [0; 16]
 
-// Returns the passages that don't say the same as an earlier one in the list.
+// Returns the passages that don't say the same as an earlier one.
 pub fn leave_out(post: Post, spans: [Span]) -> List<Span> {
+  proved require are_in_order(spans)
+  claim every span in result { spans.has(span) }
+  claim every span in spans {
+    result.has(span) == not any other in spans {
+      precedes(other, span) and wording(post, other) == wording(post, span)
+    }
+  }
+
   // The wordings aren't kept, since passages that overlap can have far more words than the post.
   var by_hash = Map<u64, List<Span>>(), firsts = List<Span>()
-  for span in spans {
+  for at, span in spans {
+    invariant every first in firsts { spans[..at].has(first) }
+    invariant every _, alike in by_hash {
+      every first in alike { firsts.has(first) }
+    }
+
+    invariant every done in spans[..at] {
+      by_hash.get(siphash.siphash(hash_key, wording(post, done))) is some(alike)
+        and any first in alike { wording(post, first) == wording(post, done) }
+    }
+
+    invariant every done in spans[..at] {
+      firsts.has(done) == not any other in spans {
+        precedes(other, done) and wording(post, other) == wording(post, done)
+      }
+    }
+
     said = wording(post, span)
     edit alike = by_hash.get_or_insert(siphash.siphash(hash_key, said), [])
     if alike.any(first => wording(post, first) == said) { continue }

@@ -1,9 +1,9 @@
 // Applies a policy to a post, and chooses its queue.
 import ./counting { are_separate }
-import ./matches { Matches, is_alive }
+import ./matches { Matches, is_alive, precedes }
 import ./policy { Policy, Rule, Threshold }
 import ./post { Post }
-import ./repeats
+import ./repeats { wording }
 import ./span { Span }
 
 // `firsts` are the live matches that aren't repeats, and `counted` are those of them that count
@@ -20,20 +20,39 @@ pub type Finding {
   // A canceled match never counts, and no word is counted twice.
   claim every span in @counted { is_alive(@matches.all, span) }
   claim are_separate(@counted)
+  claim if @different is some(different) {
+    are_separate(different.counted)
+      and every span in different.counted { is_alive(@matches.all, span) }
+  }
 
 pub fn Finding.new(name: Str, take matches: Matches, post: Post, wants_different: Bool) -> Finding {
   claim result.name == name and result.matches == old matches
   claim result.counted == counting.separate((old matches).alive())
+  claim (result.different is not none) == wants_different
+  claim if result.different is some(different) {
+    different.counted == counting.separate(different.firsts)
+  }
 
   // A canceled match makes no other one a repeat, or its exception would reach that one too.
-  alive = matches.alive()
-  different = if wants_different { different_of(post, alive) } else { none }
-  Finding { name, matches, counted: counting.separate(alive), different }
-}
+  claim if result.different is some(different) {
+    every span: Span {
+      different.firsts.has(span)
+        == (is_alive(result.matches.all, span) and not any each in result.matches.all {
+          each.cause is none
+            and precedes(each.span, span)
+            and wording(post, each.span) == wording(post, span)
+        })
+    }
+  }
 
-fn different_of(post: Post, alive: [Span]) -> Different {
-  firsts = repeats.leave_out(post, alive)
-  Different { firsts, counted: counting.separate(firsts) }
+  alive = matches.alive()
+  var different: Different? = none
+  if wants_different {
+    firsts = repeats.leave_out(post, alive)
+    different = Different { firsts, counted: counting.separate(firsts) }
+  }
+
+  Finding { name, matches, counted: counting.separate(alive), different }
 }
 
 pub fn Finding.asked_different(self) -> read Different {
@@ -70,6 +89,8 @@ spec fn asks_for_different(policy: Policy, passage: Int) -> Bool {
 
 // Returns the positions of the passages that some rule counts with `different`.
 fn counted_as_different(policy: Policy) -> Set<Size> {
+  claim every passage: Size { result.has(passage) == asks_for_different(policy, passage) }
+
   var passages = Set<Size>()
   for rule in policy.rules {
     for threshold in rule.thresholds {
@@ -107,6 +128,17 @@ pub fn review(policy: Policy, post: Post) -> Review {
   claim if result.rule is some(chosen) {
     every threshold in policy.rules[chosen].thresholds {
       any each in result.findings[threshold.passage].matches.all { each.cause is none }
+    }
+  }
+
+  // Saying one thing again never helps to meet a `different` threshold.
+  claim every finding in result.findings {
+    if finding.different is some(different) {
+      every j in 0..different.counted.size {
+        every i in 0..j {
+          wording(post, different.counted[i]) != wording(post, different.counted[j])
+        }
+      }
     }
   }
 
