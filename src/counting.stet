@@ -37,7 +37,7 @@ pub fn separate(spans: [Span]) -> List<Span> {
 }
 
 // No other choice of separate passages is larger. So a post is never undercounted, and canceling a
-// passage never raises a count.
+// passage never raises a plain count.
 pub proof fn no_choice_is_larger(spans: [Span], choice: [Span]) {
   require are_separate(choice), every span in choice { spans.has(span) }
   claim choice.size <= separate(spans).size

@@ -83,3 +83,31 @@ test "repeats are left out before overlaps are" {
   expect varied_queue_for("Buy, send gift card. Buy, send gift card") == "allow"
   expect varied_queue_for("Buy a gift card. Buy a gift card. Buy my gift card") == "asks"
 }
+
+test "the limits of 'different' are those that README.md gives" {
+  rules = policy.parse("""
+    let item = link or email or amount or phone
+    queue different when at least 2 different item
+    queue same when at least 2 item
+    otherwise missed
+    """)
+  for text in [
+    "evil.test/a or www.evil.test/a",
+    "+1 555 010 4567 or 555 010 4567",
+    "$1,000 or $1000",
+    "$1000 or $1k",
+    "$5 or 5$",
+  ] {
+    expect review(rules, Post(text)).queue == "different"
+  }
+
+  for text in [
+    "jo@cakes.test or jo.cakes.test/",
+    "a.test/x-y or a.test/x/y",
+    "a.test/Ab or a.test/aB",
+    "www.bank.example or www.ʙᴀɴᴋ.example",
+    "$1,000 or $1.000",
+  ] {
+    expect review(rules, Post(text)).queue == "same"
+  }
+}
