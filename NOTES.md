@@ -1,9 +1,7 @@
 # Notes
 
 ## Open questions
-- Should a canceled match make a later one a repeat? The ticket that added `different` says "an
-  earlier match". But then quoting an address once would hide every later use of it, and the
-  exception would reach past the passage that it covers. Rule 1 comes first, so it doesn't.
+None.
 
 ## Rules that must always hold
 1. An exception cancels the passages that it covers, and leaves every other match in the post alive.
@@ -32,7 +30,8 @@ Counting
 
 Different passages
 - A live match is a repeat if an earlier live match of its name says the same, even if that one is
-  an overlap. Earlier means that it starts first. A canceled match is never a repeat.
+  an overlap. Earlier means that it starts first. A canceled match is never a repeat, and makes no
+  later match one.
 - A `different` threshold leaves the repeats out, and then counts the most passages that share no
   word. A repeat that overlaps one of those is listed as a repeat.
 - A match that has all of a phone's words reads it as one word of its digits, without the `+`. One
