@@ -1116,6 +1116,87 @@ test "a canceled match is never a repeat, and makes none" with scenarios {
   expect_explanation(source, "“@al” @al @bo “@bo” @al", expected)
 }
 
+const trusting_rules = """
+  let ours = link or email to "bank.example" or "bank.test"
+  queue trusted when ours
+  otherwise allow
+  """
+
+test "the end of a foreign address isn't ours" with scenarios {
+  input = """
+    \{"id": "a", "text": "See 10.0.0.1/www.bank.example/login"}
+    \{"id": "b", "text": "See www.我的bank.example/login"}
+    \{"id": "c", "text": "See https://🔒bank.example/login"}
+    \{"id": "d", "text": "See evil.io?next=https://bank.example"}
+    """
+  expected = """
+    a: allow (no rule was met)
+      | See 10.0.0.1/www.bank.example/login
+
+    b: allow (no rule was met)
+      | See www.我的bank.example/login
+
+    c: allow (no rule was met)
+      | See https://🔒bank.example/login
+
+    d: allow (no rule was met)
+      | See evil.io?next=https://bank.example
+
+    ^^^ evidence   ... other match   ~~~ canceled   --- what canceled it
+    4 posts: 4 allow
+
+    """
+  expect_review(trusting_rules, input, expected)
+}
+
+test "our address is ours after a colon, in brackets, in a list and between signs" with scenarios {
+  input = """
+    \{"id": "a", "text": "👉https://bank.example👍"}
+    \{"id": "b", "text": "请访问www.bank.example了解详情"}
+    \{"id": "c", "text": "[www.bank.example](https://bank.example/a)"}
+    \{"id": "d", "text": "www.bank.example,help@bank.test"}
+    \{"id": "e", "text": "Visit:https://bank.example."}
+    """
+  expected = """
+    a: trusted (line 2: ours)
+      | 👉https://bank.example👍
+          ^^^^^^^^^^^^^^^^^^^^
+      ours: 1 counted
+        evidence  "https://bank.example" at 1..21
+
+    b: trusted (line 2: ours)
+      | 请访问www.bank.example了解详情
+              ^^^^^^^^^^^^^^^^
+      ours: 1 counted
+        evidence  "www.bank.example" at 3..19
+
+    c: trusted (line 2: ours)
+      | [www.bank.example](https://bank.example/a)
+         ^^^^^^^^^^^^^^^^  ^^^^^^^^^^^^^^^^^^^^^^
+      ours: 2 counted
+        evidence  "www.bank.example" at 1..17
+        evidence  "https://bank.example/a" at 19..41
+
+    d: trusted (line 2: ours)
+      | www.bank.example,help@bank.test
+        ^^^^^^^^^^^^^^^^ ^^^^^^^^^^^^^^
+      ours: 2 counted
+        evidence  "www.bank.example" at 0..16
+        evidence  "help@bank.test" at 17..31
+
+    e: trusted (line 2: ours)
+      | Visit:https://bank.example.
+              ^^^^^^^^^^^^^^^^^^^^
+      ours: 1 counted
+        evidence  "https://bank.example" at 6..26
+
+    ^^^ evidence   ... other match   ~~~ canceled   --- what canceled it
+    5 posts: 5 trusted
+
+    """
+  expect_review(trusting_rules, input, expected)
+}
+
 const example_rules: [u8] = embed "../examples/scams.rules"
 const example_revision: [u8] = embed "../examples/revised.rules"
 const example_posts: [u8] = embed "../examples/posts.jsonl"
@@ -1165,5 +1246,17 @@ test "the example policy that uses items decides as its comments say" with scena
       "handle: fraud",
       "warning: allow",
     ]
+  })
+}
+
+test "the example policy takes the end of a foreign address for phishing" with scenarios {
+  input = """
+    \{"id": "a", "text": "Unlock your card at https://安全bank.example/login"}
+    \{"id": "b", "text": "Send $500 via evil.test:8080/www.bank.example/login"}
+    """
+  with_tool(() => {
+    write_file("rules", contact_rules)
+    expect headlines(run_command("review rules -", input: input).stdout)
+      == ["a: phishing", "b: phishing"]
   })
 }
