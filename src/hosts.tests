@@ -1,5 +1,7 @@
 import url
+import ./characters { characters_with }
 import ./post { Post }
+import ./spelling
 
 // Returns where a text's first item goes.
 fn host_of(text: Str) -> Text? { Post(text).items[0].host }
@@ -148,6 +150,130 @@ test "a link never hides another host from the URL library, whatever is between 
           expect post.items[1..].any(item => item.host is some(later) and later.ends_with(second))
         }
       }
+    }
+  }
+}
+
+// Returns the items that a policy would trust, as they were typed.
+fn ours_in(text: Str) -> List<Text> {
+  post = Post(text)
+  post.items
+    .filter(item => item.host is some(host) and ".{host}".ends_with(".bank.example"))
+    .map(item => "{post.typed(item.span)}")
+}
+
+const our_addresses: List<Text> = [
+  "www.bank.example", "bank.example/login", "https://bank.example", "https://bank.example/a?b=1",
+  "help@bank.example",
+]
+
+// Whatever follows one of these is in its path, its query or its fragment. None of them is an item.
+const missed_addresses: List<Text> = [
+  "evil.test:8080/",
+  "10.0.0.1/",
+  "evil.io?",
+  "evil.io#",
+  `evil.io\`,
+  "evil。io?",
+  "例子.中国/",
+  "localhost:80/",
+  "[::1]:80/",
+  "ftp://evil/",
+  "https://例子/",
+  "https://[::1]/",
+  "a@evil.test/",
+]
+
+// The same goes for these, which are links.
+const found_addresses: List<Text> = ["https://evil.test/", "www.evil.test?", "evil.com#a"]
+
+table PathBit | text: Str {
+  word        | "a"
+  number      | "5"
+  slash       | "/"
+  period      | "."
+  query       | "?next="
+  colon       | ":"
+  comma       | ","
+  opening     | "("
+  closing     | ")"
+  star        | "*"
+  dash        | "–"
+  emoji       | "🔒"
+  chinese     | "的"
+  full_stop   | "。"
+}
+
+test "nothing that's in the path of a foreign address is ours" (bits: List<PathBit>) {
+  path = bits.map(bit => bit.text).join("")
+  for ours in our_addresses {
+    for foreign in missed_addresses { expect ours_in("See {foreign}{path}{ours}") == [] }
+
+    // A link that was found can be the first of a list, but not if its path goes on.
+    for foreign in found_addresses {
+      expect ours_in("See {foreign}{path}x={ours}") == []
+      if not bits.any(bit => bit is :comma | :closing | :full_stop) {
+        expect ours_in("See {foreign}{path}{ours}") == []
+      }
+    }
+  }
+}
+
+expect ours_in("167772161/www.bank.example") == []
+
+// Returns every symbol, emoji and dash, and a letter of each script that has no spaces.
+fn name_characters() -> List<Char> {
+  all = characters_with("S Dash") + "的あアกກកက".char_list()
+  all.filter(each => each.utf8_size() > 1 and not is_read_as_plain(each))
+}
+
+// These pass for a blank, for nothing at all, or for one of ASCII's other marks.
+fn is_read_as_plain(character: Char) -> Bool {
+  character == '\u{2800}'
+    or spelling.takes_no_room(character)
+    or spelling.unstyled(character) is '<' | '>' | '|' | '^' | '`' | '=' | '~'
+}
+
+test "a host that only ends with our name isn't ours, whatever sign comes before that" {
+  set_time_limit(120s)
+  start = each("https://", "www.", "www.evil.test")
+  for sign in name_characters() { expect ours_in("{start}{sign}bank.example/login") == [] }
+}
+
+test "a dash, or a sign that a browser reads as letters, is part of the host after it" {
+  for sign in characters_with("Dash") + "™℡№㎏₨㈱".char_list() {
+    expect ours_in("my{sign}bank.example/login") == []
+    expect ours_in("my{sign}www.bank.example/login").size == 1
+  }
+}
+
+test "what ordinarily comes before an address leaves it ours" {
+  before = each(
+    "Visit:",
+    "1.Visit:",
+    "(",
+    "e.g.(",
+    "“",
+    "👉",
+    "请访问",
+    "网址：",
+    "Questions?",
+    "Wait...",
+    "Web/mail:",
+    "利率3.5，年/月",
+    "evil.io,",
+    "evil.io?a ",
+    "10.0.0.1/\n",
+    "谢谢。",
+  )
+  for ours in our_addresses { expect ours_in(before + ours) == [ours] }
+}
+
+test "each of our addresses in a list is ours" {
+  between = each(",", ";", "，", "、", "](", ")(", "了解详情，或访问：", "👍,👉")
+  for first in our_addresses {
+    for second in our_addresses {
+      expect ours_in("{first}{between}{second}") == [first, second]
     }
   }
 }
