@@ -110,8 +110,12 @@ Hosts
 - `to` keeps a passage that has all of one link's or email's words, and no others. `to` can still be
   a name, and there's no `unless to`.
 - A host is compared as it was typed. With an invisible character, a wide period, a `%` escape or a
-  final period (bank.example./), it's another site. A `-` or `_` just before a link is compared as
-  part of its host, so my_bank.example/ isn't `to "bank.example"`.
+  final period (bank.example./), it's another site.
+- The character just before a link with no scheme is compared as part of its host if it's a dash, a
+  `_` or a sign that stands for letters (™), or if a host began earlier and can have it, apart from
+  a period. So my_bank.example/ isn't `to "bank.example"`, but my_www.bank.example is.
+- The *separators* that end a host are `,` `;` `|` `、`, brackets, quotation marks, and the wide `！`,
+  `？` and `：`. Any blank ends a host or a path.
 - A link is `to` no host if its port isn't a number up to 65535, if its host has an ASCII mark other
   than `-._~&=+`, or if a wide or small form of `/`, `\`, `?`, `#`, `@` or `:` is between its `://`
   and its path.

@@ -153,7 +153,7 @@ pub fn has_scheme(reading: Reading, at: Size) -> Bool {
     and reading.plain_word_at(at) is some("http" | "https")
 }
 
-fn is_link_mark(mark: Char) -> Bool {
+pub fn is_link_mark(mark: Char) -> Bool {
   mark is '-' | '.' | '_' | '~' | '/' | '?' | '#' | '@' | ':' | '%' | '&' | '=' | '+'
 }
 

@@ -3,16 +3,24 @@
 import unicode
 import ./addresses
 import ./spelling
+import ./surroundings { Place }
 import ./words { Reading }
 
 // Each of these ends the part of an address that has its user, host and port.
 const authority_ends = ascii_set("/\\?#")
 
 // The link is the pieces `start..end`, and the next link or email begins at the piece `next`.
-pub fn of_link(text: Str, reading: Reading, start: Size, end: Size, next: Size) -> Text? {
+pub fn of_link(
+  text: Str,
+  reading: Reading,
+  start: Size,
+  end: Size,
+  next: Size,
+  place: Place,
+) -> Text? {
   from = if addresses.has_scheme(reading, start) {
     reading.pieces[start + 3].end
-  } else if reading.mark_at(start - 1) is some('-' | '_') {
+  } else if surroundings.begins_in_name(text, reading, start, place) {
     reading.pieces[start - 1].start  // So that my_bank.example/ isn't taken for bank.example.
   } else {
     reading.pieces[start].start

@@ -4,6 +4,7 @@ import ./glyphs { Offset, is_range }
 import ./hosts
 import ./numbers
 import ./span { Span }
+import ./surroundings { Earlier }
 import ./words { Piece, Reading, Word, are_cut }
 
 // Of two items that begin at the same word, the kind that's listed first wins.
@@ -132,7 +133,7 @@ pub fn find(text: Str, reading: Reading) -> List<Item> {
       span: Span { start: first.words_before, end: last.words_so_far() },
       start: first.start,
       end: last.end,
-      host: host_of(text, reading, stretch, all[at + 1..]),
+      host: host_of(text, reading, all, found),
     })
   }
 
@@ -149,12 +150,25 @@ proof fn no_words_are_passed(pieces: [Piece], start: Int, word: Int) {
   if start < word { no_words_are_passed(pieces, start, word - 1) }
 }
 
-fn host_of(text: Str, reading: Reading, stretch: Stretch, later: [Stretch]) -> Text? {
-  if stretch.kind is not :email | :link { return none }
+fn Stretch.is_address(self) -> Bool { @kind is :email | :link }
 
-  next = later.first_where(each => each.kind is :email | :link)?.start else reading.pieces.size
+// Returns the host of the first stretch that isn't among the items `done` yet.
+fn host_of(text: Str, reading: Reading, all: [Stretch], done: [Item]) -> Text? {
+  stretch = all[done.size]
+  if not stretch.is_address() { return none }
+
+  earlier = all[..done.size].find_last_where(each => each.is_address()).map(at => Earlier {
+    start: all[at].start,
+    end: all[at].end,
+    has_host: done[at].host is not none,
+  })
+
+  place = surroundings.place_of(text, reading, stretch.start, earlier)
+  if place is :in_path { return none }
+
+  next = all[done.size + 1..].first_where(each => each.is_address())?.start else reading.pieces.size
   if stretch.kind is :link {
-    hosts.of_link(text, reading, stretch.start, stretch.end, next)
+    hosts.of_link(text, reading, stretch.start, stretch.end, next, place)
   } else {
     hosts.of_email(text, reading, stretch.start, stretch.end, next)
   }
