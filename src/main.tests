@@ -1197,6 +1197,76 @@ test "our address is ours after a colon, in brackets, in a list and between sign
   expect_review(trusting_rules, input, expected)
 }
 
+test "the start of a foreign address isn't ours" with scenarios {
+  input = """
+    \{"id": "a", "text": "See https://www.bank.example💰bank.test/login"}
+    \{"id": "b", "text": "See https://www.bank.example–bank.test/login"}
+    \{"id": "c", "text": "See https://www.bank.example.㎏.㏄/login"}
+    \{"id": "d", "text": "See https://bank.example™.№"}
+    \{"id": "e", "text": "Write to help@bank.example.℡"}
+    """
+  expected = """
+    a: allow (no rule was met)
+      | See https://www.bank.example💰bank.test/login
+
+    b: allow (no rule was met)
+      | See https://www.bank.example–bank.test/login
+
+    c: allow (no rule was met)
+      | See https://www.bank.example.㎏.㏄/login
+
+    d: allow (no rule was met)
+      | See https://bank.example™.№
+
+    e: allow (no rule was met)
+      | Write to help@bank.example.℡
+
+    ^^^ evidence   ... other match   ~~~ canceled   --- what canceled it
+    5 posts: 5 allow
+
+    """
+  expect_review(trusting_rules, input, expected)
+}
+
+test "a piece of a foreign address is shown as it was found, and isn't canceled" with scenarios {
+  source = """
+    let ours = link or email to "bank.example" or "bank.test"
+    let foreign = link or email unless inside ours
+    let impostor = foreign containing "bank"
+    queue phishing when impostor
+    otherwise allow
+    """
+  input = """
+    \{"id": "a", "text": "Send $500 via evil.test:8080/www.bank.example/login"}
+    \{"id": "b", "text": "Unlock your card at https://安全bank.example/login"}
+    \{"id": "c", "text": "Send $500 via https://bank.example.™/login"}
+    """
+  expected = """
+    a: phishing (line 4: impostor)
+      | Send $500 via evil.test:8080/www.bank.example/login
+                                     ^^^^^^^^^^^^^^^^^^^^^^
+      impostor: 1 counted
+        evidence  "www.bank.example/login" at 29..51
+
+    b: phishing (line 4: impostor)
+      | Unlock your card at https://安全bank.example/login
+                                        ^^^^^^^^^^^^^^^^^^
+      impostor: 1 counted
+        evidence  "bank.example/login" at 30..48
+
+    c: phishing (line 4: impostor)
+      | Send $500 via https://bank.example.™/login
+                      ^^^^^^^^^^^^^^^^^^^^
+      impostor: 1 counted
+        evidence  "https://bank.example" at 14..34
+
+    ^^^ evidence   ... other match   ~~~ canceled   --- what canceled it
+    3 posts: 3 phishing
+
+    """
+  expect_review(source, input, expected)
+}
+
 const example_rules: [u8] = embed "../examples/scams.rules"
 const example_revision: [u8] = embed "../examples/revised.rules"
 const example_posts: [u8] = embed "../examples/posts.jsonl"
