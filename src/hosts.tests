@@ -1,3 +1,4 @@
+import unicode
 import url
 import ./characters { characters_with }
 import ./post { Post }
@@ -275,5 +276,49 @@ test "each of our addresses in a list is ours" {
     for second in our_addresses {
       expect ours_in("{first}{between}{second}") == [first, second]
     }
+  }
+}
+
+test "a host that only starts with our name isn't ours, whatever sign comes after that" {
+  set_time_limit(120s)
+  start = each("https://www.bank.example", "help@bank.example")
+  rest = each("_/login", "._/login", "_?a=1", "_evil.test", "_evil.test/login", "_www.evil.test")
+  for sign in name_characters() { expect ours_in(start + rest.replace("_", "{sign}")) == [] }
+}
+
+test "a link isn't ours if it could be the user name in a foreign one" {
+  for sign in name_characters() {
+    expect ours_in("https://bank.example{sign}a@evil.test") == []
+  }
+}
+
+// A browser puts a host in this normal form before it looks it up.
+test "a sign that a browser reads as letters is part of the host before it" {
+  start = each("https://bank.example", "www.bank.example", "help@bank.example")
+  for sign in name_characters() {
+    if "{sign}" == unicode.nfkc("{sign}")
+        or not unicode.nfkc("{sign}").chars.any(unicode.is_letter) {
+      continue
+    }
+
+    for rest in ["", ".", "。", "💰.", "-."] { expect ours_in("{start}{rest}{sign}") == [] }
+  }
+}
+
+test "our address is ours between emoji or Chinese words" {
+  (before, after) =
+    each(("👉", "👍"), ("👉", ".👍"), ("请访问", "了解详情"), ("请访问", "下载App?"))
+  for ours in our_addresses { expect ours_in(before + ours + after) == [ours] }
+}
+
+test "two of our addresses are ours with a sign between them, if they can't be one foreign one" {
+  between = each("📧", "或发邮件至", "。请联系")
+  for (first, second) in [
+    ("https://www.bank.example", "help@bank.example"),
+    ("www.bank.example", "help@cards.bank.example"),
+    ("help@bank.example", "fraud@cards.bank.example"),
+    ("https://bank.example", "https://cards.bank.example"),
+  ] {
+    expect ours_in("{first}{between}{second}") == [first, second]
   }
 }
