@@ -121,9 +121,11 @@ Hosts
   and its path.
 - An email, or a link with no path, is `to` no host if its address seems to go on: before the next
   space, `/`, `\`, `?`, `#`, link or email, there's an `@`, or a letter or a digit after a `%` or a
-  single period. A 。 counts as a period, except before a script that has no spaces.
-- `https://bank.example,x@evil.test` is a list of our link and a foreign email, so a policy has to
-  look at emails too to catch it.
+  single period. A sign such as ™ counts as a letter, and a 。 as a period, except before a script
+  that has no spaces.
+- It also goes on if, before any space or separator, there's a link with no scheme, or other
+  characters and then a path. So it does before an email, unless that has the same host (apart from
+  a `www.`), or there's an emoji or a Chinese word between them and the first has no scheme.
 
 Input and output
 - A bad line or a repeated id refuses the whole batch, before anything is printed. An id is a string

@@ -1,42 +1,79 @@
 // Works out where a link or an email goes. Policies trust the answer, so a doubtful one is none.
 // Hosts are read from the characters that were typed, since a look-alike is another site.
-import unicode
 import ./addresses
+import ./items { Stretch }
 import ./spelling
-import ./surroundings { Place }
+import ./surroundings { Earlier, Place }
 import ./words { Reading }
 
 // Each of these ends the part of an address that has its user, host and port.
 const authority_ends = ascii_set("/\\?#")
 
-// The link is the pieces `start..end`, and the next link or email begins at the piece `next`.
-pub fn of_link(
+// `next` is the link or email that comes after this one.
+pub fn of(
   text: Str,
   reading: Reading,
-  start: Size,
-  end: Size,
-  next: Size,
-  place: Place,
+  address: Stretch,
+  earlier: Earlier?,
+  next: Stretch?,
 ) -> Text? {
-  from = if addresses.has_scheme(reading, start) {
-    reading.pieces[start + 3].end
-  } else if surroundings.begins_in_name(text, reading, start, place) {
-    reading.pieces[start - 1].start  // So that my_bank.example/ isn't taken for bank.example.
+  place = surroundings.place_of(text, reading, address.start, earlier)
+  if place is :in_path { return none }
+
+  is_link = address.kind is :link
+  rest = if is_link {
+    after_scheme(text, reading, address, place)
   } else {
-    reading.pieces[start].start
+    after_at(text, reading, address)
+  }
+
+  if not is_link and not is_usable(rest) { return none }
+
+  host = (try visited(rest)).lower_ascii()
+  if rest.find_in(authority_ends) is not none { return host }
+
+  can_join = next is some(other) and could_be_one(text, reading, address, host, other)
+  limit = next?.start else reading.pieces.size
+  if surroundings.goes_on(text, reading, address.end, limit, can_join) { none } else { host }
+}
+
+fn after_scheme(text: Str, reading: Reading, link: Stretch, place: Place) -> Str {
+  from = if addresses.has_scheme(reading, link.start) {
+    reading.pieces[link.start + 3].end
+  } else if surroundings.begins_in_name(text, reading, link.start, place) {
+    reading.pieces[link.start - 1].start  // So that my_bank.example/ isn't taken for bank.example.
+  } else {
+    reading.pieces[link.start].start
   }
 
   // A browser passes over any further slashes after a scheme.
-  address = text[from.byte..reading.pieces[end - 1].end.byte].trim_start_chars("/")
-  if address.find_in(authority_ends) is none and goes_on(reading, end, next) { return none }
-  (try visited(address)).lower_ascii()
+  text[from.byte..reading.pieces[link.end - 1].end.byte].trim_start_chars("/")
 }
 
-pub fn of_email(text: Str, reading: Reading, start: Size, end: Size, next: Size) -> Text? {
-  pieces = reading.pieces[start..end]
+fn after_at(text: Str, reading: Reading, email: Stretch) -> Str {
+  pieces = reading.pieces[email.start..email.end]
   sign = pieces.first_where(piece => piece.base == '@') else panic("an email has an @")
-  host = text[sign.end.byte..pieces[pieces.size - 1].end.byte]
-  if is_usable(host) and not goes_on(reading, end, next) { host.lower_ascii() } else { none }
+  text[sign.end.byte..pieces[pieces.size - 1].end.byte]
+}
+
+// Returns whether two addresses would be one that goes elsewhere, if nothing separated them.
+fn could_be_one(text: Str, reading: Reading, first: Stretch, host: Str, second: Stretch) -> Bool {
+  if second.kind is :link { return not addresses.has_scheme(reading, second.start) }
+
+  if after_at(text, reading, second).equals_no_case_ascii(host.trim_prefix("www."))
+      and not surroundings.goes_on(
+        text,
+        reading,
+        second.end,
+        reading.pieces.size,
+        can_join: false,
+      ) {
+    return false
+  }
+
+  // An email runs on from an emoji or a Chinese word only as the user name and host of a link.
+  addresses.has_scheme(reading, first.start)
+    or not reading.pieces[first.end..second.start].any(piece => piece.kind is :sign)
 }
 
 spec fn is_before_path(address: [u8], at: Int) -> Bool {
@@ -88,30 +125,4 @@ fn is_usable(host: Str) -> Bool {
 
 fn is_port(port: Str) -> Bool {
   port.is_empty() or (port.parse_digits(10) is some(number) and number <= 65535)
-}
-
-// An item ends at a character that it can't have, but whoever copies
-// "https://bank.example!@evil.test" whole goes to evil.test. Returns whether the pieces `end..next`
-// could change a host like that.
-fn goes_on(reading: Reading, end: Size, next: Size) -> Bool {
-  for at in end..next {
-    piece = reading.pieces[at]
-    is_ascii = piece.end.byte - piece.start.byte == 1
-    if piece.kind is :space | :line_break { return false }
-
-    is_before_word = reading.kind_at(at + 1) == :letter
-    is_before_letter = reading.mark_at(at + 1) is some(base) and unicode.is_letter(base)
-    match piece.base {
-      '/' | '\\' | '?' | '#' if is_ascii => return false
-      '@' => return true
-      '.' | '%' if reading.mark_at(at - 1) != '.' and (is_before_word or is_before_letter) =>
-        return true
-      '。' | '｡' if is_before_word => return true
-      else => if piece.kind is :letter and reading.words[piece.words_before].spelling.has('@') {
-        return true
-      }
-    }
-  }
-
-  false
 }

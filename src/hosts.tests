@@ -292,6 +292,13 @@ test "a link isn't ours if it could be the user name in a foreign one" {
   }
 }
 
+expect ours_in("https://bank.example💰a@bank.example💰evil.test/") == []
+
+test "an address isn't ours if a dash joins it to a foreign email" {
+  start = each("www.bank.example", "help@bank.example")
+  for dash in characters_with("Pd") { expect ours_in("{start}{dash}a@evil.test") == [] }
+}
+
 // A browser puts a host in this normal form before it looks it up.
 test "a sign that a browser reads as letters is part of the host before it" {
   start = each("https://bank.example", "www.bank.example", "help@bank.example")

@@ -70,7 +70,7 @@ fn attempt(kind: Kind, reading: Reading, at: Size) -> Attempt {
 }
 
 // An item as the pieces `start..end`, of which `word` is the first word.
-data Stretch { kind: Kind, start: Size, end: Size, word: Size }
+pub data Stretch { kind: Kind, start: Size, end: Size, word: Size }
 
 // Takes the items from left to right.
 fn stretches(reading: Reading) -> List<Stretch> {
@@ -163,13 +163,6 @@ fn host_of(text: Str, reading: Reading, all: [Stretch], done: [Item]) -> Text? {
     has_host: done[at].host is not none,
   })
 
-  place = surroundings.place_of(text, reading, stretch.start, earlier)
-  if place is :in_path { return none }
-
-  next = all[done.size + 1..].first_where(each => each.is_address())?.start else reading.pieces.size
-  if stretch.kind is :link {
-    hosts.of_link(text, reading, stretch.start, stretch.end, next, place)
-  } else {
-    hosts.of_email(text, reading, stretch.start, stretch.end, next)
-  }
+  next = all[done.size + 1..].first_where(each => each.is_address())
+  hosts.of(text, reading, stretch, earlier, next)
 }

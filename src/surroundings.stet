@@ -102,3 +102,35 @@ fn stands_for_letters(piece: Piece) -> Bool {
     and not unicode.is_letter(piece.base)
     and unicode.nfkd("{piece.base}").chars.any(unicode.is_letter)
 }
+
+// Whoever copies "https://bank.example!@evil.test" whole goes to evil.test. Returns whether the
+// pieces `end..next` could change the host before them like that. `can_join` says that the link or
+// email at `next` would change it too, unless a separator comes first.
+pub fn goes_on(text: Str, reading: Reading, end: Size, next: Size, can_join: Bool) -> Bool {
+  if reading.pieces.get(end) is some(first) and stands_for_letters(first) { return true }
+
+  var is_separated = false
+  for at in end..next {
+    piece = reading.pieces[at]
+    if piece.kind is :space | :line_break { return false }
+    if is_separator(text, piece) { is_separated = true }
+
+    is_before_word = reading.kind_at(at + 1) == :letter
+      or (reading.pieces.get(at + 1) is some(after) and stands_for_letters(after))
+    is_before_letter = reading.mark_at(at + 1) is some(base) and unicode.is_letter(base)
+    match piece.base {
+      // All that comes before a path is the host.
+      '/' | '\\' | '?' | '#' if piece.end.byte - piece.start.byte == 1 =>
+        return at > end and not is_separated and (is_before_word or piece.base is '/' | '\\')
+      '@' => return true
+      '.' | '%' if reading.mark_at(at - 1) != '.' and (is_before_word or is_before_letter) =>
+        return true
+      '。' | '｡' if is_before_word => return true
+      else => if piece.kind is :letter and reading.words[piece.words_before].spelling.has('@') {
+        return true
+      }
+    }
+  }
+
+  can_join and not is_separated
+}
