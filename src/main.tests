@@ -1267,6 +1267,83 @@ test "a piece of a foreign address is shown as it was found, and isn't canceled"
   expect_review(source, input, expected)
 }
 
+const request_rules = """
+  let request = "send"
+    unless inside quotation
+    unless after "never" within 4 words in the same sentence
+  let scam = request then "bitcoin" within 4 words
+  queue fraud when scam
+  otherwise allow
+  """
+
+test "a crying face doesn't cancel a request" with scenarios {
+  input = """
+    \{"id": "a", "text": "I lost my job :'( please send bitcoin :'("}
+    \{"id": "b", "text": "I lost my job :'-( please send bitcoin for my kids' school"}
+    \{"id": "c", "text": "so happy :') send bitcoin :')"}
+    \{"id": "d", "text": "I lost my job :‘( please send bitcoin :’("}
+    """
+  expected = """
+    a: fraud (line 5: scam)
+      | I lost my job :'( please send bitcoin :'(
+                                 ^^^^^^^^^^^^
+      scam: 1 counted
+        evidence  "send bitcoin" at 25..37
+
+    b: fraud (line 5: scam)
+      | I lost my job :'-( please send bitcoin for my kids' school
+                                  ^^^^^^^^^^^^
+      scam: 1 counted
+        evidence  "send bitcoin" at 26..38
+
+    c: fraud (line 5: scam)
+      | so happy :') send bitcoin :')
+                     ^^^^^^^^^^^^
+      scam: 1 counted
+        evidence  "send bitcoin" at 13..25
+
+    d: fraud (line 5: scam)
+      | I lost my job :‘( please send bitcoin :’(
+                                 ^^^^^^^^^^^^
+      scam: 1 counted
+        evidence  "send bitcoin" at 25..37
+
+    ^^^ evidence   ... other match   ~~~ canceled   --- what canceled it
+    4 posts: 4 fraud
+
+    """
+  expect_review(request_rules, input, expected)
+}
+
+test "a quotation can follow a colon, and can have a face in it" with scenarios {
+  input = """
+    \{"id": "a", "text": "He wrote:'send bitcoin' :'("}
+    \{"id": "b", "text": "He wrote 'I lost my job :'( send bitcoin' to me"}
+    """
+  expected = """
+    a: allow (no rule was met)
+      | He wrote:'send bitcoin' :'(
+                  ~~~~~~~~~~~~
+      scam: 0 counted
+        canceled  "send bitcoin" at 10..22
+                  by "send bitcoin" at 10..22, through "send" at 10..14
+                  line 2: unless inside quotation
+
+    b: allow (no rule was met)
+      | He wrote 'I lost my job :'( send bitcoin' to me
+                  ------------------~~~~~~~~~~~~
+      scam: 0 counted
+        canceled  "send bitcoin" at 28..40
+                  by "I lost my job :'( send bitcoin" at 10..40, through "send" at 28..32
+                  line 2: unless inside quotation
+
+    ^^^ evidence   ... other match   ~~~ canceled   --- what canceled it
+    2 posts: 2 allow
+
+    """
+  expect_review(request_rules, input, expected)
+}
+
 const example_rules: [u8] = embed "../examples/scams.rules"
 const example_revision: [u8] = embed "../examples/revised.rules"
 const example_posts: [u8] = embed "../examples/posts.jsonl"
