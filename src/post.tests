@@ -273,6 +273,62 @@ test "only quoted words are quoted, whichever habits a post mixes" {
   }
 }
 
+// Each has a "*" for its tear.
+const faces: List<Text> = [
+  ":*(", ":*)", ":*-(", ":*-)", ":-*(", ";*(", "=*(", ">:*(", ":**(", ":*((", ":*[", ":*/", ":*D",
+  ":*c", "：*（", ")*:", ")-*:",
+]
+
+test "a face's tear makes no difference to what's quoted, wherever the face is" {
+  tear = each("'", "‘", "’", `"`, "＇")
+  for shape in faces {
+    for setting in [
+      "sad _ pay me _",
+      "sad _, pay me for the kids' 5\" sake",
+      "_ pay me _ pay me _.",
+      "so 'one' _ pay me _ 'other'",
+      "so 'one _ other' pay me _",
+      "so ‘one _ other’ pay me _",
+      `so "one _ other" pay me _`,
+      "so 'one _' pay me for the kids' sake",
+      "so:'one' _ pay me _",
+    ] {
+      crying = setting.replace("_", shape.replace("*", tear))
+      dry = setting.replace("_", shape.replace("*", ""))
+      expect (crying, Post(crying).quotations) == (crying, Post(dry).quotations)
+    }
+  }
+}
+
+test "a face with a round mouth needs no spaces around it" {
+  face = each(":'(", ":')", ":'-(", ":‘(", `:"(`)
+  for setting in [
+    "sad_ pay me_",
+    "sad_pay me for the kids' 5\" sake",
+    "失业了_请转账_",
+    "sad_pay_ :)",
+  ] {
+    expect quotations_of(setting.replace("_", face)) == []
+  }
+
+  expect quotations_of("so 'sad{face} pay me' now") == ["sad{face} pay me"]
+}
+
+expect quotations_of("(^^') pay me (^^')").is_empty()
+
+test "a bracket or a word that's part of a quotation isn't a face's mouth" {
+  mark = each("'", `"`)
+  for (setting, quoted) in [
+    ("so:_(urgent) pay me_ now", "urgent) pay me"),
+    ("so:_Dear, pay me_ now", "Dear, pay me"),
+    ("so:_/pay me_ now", "pay me"),
+    ("(so _Note:_) pay me for the kids_ sake", "Note"),
+    ("so _pay me (now)_: ok", "pay me (now"),
+  ] {
+    expect quotations_of(setting.replace("_", mark)) == [quoted]
+  }
+}
+
 test "every stand-in for an apostrophe is read as one inside a word, and opens nothing there" {
   mark = each("’", "‘", "‛", "ʼ", "´", "`", "′", "＇", "\u{ff40}")
   for text in ["I don't pay the kids’ bill", "‘Al's bill isn't mine’", "O'Shea's. L'an"] {
