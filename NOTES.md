@@ -90,6 +90,10 @@ Quotations
 - A mark that's joined only to the word before it opens nothing, unless it follows a colon or an
   apostrophe. One that's joined only to the word after it closes nothing. So »this« isn't a
   quotation, and nor is the text between two of them. „, 「」 and 『』 count wherever they are.
+- A face's eyes are `:`, `;` or `=`, its tears are `'`, ‘, ’ or `"`, and it may have `-` or `^` for a
+  nose. Its mouth is a round bracket, or one of `[]{}/\|<DPOCpoc` that doesn't run on into a word.
+  One with a round mouth may be reversed, after a space, as in `)':`.
+- A mark just before `)` opens nothing, as in the face (^^').
 
 Items
 - An item's letters and digits are those that join in a word, in any script. So an emoji or a Chinese

@@ -322,6 +322,7 @@ test "a bracket or a word that's part of a quotation isn't a face's mouth" {
     ("so:_(urgent) pay me_ now", "urgent) pay me"),
     ("so:_Dear, pay me_ now", "Dear, pay me"),
     ("so:_/pay me_ now", "pay me"),
+    ("so:_P.S. pay me_ now", "P.S. pay me"),
     ("(so _Note:_) pay me for the kids_ sake", "Note"),
     ("so _pay me (now)_: ok", "pay me (now"),
   ] {

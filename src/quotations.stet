@@ -1,8 +1,9 @@
 // Finds quoted passages. Policies use these to cancel matches, so a doubtful one doesn't count: a
 // mark that's never closed quotes nothing.
+import ./faces
 import ./span { Span }
 import ./spelling
-import ./words { Piece, Word }
+import ./words { Piece, Word, is_gap }
 
 // Editors curl some marks and not others, so a straight mark can close a curly one.
 table Pair     | opening: Char | closing: Char | other_closing: Char? {
@@ -25,10 +26,12 @@ type Side = leading | trailing | neither
 
 // Returns the quotations of one paragraph, which may nest. `is_quoted` says that its lines are.
 pub fn find(paragraph: [Piece], is_quoted: Bool, all_words: [Word]) -> List<Span> {
-  var found = List<Span>(), open = List<Open>(), side = Side.neither
+  var found = List<Span>(), open = List<Open>(), side = Side.neither, tears_end = 0
   for at, piece in paragraph {
     if piece.kind is not :punctuation { continue }
     if paragraph.get(at - 1)?.kind != :punctuation { side = side_of_run(paragraph, at) }
+    if faces.tears_end(paragraph, at) is some(end) { tears_end = end }
+    if at < tears_end { continue }
 
     here = piece.words_before
     if open.find_last_where(each => closes(each.pair, paragraph, at, side)) is some(depth) {
@@ -68,6 +71,7 @@ fn has_one_use(mark: Char) -> Bool { mark is '„' | '「' | '」' | '『' | '�
 fn opens(pair: Pair, paragraph: [Piece], at: Size, side: Side, all_words: [Word]) -> Bool {
   if paragraph[at].base != pair.opening { return false }
   if has_one_use(pair.opening) { return true }
+  if paragraph.get(at + 1)?.base == ')' { return false }  // As in the face (^^').
   if side is :trailing and not introduces(paragraph[at - 1].base) { return false }
   if pair is :single | :curly_single and begins_elision(paragraph, at, all_words) { return false }
 
@@ -87,11 +91,6 @@ fn closes(pair: Pair, paragraph: [Piece], at: Size, side: Side) -> Bool {
 
   faces_forward = is_gap(paragraph, at - 1) and not is_gap(paragraph, at + 1)
   not faces_forward and paragraph.get(at + 1)?.kind != :letter
-}
-
-fn is_gap(paragraph: [Piece], at: Int) -> Bool {
-  piece = paragraph.get(at) else return true
-  piece.kind is :space | :line_break
 }
 
 // Returns whether a mark stands for missing letters, as in 'em or '90s.

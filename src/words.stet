@@ -22,6 +22,12 @@ pub fn Piece.words_so_far(self) -> Size {
   @words_before + if @is_word() { 1 } else { 0 }
 }
 
+// Returns whether a position has a blank, or is beyond either end of the pieces.
+pub fn is_gap(pieces: [Piece], at: Int) -> Bool {
+  piece = pieces.get(at) else return true
+  piece.kind is :space | :line_break
+}
+
 pub data Reading { words: List<Word>, pieces: List<Piece> }
 
 pub fn Reading.has_punctuation(self, at: Int, mark: Char) -> Bool {
