@@ -1344,6 +1344,52 @@ test "a quotation can follow a colon, and can have a face in it" with scenarios 
   expect_review(request_rules, input, expected)
 }
 
+test "in Chinese, a request between two quotations isn't quoted" with scenarios {
+  source = """
+    let request = "转账" unless inside quotation
+    queue fraud when request
+    otherwise allow
+    """
+  input = """
+    \{"id": "a", "text": "打开App\\"钱包\\"，请转账到\\"安全账户\\""}
+    \{"id": "b", "text": "点击\\"确认\\"5分钟内转账到\\"安全账户\\""}
+    \{"id": "c", "text": "点击'5折'后转账到'安全账户'"}
+    \{"id": "d", "text": "骗子说\\"请转账\\"骗我"}
+    """
+  expected = """
+    a: fraud (line 2: request)
+      | 打开App"钱包"，请转账到"安全账户"
+                         ^^^^
+      request: 1 counted
+        evidence  "转账" at 11..13
+
+    b: fraud (line 2: request)
+      | 点击"确认"5分钟内转账到"安全账户"
+                         ^^^^
+      request: 1 counted
+        evidence  "转账" at 10..12
+
+    c: fraud (line 2: request)
+      | 点击'5折'后转账到'安全账户'
+                   ^^^^
+      request: 1 counted
+        evidence  "转账" at 7..9
+
+    d: allow (no rule was met)
+      | 骗子说"请转账"骗我
+               --~~~~
+      request: 0 counted
+        canceled  "转账" at 5..7
+                  by "请转账" at 4..7
+                  line 1: unless inside quotation
+
+    ^^^ evidence   ... other match   ~~~ canceled   --- what canceled it
+    4 posts: 3 fraud, 1 allow
+
+    """
+  expect_review(source, input, expected)
+}
+
 const example_rules: [u8] = embed "../examples/scams.rules"
 const example_revision: [u8] = embed "../examples/revised.rules"
 const example_posts: [u8] = embed "../examples/posts.jsonl"
