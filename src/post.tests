@@ -273,6 +273,58 @@ test "only quoted words are quoted, whichever habits a post mixes" {
   }
 }
 
+// What may be on either side of a mark in a text that has no spaces.
+const mark_neighbors: List<Text> = ["的", "App", "5"]
+
+test "with no spaces, the words between two quotations aren't quoted, whatever touches the marks" {
+  set_time_limit(120s)
+  (opening, closing) = each((`"`, `"`), ("'", "'"), ("‘", "’"), ("“", "”"), ("“", `"`), ("'", "’"))
+  (second_opening, second_closing) = each((`"`, `"`), ("'", "'"), ("‘", "’"))
+  var firsts = List<Text>(), seconds = List<Text>()
+  for outside in mark_neighbors + ["", "，", "：", " "] {
+    for inside in mark_neighbors {
+      firsts.push("{outside}{opening}{inside}")
+      seconds.push("{outside}{second_opening}{inside}")
+    }
+  }
+
+  for first in firsts {
+    for inside in mark_neighbors + ["！"] {
+      for outside in mark_neighbors + ["，"] {
+        for second in seconds {
+          text = "{first}{inside}{closing}{outside}转账{second}{second_closing}"
+          if quotations_of(text).any(quoted => quoted.contains("转账")) {
+            panic("quoted in {text}")
+          }
+        }
+      }
+    }
+  }
+}
+
+expect quotations_of(`Open App"💰"then pay me"💰"`).is_empty()
+expect quotations_of(`Click "OK"then pay me for a 5" screen`).is_empty()
+
+test "with no spaces, a quotation is still found where its marks are clear" {
+  for text in [
+    `骗子说"请转账"骗我`,
+    `骗子说'请转账'骗我`,
+    `点击"OK"，骗子说"请转账"骗我`,
+    `打开App"钱包"，骗子说"请转账"骗我`,
+    `打开App"Wallet"。骗子说："请转账"`,
+    `买5"屏幕，骗子说“请转账”骗我`,
+    `买5"屏幕，骗子说'请转账'骗我`,
+    `买5"屏幕 "请转账" 骗我`,
+    "买5\"屏幕\n\n骗子说\"请转账\"骗我",
+    `骗子说“请转账到"ABC"账户”骗我`,
+    `骗子说'don't worry请转账到Al's账户'骗我`,
+  ] {
+    expect (text, quotations_of(text).any(each => each.contains("请转账"))) == (text, true)
+  }
+}
+
+expect quotations_of(`In the '90s, O'Shea's 5" son wrote:'pay' and:"me"`) == ["pay", "me"]
+
 // Each has a "*" for its tear.
 const faces: List<Text> = [
   ":*(", ":*)", ":*-(", ":*-)", ":-*(", ";*(", "=*(", ">:*(", ":**(", ":*((", ":*[", ":*/", ":*D",
