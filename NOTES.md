@@ -90,6 +90,13 @@ Quotations
 - A mark that's joined only to the word before it opens nothing, unless it follows a colon or an
   apostrophe. One that's joined only to the word after it closes nothing. So »this« isn't a
   quotation, and nor is the text between two of them. „, 「」 and 『』 count wherever they are.
+- A mark is *stray* if it neither opens nor closes, or is straight and would open while one of its
+  kind (single or double) is open. In a paragraph with a script that has no spaces, so is an
+  apostrophe in a word, except before s, t, d, m, re, ve or ll. In any other paragraph, only a `"`
+  that touches two words can be stray.
+- A quotation that has a stray mark of its own kind in it isn't one, unless it's between “ and ”.
+- After a stray mark, a straight one of its kind with no space on either side is stray too. That lasts
+  until one is followed by a space or by `,` `;` `!` `?` `、` or `。`, or the paragraph ends.
 - A face's eyes are `:`, `;` or `=`, its tears are `'`, ‘, ’ or `"`, and it may have `-` or `^` for a
   nose. Its mouth is a round bracket, or one of `[]{}/\|<DPOCpoc` that doesn't run on into a word.
   One with a round mouth may be reversed, after a space, as in `)':`.

@@ -1,6 +1,6 @@
 // Recognizes the tears of a face such as :'( or )-': so that they aren't taken for quotation marks.
 // Each position is that of a piece in one paragraph.
-import ./words { Piece, is_gap }
+import ./words { Piece, is_gap, is_word }
 
 // Returns where a face's tears and nose end, if they begin here.
 pub fn tears_end(pieces: [Piece], start: Size) -> Size? {
@@ -21,8 +21,6 @@ fn is_tear_or_nose(pieces: [Piece], at: Int) -> Bool {
 fn is_eyes(pieces: [Piece], at: Int) -> Bool { pieces.get(at)?.base is some(':' | ';' | '=') }
 
 fn is_round(pieces: [Piece], at: Int) -> Bool { pieces.get(at)?.base is some('(' | ')') }
-
-fn is_word(pieces: [Piece], at: Int) -> Bool { pieces.get(at)?.is_word() == true }
 
 // A bracket that has a partner is no mouth, as in wrote:'(urgent) pay' and (see 'Note:').
 fn is_mouth(pieces: [Piece], eyes: Int, at: Size) -> Bool {

@@ -33,12 +33,16 @@ pub fn Post.new(text: Str, finds_items: Bool = true) -> Post {
 
   reading = words.split(text)
   found = if finds_items { items.find(text, reading) } else { List<Item>() }
-  (breaks, quoted) = breaks_and_quotations(reading, found)
+  (breaks, quoted) = breaks_and_quotations(text, reading, found)
   layout = Layout { breaks, joins: joins_of(found) }
   Post { text, words: reading.words, layout, quotations: quoted, items: found }
 }
 
-fn breaks_and_quotations(reading: Reading, all_items: [Item]) -> (List<Size>, List<Span>) {
+fn breaks_and_quotations(
+  text: Str,
+  reading: Reading,
+  all_items: [Item],
+) -> (List<Size>, List<Span>) {
   var breaks = List<Size>(), quoted = List<Span>()
   for paragraph in paragraphs(reading.pieces) {
     pieces = reading.pieces[paragraph.start..paragraph.end]
@@ -49,7 +53,7 @@ fn breaks_and_quotations(reading: Reading, all_items: [Item]) -> (List<Size>, Li
       }
     }
 
-    quoted.append(quotations.find(pieces, paragraph.is_quoted, reading.words))
+    quoted.append(quotations.find(text, pieces, paragraph.is_quoted, reading.words))
   }
 
   breaks.retain(position => 0 < position < reading.words.size)

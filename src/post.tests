@@ -293,9 +293,7 @@ test "with no spaces, the words between two quotations aren't quoted, whatever t
       for outside in mark_neighbors + ["，"] {
         for second in seconds {
           text = "{first}{inside}{closing}{outside}转账{second}{second_closing}"
-          if quotations_of(text).any(quoted => quoted.contains("转账")) {
-            panic("quoted in {text}")
-          }
+          expect (text, quotations_of(text).filter(each => each.contains("转账"))) == (text, [])
         }
       }
     }

@@ -1,9 +1,10 @@
 // Finds quoted passages. Policies use these to cancel matches, so a doubtful one doesn't count: a
 // mark that's never closed quotes nothing.
+import unicode
 import ./faces
 import ./span { Span }
 import ./spelling
-import ./words { Piece, Word, is_gap }
+import ./words { Piece, Word, is_gap, is_word }
 
 // Editors curl some marks and not others, so a straight mark can close a curly one.
 table Pair     | opening: Char | closing: Char | other_closing: Char? {
@@ -17,38 +18,116 @@ table Pair     | opening: Char | closing: Char | other_closing: Char? {
   white_corner | '『'          | '』'          | none
 }
 
-// A quotation that has begun. `start` is the position of its first word.
-data Open { pair: Pair, start: Size }
+// Returns the straight mark that's the same as this one, or that can be typed for it.
+table straight_form(mark: Char) -> Char? {
+  '"' or '“'         => '"'
+  '\'' or '‘' or '’' => '\''
+  else               => none
+}
 
-// Where a run of punctuation is. It leads a word if it touches only the one after it, and trails if
-// it touches only the one before.
-type Side = leading | trailing | neither
+// A quotation that has begun. `start` is the position of its first word.
+data Open { pair: Pair, start: Size, has_stray: Bool = false }
+
+// How far the pairing of a paragraph's marks has got. A stray mark is one that seemed neither to
+// open nor to close, but may have done either. `in_doubt` has the straight form of each recent one.
+data Pairing { found: List<Span> = [], open: List<Open> = [], in_doubt: List<Char> = [] }
+
+// Where a run of punctuation is. It leads a word if it touches only the one after it, trails if it
+// touches only the one before, and is squeezed if it touches both.
+type Side = leading | trailing | squeezed | apart
 
 // Returns the quotations of one paragraph, which may nest. `is_quoted` says that its lines are.
-pub fn find(paragraph: [Piece], is_quoted: Bool, all_words: [Word]) -> List<Span> {
-  var found = List<Span>(), open = List<Open>(), side = Side.neither, tears_end = 0
+pub fn find(text: Str, paragraph: [Piece], is_quoted: Bool, all_words: [Word]) -> List<Span> {
+  is_unspaced = paragraph.any(piece => piece.kind is :sign and unicode.is_letter(piece.base))
+  var pairing = Pairing {}, side = Side.apart, tears_end = 0
   for at, piece in paragraph {
+    if is_unspaced and hides_mark(text, piece) { pairing.add_stray('\'') }
     if piece.kind is not :punctuation { continue }
     if paragraph.get(at - 1)?.kind != :punctuation { side = side_of_run(paragraph, at) }
     if faces.tears_end(paragraph, at) is some(end) { tears_end = end }
     if at < tears_end { continue }
 
-    here = piece.words_before
-    if open.find_last_where(each => closes(each.pair, paragraph, at, side)) is some(depth) {
-      add_unless_empty(edit found, open[depth].start, here)
-      open.truncate(depth)
-    } else if Pair.all.first_where(pair => opens(pair, paragraph, at, side, all_words))
-        is some(pair) {
-      open.retain(each => each.pair != pair)  // An earlier mark of this kind was never closed.
-      open.push(Open { pair, start: here })
-    }
+    pairing.read_mark(paragraph, at, side, can_stray(paragraph, at, is_unspaced), all_words)
   }
 
   if is_quoted and paragraph is [first, .., last] {
-    add_unless_empty(edit found, first.words_before, last.words_so_far())
+    add_unless_empty(edit pairing.found, first.words_before, last.words_so_far())
   }
 
-  found
+  pairing.found
+}
+
+fn Pairing.read_mark(
+  edit self,
+  paragraph: [Piece],
+  at: Size,
+  side: Side,
+  may_stray: Bool,
+  all_words: [Word],
+) {
+  mark = paragraph[at].base
+  here = paragraph[at].words_before
+  is_in_doubt = @in_doubt.has(mark)
+  ends_doubt = is_in_doubt and ends_phrase(paragraph, at, side)
+  if is_in_doubt and side is :squeezed and not ends_doubt { return @add_stray(mark) }
+
+  if @open.find_last_where(each => closes(each.pair, paragraph, at, side)) is some(depth) {
+    closed = @open[depth]
+    is_sure = not closed.has_stray or (closed.pair is :curly_double and mark == '”')
+    if is_sure { add_unless_empty(edit @found, closed.start, here) }
+    @open.truncate(depth)
+  } else if not ends_doubt {
+    // A straight mark that seems to open may be the end of a quotation that's already open.
+    is_second = may_stray and @open.any(each => straight_form(each.pair.opening) == mark)
+    if not is_second
+        and Pair.all.first_where(pair => opens(pair, paragraph, at, side, all_words))
+          is some(pair) {
+      @open.retain(each => each.pair != pair)  // An earlier mark of this kind was never closed.
+      @open.push(Open { pair, start: here })
+    } else if may_stray and straight_form(mark) is some(straight) {
+      @add_stray(straight)
+    }
+  }
+
+  if ends_doubt { @in_doubt.retain(each => each != mark) }
+}
+
+fn Pairing.add_stray(edit self, straight: Char) {
+  @in_doubt.push_unique(straight)
+  for edit each in @open {
+    if straight_form(each.pair.opening) == straight { each.has_stray = true }
+  }
+}
+
+// Where spaces show which way the marks face, one that does nothing is an apostrophe or an inch.
+fn can_stray(paragraph: [Piece], at: Size, is_unspaced: Bool) -> Bool {
+  if paragraph[at].base == '"' {
+    return is_unspaced or (is_word(paragraph, at - 1) and is_word(paragraph, at + 1))
+  }
+
+  is_unspaced and not (paragraph.get(at - 1)?.kind == :letter and is_final_s(paragraph, at + 1))
+}
+
+fn is_final_s(paragraph: [Piece], at: Size) -> Bool {
+  paragraph.get(at) is some(piece) and piece.base == 's' and piece.end.byte - piece.start.byte == 1
+}
+
+// A single mark between two letters is read as an apostrophe, but in 点击'OK'5分钟 it isn't one.
+fn hides_mark(text: Str, word: Piece) -> Bool {
+  if word.kind is not :letter or word.is_plain { return false }
+
+  typed = text[word.start.byte..word.end.byte]
+  match unicode.split_where(typed, each => straight_form(spelling.unstyled(each)) == '\'')[..] {
+    [_] | [_, "t" | "d" | "m" | "re" | "ve" | "ll"] => false
+    else => true
+  }
+}
+
+// Whatever came earlier, no quotation begins at a mark that's placed like this.
+fn ends_phrase(paragraph: [Piece], at: Size, side: Side) -> Bool {
+  side is :trailing
+    or (side is :squeezed
+      and paragraph.get(at + 1)?.base is some(',' | ';' | '!' | '?' | '、' | '。'))
 }
 
 fn add_unless_empty(edit found: List<Span>, start: Size, end: Size) {
@@ -61,7 +140,8 @@ fn side_of_run(paragraph: [Piece], start: Size) -> Side {
   match (is_gap(paragraph, start - 1), is_gap(paragraph, end)) {
     (true, false) => :leading
     (false, true) => :trailing
-    else => :neither
+    (false, false) => :squeezed
+    (true, true) => :apart
   }
 }
 

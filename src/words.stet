@@ -28,6 +28,8 @@ pub fn is_gap(pieces: [Piece], at: Int) -> Bool {
   piece.kind is :space | :line_break
 }
 
+pub fn is_word(pieces: [Piece], at: Int) -> Bool { pieces.get(at)?.is_word() == true }
+
 pub data Reading { words: List<Word>, pieces: List<Piece> }
 
 pub fn Reading.has_punctuation(self, at: Int, mark: Char) -> Bool {
