@@ -1390,6 +1390,63 @@ test "in Chinese, a request between two quotations isn't quoted" with scenarios 
   expect_review(source, input, expected)
 }
 
+test "a list's number doesn't hide the word after it" with scenarios {
+  source = """
+    let request = "send"
+      unless inside quotation
+      unless after "never" within 4 words in the same sentence
+    let scam = request then "bitcoin" within 4 words
+    queue fraud when scam
+    queue spam when phone
+    otherwise allow
+    """
+  input = """
+    \{"id": "a", "text": "1️⃣Send bitcoin"}
+    \{"id": "b", "text": "2️⃣Never send bitcoin"}
+    \{"id": "c", "text": "①Send bitcoin"}
+    \{"id": "d", "text": "s3️⃣nd bitcoin"}
+    \{"id": "e", "text": "Call 5️⃣5️⃣5️⃣0️⃣1️⃣0️⃣4️⃣5️⃣6️⃣7️⃣"}
+    """
+  expected = """
+    a: fraud (line 5: scam)
+      | 1️⃣Send bitcoin
+          ^^^^^^^^^^^^
+      scam: 1 counted
+        evidence  "Send bitcoin" at 3..15
+
+    b: allow (no rule was met)
+      | 2️⃣Never send bitcoin
+          ----- ~~~~~~~~~~~~
+      scam: 0 counted
+        canceled  "send bitcoin" at 9..21
+                  by "Never" at 3..8, through "send" at 9..13
+                  line 3: unless after "never" within 4 words in the same sentence
+
+    c: fraud (line 5: scam)
+      | ①Send bitcoin
+         ^^^^^^^^^^^^
+      scam: 1 counted
+        evidence  "Send bitcoin" at 1..13
+
+    d: fraud (line 5: scam)
+      | s3️⃣nd bitcoin
+        ^^^^^^^^^^^^^
+      scam: 1 counted
+        evidence  "s3️⃣nd bitcoin" at 0..14
+
+    e: spam (line 6: phone)
+      | Call 5️⃣5️⃣5️⃣0️⃣1️⃣0️⃣4️⃣5️⃣6️⃣7️⃣
+             ^^^^^^^^^^^^^^^^^^^^
+      phone: 1 counted
+        evidence  "5️⃣5️⃣5️⃣0️⃣1️⃣0️⃣4️⃣5️⃣6️⃣7️⃣" at 5..35
+
+    ^^^ evidence   ... other match   ~~~ canceled   --- what canceled it
+    5 posts: 3 fraud, 1 allow, 1 spam
+
+    """
+  expect_review(source, input, expected)
+}
+
 const example_rules: [u8] = embed "../examples/scams.rules"
 const example_revision: [u8] = embed "../examples/revised.rules"
 const example_posts: [u8] = embed "../examples/posts.jsonl"
