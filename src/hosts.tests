@@ -248,6 +248,15 @@ test "a dash, or a sign that a browser reads as letters, is part of the host aft
   }
 }
 
+// A browser reads the number as digits of the host.
+test "a list's number before a link is part of its host, unless there's a scheme" {
+  number = each("①", "❶", "1\u{fe0f}\u{20e3}")
+  expect ours_in("{number}bank.example/login") == []
+  for ours in ["www.bank.example/a", "https://bank.example/a", "help@bank.example"] {
+    expect ours_in("{number}{ours}，{number}{ours}") == [ours, ours]
+  }
+}
+
 test "what ordinarily comes before an address leaves it ours" {
   before = each(
     "Visit:",

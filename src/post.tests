@@ -571,3 +571,68 @@ test "no sentence ends inside an item, and one can end just after it" {
 
 expect sentences_of("Ring 1.(555).010.4567. Go") == ["Ring 1.(555).010.4567", "Go"]
 expect sentences_of("Never a.test?b") == ["Never a.test", "b"]
+
+// Returns each keycap digit, and each character that Unicode calls a circled digit or number.
+fn list_numbers() -> List<Text> {
+  circled = "⓪①②③④⑤⑥⑦⑧⑨⑩⑪⑫⑬⑭⑮⑯⑰⑱⑲⑳㉑㉒㉓㉔㉕㉖㉗㉘㉙㉚㉛㉜㉝㉞㉟㊱㊲㊳㊴㊵㊶㊷㊸㊹㊺㊻㊼㊽㊾㊿"
+    + "⓿❶❷❸❹❺❻❼❽❾❿⓫⓬⓭⓮⓯⓰⓱⓲⓳⓴⓵⓶⓷⓸⓹⓺⓻⓼⓽⓾🄋➀➁➂➃➄➅➆➇➈➉🄌➊➋➌➍➎➏➐➑➒➓㉈㉉㉊㉋㉌㉍㉎㉏"
+  keycaps =
+    "0123456789".char_list().flat_map(digit => ["{digit}\u{fe0f}\u{20e3}", "{digit}\u{20e3}"])
+  circled.char_list().map(number => "{number}") + keycaps + ["🔟", "①②", "1\u{20e3}②"]
+}
+
+// All that a policy can tell of a post, apart from hosts and offsets.
+fn meaning(text: Str) -> (List<Text>, Layout, List<Span>, List<(items.Kind, Text)>) {
+  post = Post(text)
+  found = post.items.map(item => (item.kind, "{post.typed(item.span)}"))
+  (post.words.map(word => word.spelling), post.layout, post.quotations, found)
+}
+
+test "a list's number in front of a word reads as it does with a space after it" {
+  before = each("", "Go ", "Go.", "so “", "请", "💰", "\n> ")
+  for number in list_numbers() {
+    for rest in [
+      "Send it",
+      "s3nd” it",
+      "don't",
+      "ca$h",
+      "Al's",
+      "Dr. Lee",
+      "ꜱᴇɴᴅ",
+      "🅱itcoin",
+      "жди",
+      "é",
+      "\u{200b}pay",
+      "'pay",
+      "@joe",
+      "www.a.test",
+      "https://a",
+      "a.com",
+      "a.b@c.test",
+    ] {
+      expect meaning("{before}{number}{rest}") == meaning("{before}{number} {rest}")
+    }
+  }
+}
+
+expect meaning("①$pay").0 == ["1", "$", "pay"]
+
+test "a list's number is read as other digits are, unless it begins a word and has a letter next" {
+  for text in ["s③nd", "s3\u{fe0f}\u{20e3}nd", "pay①", "①5end", "5①a", "①②", "𝟓end", "５end"] {
+    expect Post(text).words.size == 1
+  }
+}
+
+test "an item that has a list's number inside it is found whole" {
+  number = each("①", "5\u{fe0f}\u{20e3}")
+  for shape in [
+    "https://*a.test/*b?*c", "www.*a.test", "a-*b.com", "a.*b.test/", "www.a/*'b", "www.a/*$b",
+    "a.*b@c.test", "a+*'b@c.test", "a@*b.*c.test", "@*joe", "@a_*b", "$*k", "*k USD", "1,*k€",
+  ] {
+    text = shape.replace("*", number)
+    expect meaning(text).3.map(item => item.1) == [text]
+  }
+
+  expect meaning("@{number}a.com").3 == [(:link, "{number}a.com")]
+  expect meaning("@{number}a@b.test").3 == [(:email, "{number}a@b.test")]
+}
