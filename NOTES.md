@@ -1,7 +1,9 @@
 # Notes
 
 ## Open questions
-None.
+- Should a list's number be split from a word that begins with a digit, as in "①5end"? The ticket
+  says that such a number never hides a word, but also that it's only split off before a letter. So
+  it isn't, which keeps "5️⃣3nd" as "send", and "①800flowers.com" as one link.
 
 ## Rules that must always hold
 1. An exception cancels the passages that it covers, and leaves every other match in the post alive.
@@ -43,6 +45,9 @@ Words
 - A word is a run of letters and digits. An emoji, a symbol beyond ASCII, a private or unassigned
   character, `$`, `%` and `+` are each a word, and so is each character of Chinese, Japanese, Thai,
   Lao, Khmer or Burmese. An emoji that's a styled letter or digit, such as Ⓜ️ or 1️⃣, is read as that.
+- Keycap or circled digits that begin a word are a word of their own if a letter follows them, even
+  after an apostrophe, a `$` or an `@`. A link or an email begins after such a number, unless that
+  follows an `@`. Inside an item it stays, so `$5️⃣k` is one amount.
 - A zero-width joiner doesn't tie a letter such as 🅱️ to an emoji. They have their own offsets, but
   Unicode draws the two as one character, which is underlined as the first of them is.
 - A wide or small form of an ASCII character, such as ＠, ％, ＂ or ＞, is that character.
@@ -123,7 +128,7 @@ Hosts
 - A host is compared as it was typed. With an invisible character, a wide period, a `%` escape or a
   final period (bank.example./), it's another site.
 - The character just before a link with no scheme is compared as part of its host if it's a dash, a
-  `_` or a sign that stands for letters (™), or if a host began earlier and can have it, apart from
+  `_`, a list's number or a sign that stands for letters (™), or if a host began earlier and can have it, apart from
   a period. So my_bank.example/ isn't `to "bank.example"`, but my_www.bank.example is.
 - The *separators* that end a host are `,` `;` `|` `、`, brackets, quotation marks, and the wide `！`,
   `？` and `：`. Any blank ends a host or a path.

@@ -6,12 +6,14 @@ import ./words { Reading }
 pub fn email_at(reading: Reading, start: Size) -> Attempt {
   claim begins_at(result, reading.pieces, start)
 
-  if reading.kind_at(start) != :letter { return :none_before(start + 1) }
+  if reading.kind_at(start) != :letter or is_before_item(reading, start) {
+    return :none_before(start + 1)
+  }
 
-  var end = start + 1
+  var end = reading.typed_end(start)
   while reading.mark_at(end) is some('.' | '_' | '-' | '+')
       and reading.kind_at(end + 1) == :letter {
-    end += 2
+    end = reading.typed_end(end + 1)
   }
 
   if reading.mark_at(end) == '@' and parts_at(reading, end + 1).host_end is some(host_end) {
@@ -25,7 +27,9 @@ pub fn link_at(reading: Reading, start: Size) -> Attempt {
   claim begins_at(result, reading.pieces, start)
 
   if has_scheme(reading, start) { return :found(start, link_end(reading, start)) }
-  if reading.plain_word_at(start) is none { return :none_before(start + 1) }
+  if reading.plain_word_at(start) is none or is_before_item(reading, start) {
+    return :none_before(start + 1)
+  }
 
   parts = parts_at(reading, start)
   if is_link_host(reading, start, parts) { return :found(start, link_end(reading, start)) }
@@ -34,6 +38,12 @@ pub fn link_at(reading: Reading, start: Size) -> Attempt {
   var next = if is_www(reading, start) { parts.end - 1 } else { start + 1 }
   while next < parts.end - 1 and not is_www(reading, next) { next += 1 }
   :none_before(next)
+}
+
+// A list's number isn't part of an address that it's in front of. But after an "@" it would begin a
+// handle, which would take the start of that address.
+fn is_before_item(reading: Reading, at: Size) -> Bool {
+  reading.is_list_number(at) and not reading.has_punctuation(at - 1, '@')
 }
 
 // `word` is the handle's first word, so its "@" comes before it.
@@ -161,8 +171,9 @@ fn link_end(reading: Reading, start: Size) -> Size {
   var end = start + 1, at = start + 1
   while reading.mark_at(at) is some(mark)
       and (reading.kind_at(at) == :letter or is_link_mark(mark)) {
-    if reading.pieces[at].is_word() or mark == '/' { end = at + 1 }
-    at += 1
+    can_end = reading.pieces[at].is_word() or mark == '/'
+    at = reading.typed_end(at)
+    if can_end { end = at }
   }
 
   end

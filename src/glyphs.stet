@@ -31,7 +31,14 @@ pub type Kind =
   | line_break
 
 // `base` is the glyph's first visible character, in ASCII if it's a styled form of an ASCII one.
-pub data Glyph { kind: Kind, base: Char, start: Offset, end: Offset }
+pub data Glyph {
+  kind: Kind,
+  base: Char,
+  // It's a keycap or a circled number, such as people begin a list's lines with.
+  is_list_digit: Bool,
+  start: Offset,
+  end: Offset,
+}
 
 // Leaves out the invisible ones, so that they can't split a word or hide a punctuation mark.
 pub fn split(text: Str) -> List<Glyph> {
@@ -54,7 +61,8 @@ pub fn split(text: Str) -> List<Glyph> {
 
     if first_visible(grapheme) is some(typed) {
       base = spelling.unstyled(typed)
-      glyphs.push(Glyph { kind: kind_of(base), base, start, end })
+      is_list_digit = is_circled_number(typed) or (base.is_digit() and grapheme.contains(keycap))
+      glyphs.push(Glyph { kind: kind_of(base), base, is_list_digit, start, end })
     } else if grapheme.chars.any(spelling.is_mark) and edit glyphs.last() is some(previous) {
       previous.end = end  // An invisible character came between it and its mark.
     }
@@ -94,6 +102,12 @@ fn first_visible(grapheme: Str) -> Char? {
 // The Hangul fillers and the empty Braille cell aren't spaces to Unicode, but they look like them.
 fn is_blank(character: Char) -> Bool {
   character.is_space() or character is '\u{3164}' | '\u{ffa0}' | '\u{2800}'
+}
+
+const keycap = "\u{20e3}"
+
+fn is_circled_number(character: Char) -> Bool {
+  character is '①'..='⑳' | '⓪'..='⓿' | '❶'..='➓' | '㉈'..='㉏' | '㉑'..='㉟' | '㊱'..='㊿' | '🄋' | '🄌'
 }
 
 fn kind_of(base: Char) -> Kind {

@@ -25,6 +25,8 @@ fn is_currency_sign(reading: Reading, at: Size) -> Bool {
 fn number_end(reading: Reading, start: Size) -> Size? {
   var end: Size? = none, at = start
   while reading.plain_word_at(at) is some(word) and is_digits(word.trim_suffix("k")) {
+    if reading.is_list_number(at) and reading.plain_word_at(at + 1) == "k" { return at + 2 }
+
     end = at + 1
     if word.ends_with("k") or reading.mark_at(at + 1) is not some(',' | '.') { break }
     at += 2

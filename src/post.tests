@@ -610,11 +610,15 @@ test "a list's number in front of a word reads as it does with a space after it"
       "a.com",
       "a.b@c.test",
     ] {
+      // There the number is inside an address that begins with "Go".
+      if before == "Go." and rest is "a.com" | "a.b@c.test" { continue }
+
       expect meaning("{before}{number}{rest}") == meaning("{before}{number} {rest}")
     }
   }
 }
 
+expect list_numbers().all(number => number == "🔟" or Post("a{number}a").words.size == 1)
 expect meaning("①$pay").0 == ["1", "$", "pay"]
 
 test "a list's number is read as other digits are, unless it begins a word and has a letter next" {

@@ -76,7 +76,8 @@ fn is_between_list_entries(text: Str, gap: [Piece]) -> Bool {
     if is_separator(text, piece) or piece.base is '。' | '｡' {
       is_opening = piece.base == '<' or unicode.category(piece.base).label is "Ps" | "Pi"
       if not is_opening { has_ended = true }
-    } else if piece.kind is :letter or addresses.is_link_mark(piece.base) {
+    } else if (piece.kind is :letter and not piece.is_list_number)
+        or addresses.is_link_mark(piece.base) {
       return false
     }
   }
@@ -90,7 +91,8 @@ const dashes = Property("Dash")
 // my_bank.example/ and www.我的bank.example/.
 pub fn begins_in_name(text: Str, reading: Reading, start: Size, place: Place) -> Bool {
   before = reading.pieces.get(start - 1) else return false
-  if before.base == '_' or dashes.has(before.base) or stands_for_letters(before) { return true }
+  if before.base == '_' or dashes.has(before.base) { return true }
+  if before.is_list_number or stands_for_letters(before) { return true }
 
   can_be_in_name = not is_ascii(text, before) or before.base is '~' | '&' | '=' | '+'
   place is :in_host and can_be_in_name and before.base is not '.' | '。' | '｡'

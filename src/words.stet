@@ -1,4 +1,5 @@
 // Finds the words of a text, and keeps where each one was typed.
+import unicode
 import ./glyphs { Glyph, Offset, is_range }
 import ./spelling
 
@@ -9,7 +10,8 @@ pub data Word { start: Offset, end: Offset, spelling: Text }
 pub data Piece {
   kind: glyphs.Kind,
   base: Char,
-  is_plain: Bool,  // It's a word of letters and digits alone, unlike "don't" or "c@$h".
+  is_plain: Bool,        // It's a word of letters and digits alone, unlike "don't" or "c@$h".
+  is_list_number: Bool,  // It's the ① of "①Send", which was split off the word after it.
   words_before: Size,
   start: Offset,
   end: Offset,
@@ -49,6 +51,18 @@ pub fn Reading.mark_at(self, at: Int) -> Char? {
 pub fn Reading.plain_word_at(self, at: Int) -> Str? {
   piece = try @pieces.get(at)
   if piece.is_plain { @words[piece.words_before].spelling[..] } else { none }
+}
+
+pub fn Reading.is_list_number(self, at: Int) -> Bool { @pieces.get(at)?.is_list_number == true }
+
+// Returns where the piece ends as it was typed. A list's number takes in the word after it.
+pub fn Reading.typed_end(self, at: Size) -> Size {
+  claim result > at
+
+  if not @is_list_number(at) { return at + 1 }
+
+  word = @pieces[at + 1..].find_where(piece => piece.kind is :letter) else panic("a word follows")
+  at + word + 2
 }
 
 // Each word is a range of the text. They're in order, and no two share a character.
@@ -102,8 +116,9 @@ pub fn split(text: Str) -> Reading {
 
     first = all[at]
     var is_plain = first.kind is :letter
-    at += 1
-    while first.kind is :letter and next_in_word(all[at..]) is some(letter) {
+    number = list_number_size(all[at..])
+    at += number else 1
+    while first.kind is :letter and number is none and next_in_word(all[at..]) is some(letter) {
       if letter > 0 { is_plain = false }
       at += letter + 1
     }
@@ -113,6 +128,7 @@ pub fn split(text: Str) -> Reading {
       kind: first.kind,
       base: first.base,
       is_plain,
+      is_list_number: number is not none,
       words_before: words.size,
       start: first.start,
       end,
@@ -125,6 +141,17 @@ pub fn split(text: Str) -> Reading {
   }
 
   Reading { words, pieces }
+}
+
+// These glyphs begin a word. Returns how many are a list's number, if a letter follows it.
+fn list_number_size(word: [Glyph]) -> Size? {
+  claim if result is some(size) { 0 < size < word.size }
+
+  size = try word.find_where(glyph => not glyph.is_list_digit)
+  if size == 0 { return none }
+
+  next = size + try next_in_word(word[size..])
+  if unicode.is_letter(word[next].base) { size } else { none }
 }
 
 // These glyphs come just after a letter. Returns where its word's next letter is, if it has one.
