@@ -60,6 +60,14 @@ expect_line '  scam: 1 counted' review rules posts
 { repeat 500000 '\\ud83d'; printf 'send bitcoin'; } | save_post
 expect_line '    evidence  "send bitcoin" at 500000..500012' review rules posts
 
+for row in ":'(a" "a:')" "'-" '的\\"5' "的a'b'c"; do
+  { repeat 200000 "$row"; printf ' send bitcoin'; } | save_post
+  expect_line '  scam: 1 counted' review rules posts
+done
+
+{ repeat 300000 '①'; printf ' '; repeat 300000 '①'; repeat 100000 'send bitcoin ②'; } | save_post
+expect_line '  scam: 100000 counted' review rules posts
+
 cat > nested <<'END'
 let two = "a" then "a" within 20 words
 let four = two then two within 20 words
@@ -88,7 +96,7 @@ otherwise allow
 END
 
 # Each of these rows is nearly an item from every one of its words.
-for row in a. a- a+ 1, 1. '1 ' 1-www. a.www- a@1. _ a_ '(1)' '+1 '; do
+for row in a. a- a+ 1, 1. '1 ' 1-www. a.www- a@1. _ a_ '(1)' '+1 ' ①a. "①'a."; do
   { repeat 200000 "$row"; printf ', send $5'; } | save_post
   expect_line '  ask: 1 counted' review items posts
 done
@@ -98,6 +106,15 @@ expect_line '  ours: 100000 counted' review items posts
 
 repeat 100000 'www.bank.example,' | save_post
 expect_line '  ours: 100000 counted' review items posts
+
+repeat 50000 'https://bank.example💰a@bank.example ' | save_post
+expect_line '  ours: 100000 counted' review items posts
+
+# Each of these is one long address, with many items in it.
+for row in 'www.bank.example💰' 'a.b:1/💰https://bank.example💰' 'a.b:1/💰a@bank.example💰'; do
+  repeat 100000 "$row" | save_post
+  expect_line '1 post: 1 item' review items posts
+done
 
 { printf 'https://'; repeat 300000 'send.'; printf 'bank.example'; } | save_post
 expect_line '  ours: 1 counted' review items posts
