@@ -40,10 +40,10 @@ pub fn link_at(reading: Reading, start: Size) -> Attempt {
   :none_before(next)
 }
 
-// A list's number isn't part of an address that it's in front of. But after an "@" it would begin a
-// handle, which would take the start of that address.
+// A list's number isn't part of an address that it's in front of. But after "@" or "_" it could
+// begin a handle, which would take the start of that address.
 fn is_before_item(reading: Reading, at: Size) -> Bool {
-  reading.is_list_number(at) and not reading.has_punctuation(at - 1, '@')
+  reading.is_list_number(at) and reading.mark_at(at - 1) is not some('@' | '_')
 }
 
 // `word` is the handle's first word, so its "@" comes before it.

@@ -638,5 +638,6 @@ test "an item that has a list's number inside it is found whole" {
   }
 
   expect meaning("@{number}a.com").3 == [(:link, "{number}a.com")]
+  expect meaning("@_{number}a.com").3 == [(:link, "{number}a.com")]
   expect meaning("@{number}a@b.test").3 == [(:email, "{number}a@b.test")]
 }
