@@ -22,12 +22,13 @@ fn is_eyes(pieces: [Piece], at: Int) -> Bool { pieces.get(at)?.base is some(':' 
 
 fn is_round(pieces: [Piece], at: Int) -> Bool { pieces.get(at)?.base is some('(' | ')') }
 
-// A bracket that has a partner is no mouth, as in wrote:'(urgent) pay' and (see 'Note:').
+// Straight after a word, a bracket that has a partner is no mouth, as in
+// wrote:'(urgent) pay' and (see 'Note:').
 fn is_mouth(pieces: [Piece], eyes: Int, at: Size) -> Bool {
   piece = pieces.get(at) else return false
   is_alone = is_gap(pieces, at + 1) or not (is_word(pieces, at + 1) or is_word(pieces, at + 2))
   match piece.base {
-    '(' => is_alone or not is_closed_later(pieces, at)
+    '(' => is_gap(pieces, eyes - 1) or is_alone or not is_closed_later(pieces, at)
     ')' => is_gap(pieces, eyes - 1) or not is_opened_earlier(pieces, at)
     '[' | ']' | '{' | '}' | '/' | '\\' | '|' | '<' => is_alone
     'D' | 'P' | 'O' | 'C' | 'p' | 'o' | 'c' =>
