@@ -61,7 +61,8 @@ pub fn split(text: Str) -> List<Glyph> {
 
     if first_visible(grapheme) is some(typed) {
       base = spelling.unstyled(typed)
-      is_list_digit = is_circled_number(typed) or (base.is_digit() and grapheme.contains(keycap))
+      is_list_digit = grapheme.size > 1
+        and (is_circled_number(typed) or (base.is_digit() and grapheme.contains(keycap)))
       glyphs.push(Glyph { kind: kind_of(base), base, is_list_digit, start, end })
     } else if grapheme.chars.any(spelling.is_mark) and edit glyphs.last() is some(previous) {
       previous.end = end  // An invisible character came between it and its mark.

@@ -147,9 +147,9 @@ pub fn split(text: Str) -> Reading {
 fn list_number_size(word: [Glyph]) -> Size? {
   claim if result is some(size) { 0 < size < word.size }
 
-  size = try word.find_where(glyph => not glyph.is_list_digit)
-  if size == 0 { return none }
+  if not word[0].is_list_digit { return none }
 
+  size = try word.find_where(glyph => not glyph.is_list_digit)
   next = size + try next_in_word(word[size..])
   if unicode.is_letter(word[next].base) { size } else { none }
 }
