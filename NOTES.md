@@ -16,12 +16,15 @@
 7. A post in the fancy letters that are listed under Spelling gets the same queue and counts as the
    same post in plain letters. The one exception is a host that `to` compares.
 8. A link or an email is `to` a host only if it really goes there or under it, whatever else it says
-   or looks like.
+   or looks like, and also where it's only a piece of a longer address.
 9. No word is in two items, and each item's highlight is exactly what was typed.
 10. Items make no difference to the review of a post that has none.
 11. No two matches that count toward a `different` threshold say the same.
 12. A policy that doesn't ask for different passages gives exactly the output that it did before
     there was a `different`.
+13. A face, or a Latin word or a number beside a quotation mark, doesn't get an unquoted request
+    canceled.
+14. A keycap or circled number in front of a word never hides that word from a rule.
 
 ## Other rules
 Counting
@@ -128,10 +131,13 @@ Hosts
 - A host is compared as it was typed. With an invisible character, a wide period, a `%` escape or a
   final period (bank.example./), it's another site.
 - The character just before a link with no scheme is compared as part of its host if it's a dash, a
-  `_`, a list's number or a sign that stands for letters (™), or if a host began earlier and can have it, apart from
-  a period. So my_bank.example/ isn't `to "bank.example"`, but my_www.bank.example is.
+  `_`, a list's number or a sign that stands for letters (™), or if a host began earlier and can
+  have it, apart from a period. So my_bank.example/ isn't `to "bank.example"`, but
+  my_www.bank.example is.
 - The *separators* that end a host are `,` `;` `|` `、`, brackets, quotation marks, and the wide `！`,
   `？` and `：`. Any blank ends a host or a path.
+- A link or an email is `to` no host straight after a slash, or after one that has no host, with no
+  space between them.
 - A link is `to` no host if its port isn't a number up to 65535, if its host has an ASCII mark other
   than `-._~&=+`, or if a wide or small form of `/`, `\`, `?`, `#`, `@` or `:` is between its `://`
   and its path.
@@ -139,9 +145,9 @@ Hosts
   space, `/`, `\`, `?`, `#`, link or email, there's an `@`, or a letter or a digit after a `%` or a
   single period. A sign such as ™ counts as a letter, and a 。 as a period, except before a script
   that has no spaces.
-- It also goes on if, before any space or separator, there's a link with no scheme, or other
-  characters and then a path. So it does before an email, unless that has the same host (apart from
-  a `www.`), or there's an emoji or a Chinese word between them and the first has no scheme.
+- It also goes on if, before any space or separator, there's a link with no scheme, an email, or
+  other characters and then a path. An email doesn't count if it has the same host (apart from a
+  `www.`), or if the first address has no scheme and an emoji or a Chinese word is between them.
 
 Input and output
 - A bad line or a repeated id refuses the whole batch, before anything is printed. An id is a string

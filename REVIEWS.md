@@ -1,5 +1,7 @@
 # Reviews
 
+Bugs 1, 2, 5 and 6 have been fixed since, and so has the gap about `1️⃣Send bitcoin`.
+
 ## 2027-01-09, at edfdb0e
 
 To see a case, run `tmp/main explain POLICY TEXT` with the policy from examples/ that it names.
