@@ -1447,6 +1447,100 @@ test "a list's number doesn't hide the word after it" with scenarios {
   expect_review(source, input, expected)
 }
 
+const quoted_request_rules = """
+  let request = "send"
+    unless inside quotation
+  let scam = request then "bitcoin" within 4 words
+  queue fraud when scam
+  otherwise allow
+  """
+
+test "a face in small or fancy letters doesn't cancel a request" with scenarios {
+  input = """
+    \{"id": "a", "text": "so happy :'D send bitcoin for my kids' school"}
+    \{"id": "b", "text": "ꜱᴏ ʜᴀᴘᴘʏ :'ᴅ ꜱᴇɴᴅ ʙɪᴛᴄᴏɪɴ ꜰᴏʀ ᴍʏ ᴋɪᴅꜱ' ꜱᴄʜᴏᴏʟ"}
+    \{"id": "c", "text": "so happy :'d send bitcoin for my kids' school"}
+    \{"id": "d", "text": "so happy :'🅿️ send bitcoin for my kids' school"}
+    """
+  expected = """
+    a: fraud (line 4: scam)
+      | so happy :'D send bitcoin for my kids' school
+                     ^^^^^^^^^^^^
+      scam: 1 counted
+        evidence  "send bitcoin" at 13..25
+
+    b: fraud (line 4: scam)
+      | ꜱᴏ ʜᴀᴘᴘʏ :'ᴅ ꜱᴇɴᴅ ʙɪᴛᴄᴏɪɴ ꜰᴏʀ ᴍʏ ᴋɪᴅꜱ' ꜱᴄʜᴏᴏʟ
+                     ^^^^^^^^^^^^
+      scam: 1 counted
+        evidence  "ꜱᴇɴᴅ ʙɪᴛᴄᴏɪɴ" at 13..25
+
+    c: fraud (line 4: scam)
+      | so happy :'d send bitcoin for my kids' school
+                     ^^^^^^^^^^^^
+      scam: 1 counted
+        evidence  "send bitcoin" at 13..25
+
+    d: fraud (line 4: scam)
+      | so happy :'🅿️ send bitcoin for my kids' school
+                      ^^^^^^^^^^^^
+      scam: 1 counted
+        evidence  "send bitcoin" at 14..26
+
+    ^^^ evidence   ... other match   ~~~ canceled   --- what canceled it
+    4 posts: 4 fraud
+
+    """
+  expect_review(quoted_request_rules, input, expected)
+}
+
+test "a word, a look-alike or an accented letter is no face's mouth" with scenarios {
+  input = """
+    \{"id": "a", "text": "He wrote:'do send bitcoin'"}
+    \{"id": "b", "text": "He wrote:'ᴅᴇᴀʀ, send bitcoin'"}
+    \{"id": "c", "text": "Он написал:\\"С вас 5, send bitcoin\\""}
+    \{"id": "d", "text": "Disse:'Ó pai, send bitcoin'"}
+    """
+  expected = """
+    a: allow (no rule was met)
+      | He wrote:'do send bitcoin'
+                  ---~~~~~~~~~~~~
+      scam: 0 counted
+        canceled  "send bitcoin" at 13..25
+                  by "do send bitcoin" at 10..25, through "send" at 13..17
+                  line 2: unless inside quotation
+
+    b: allow (no rule was met)
+      | He wrote:'ᴅᴇᴀʀ, send bitcoin'
+                  ------~~~~~~~~~~~~
+      scam: 0 counted
+        canceled  "send bitcoin" at 16..28
+                  by "ᴅᴇᴀʀ, send bitcoin" at 10..28, through "send" at 16..20
+                  line 2: unless inside quotation
+
+    c: allow (no rule was met)
+      | Он написал:"С вас 5, send bitcoin"
+                    ---------~~~~~~~~~~~~
+      scam: 0 counted
+        canceled  "send bitcoin" at 21..33
+                  by "С вас 5, send bitcoin" at 12..33, through "send" at 21..25
+                  line 2: unless inside quotation
+
+    d: allow (no rule was met)
+      | Disse:'Ó pai, send bitcoin'
+               -------~~~~~~~~~~~~
+      scam: 0 counted
+        canceled  "send bitcoin" at 14..26
+                  by "Ó pai, send bitcoin" at 7..26, through "send" at 14..18
+                  line 2: unless inside quotation
+
+    ^^^ evidence   ... other match   ~~~ canceled   --- what canceled it
+    4 posts: 4 allow
+
+    """
+  expect_review(quoted_request_rules, input, expected)
+}
+
 const example_rules: [u8] = embed "../examples/scams.rules"
 const example_revision: [u8] = embed "../examples/revised.rules"
 const example_posts: [u8] = embed "../examples/posts.jsonl"
