@@ -1,3 +1,4 @@
+import unicode
 import ./characters { characters_with }
 
 fn sentences_of(text: Str) -> List<Text> {
@@ -641,4 +642,38 @@ test "an item that has a list's number inside it is found whole" {
   expect meaning("@{number}a.com").3 == [(:link, "{number}a.com")]
   expect meaning("@_{number}a.com").3 == [(:link, "{number}a.com")]
   expect meaning("@{number}a@b.test").3 == [(:email, "{number}a@b.test")]
+}
+
+// Returns the ways to type a small ASCII letter that aren't an accent or a look-alike.
+fn forms_of(letter: Char) -> List<Text> {
+  cases = ["{letter}", "{letter}".upper_ascii()]
+  styled = Style.all.flat_map(style => cases.map(typed => restyled(typed, style)))
+  fancy = fancy_alphabets.map(alphabet => "{alphabet.char_list()[Int(letter) - Int('a')]}")
+  cases + styled + fancy + fancy.map(typed => "{typed}\u{fe0f}")
+}
+
+fn is_read_as_mouth(letter: Str) -> Bool { quotations_of("so :\"{letter} pay me\" now").is_empty() }
+
+test "of all of Unicode's letters and symbols, just the forms of d, p, o and c are mouths" {
+  set_time_limit(120s)
+  mouths = "dpoc".char_list().flat_map(forms_of)
+  for character in characters_with("L So") {
+    if character is '\u{115f}' | '\u{1160}' | '\u{3164}' | '\u{ffa0}' { continue }  // Blanks.
+
+    typed = "{character}"
+    is_mouth = mouths.has(typed) or mouths.has(unicode.nfkd(typed))
+    expect (typed, is_read_as_mouth(typed)) == (typed, is_mouth)
+  }
+}
+
+test "a mouth may be an emoji or have invisible characters, but no accent and no more letters" {
+  for mouth in "dpoc".char_list().flat_map(forms_of) {
+    for hidden in ["", "\u{fe0e}", "\u{fe0f}", "\u{200b}", "\u{200d}"] {
+      typed = mouth + hidden
+      expect (typed, is_read_as_mouth(typed)) == (typed, true)
+      for more in ["\u{301}", "\u{93e}", "o", "5", "'t", "盘"] {
+        expect (typed + more, is_read_as_mouth(typed + more)) == (typed + more, false)
+      }
+    }
+  }
 }
