@@ -106,8 +106,10 @@ Quotations
 - After a stray mark, a straight one of its kind with no space on either side is stray too. That lasts
   until one is followed by a space or by `,` `;` `!` `?` `、` or `。`, or the paragraph ends.
 - A face's eyes are `:`, `;` or `=`, its tears are `'`, ‘, ’ or `"`, and it may have `-` or `^` for a
-  nose. Its mouth is a round bracket, or one of `[]{}/\|<DPOCpoc` that doesn't run on into a word.
+  nose. Its mouth is a round bracket, or one of `[]{}/\|<dpoc` that doesn't run on into a word.
   One with a round mouth may be reversed, after a space, as in `)':`.
+- A letter that's a mouth is one in either case, in any styled or fancy form (ᴅ, Ø), and as an emoji.
+  An accented letter, or a look-alike such as the Russian С, is no mouth.
 - A mark just before `)` opens nothing, as in the face (^^').
 
 Items

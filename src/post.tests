@@ -654,11 +654,14 @@ fn forms_of(letter: Char) -> List<Text> {
 
 fn is_read_as_mouth(letter: Str) -> Bool { quotations_of("so :\"{letter} pay me\" now").is_empty() }
 
+// These are blank, or are drawn on the mark before them, so they leave that mark facing a space.
+const no_letters = "\u{115f}\u{1160}\u{2800}\u{3164}\u{ffa0}\u{e33}\u{eb3}\u{ff9e}\u{ff9f}"
+
 test "of all of Unicode's letters and symbols, just the forms of d, p, o and c are mouths" {
   set_time_limit(120s)
   mouths = "dpoc".char_list().flat_map(forms_of)
   for character in characters_with("L So") {
-    if character is '\u{115f}' | '\u{1160}' | '\u{3164}' | '\u{ffa0}' { continue }  // Blanks.
+    if no_letters.chars.has(character) { continue }
 
     typed = "{character}"
     is_mouth = mouths.has(typed) or mouths.has(unicode.nfkd(typed))

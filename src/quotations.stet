@@ -44,7 +44,7 @@ pub fn find(text: Str, paragraph: [Piece], is_quoted: Bool, all_words: [Word]) -
     if is_unspaced and hides_mark(text, piece) { pairing.add_stray('\'') }
     if piece.kind is not :punctuation { continue }
     if paragraph.get(at - 1)?.kind != :punctuation { side = side_of_run(paragraph, at) }
-    if faces.tears_end(paragraph, at) is some(end) { tears_end = end }
+    if faces.tears_end(text, paragraph, at) is some(end) { tears_end = end }
     if at < tears_end { continue }
 
     pairing.read_mark(paragraph, at, side, can_stray(paragraph, at, is_unspaced), all_words)

@@ -39,6 +39,15 @@ pub fn unstyled(character: Char) -> Char {
   if plain.size == 1 { Char(plain[0]) } else { character }
 }
 
+// If a word is one letter with no accent, returns it in lower case, and plain if it's styled or
+// fancy. A look-alike stays as it is.
+pub fn lone_letter(word: Str) -> Char? {
+  drawn = word.chars.filter(character => is_mark(character) or not takes_no_room(character))
+  [typed] = drawn[..] else return none
+  [letter] = unicode.nfkd("{unstyled(typed)}").char_list()[..] else return none
+  unstyled(unicode.lower_char(letter))
+}
+
 // Each of these begins an alphabet that runs from a to z.
 const enclosed_alphabets: List<Char> = ['⒜', '🄐', '🅐', '🅰']
 

@@ -19,6 +19,8 @@ pub data Piece {
 
 pub fn Piece.is_word(self) -> Bool { @kind is :letter | :sign }
 
+pub fn Piece.typed(self, text: Str) -> Str { text[@start.byte..@end.byte] }
+
 // Counts the words up to this piece's end.
 pub fn Piece.words_so_far(self) -> Size {
   @words_before + if @is_word() { 1 } else { 0 }
