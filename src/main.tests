@@ -1541,6 +1541,175 @@ test "a word, a look-alike or an accented letter is no face's mouth" with scenar
   expect_review(quoted_request_rules, input, expected)
 }
 
+test "beside Chinese, a final s in capitals or fancy letters doesn't undo a quotation"
+    with scenarios {
+  input = """
+    \{"id": "a", "text": "骗子说 'it's time, send bitcoin' 骗我"}
+    \{"id": "b", "text": "骗子说 'IT'S TIME, SEND BITCOIN' 骗我"}
+    \{"id": "c", "text": "骗子说 'ɪᴛ'ꜱ ᴛɪᴍᴇ, ꜱᴇɴᴅ ʙɪᴛᴄᴏɪɴ' 骗我"}
+    \{"id": "d", "text": "骗子说‘𝐢𝐭’𝐬 time, send bitcoin’骗我"}
+    """
+  expected = """
+    a: allow (no rule was met)
+      | 骗子说 'it's time, send bitcoin' 骗我
+                -----------~~~~~~~~~~~~
+      scam: 0 counted
+        canceled  "send bitcoin" at 16..28
+                  by "it's time, send bitcoin" at 5..28, through "send" at 16..20
+                  line 2: unless inside quotation
+
+    b: allow (no rule was met)
+      | 骗子说 'IT'S TIME, SEND BITCOIN' 骗我
+                -----------~~~~~~~~~~~~
+      scam: 0 counted
+        canceled  "SEND BITCOIN" at 16..28
+                  by "IT'S TIME, SEND BITCOIN" at 5..28, through "SEND" at 16..20
+                  line 2: unless inside quotation
+
+    c: allow (no rule was met)
+      | 骗子说 'ɪᴛ'ꜱ ᴛɪᴍᴇ, ꜱᴇɴᴅ ʙɪᴛᴄᴏɪɴ' 骗我
+                -----------~~~~~~~~~~~~
+      scam: 0 counted
+        canceled  "ꜱᴇɴᴅ ʙɪᴛᴄᴏɪɴ" at 16..28
+                  by "ɪᴛ'ꜱ ᴛɪᴍᴇ, ꜱᴇɴᴅ ʙɪᴛᴄᴏɪɴ" at 5..28, through "ꜱᴇɴᴅ" at 16..20
+                  line 2: unless inside quotation
+
+    d: allow (no rule was met)
+      | 骗子说‘𝐢𝐭’𝐬 time, send bitcoin’骗我
+               -----------~~~~~~~~~~~~
+      scam: 0 counted
+        canceled  "send bitcoin" at 15..27
+                  by "𝐢𝐭’𝐬 time, send bitcoin" at 4..27, through "send" at 15..19
+                  line 2: unless inside quotation
+
+    ^^^ evidence   ... other match   ~~~ canceled   --- what canceled it
+    4 posts: 4 allow
+
+    """
+  expect_review(quoted_request_rules, input, expected)
+}
+
+test "beside Chinese, the other endings are read as words are" with scenarios {
+  input = """
+    \{"id": "a", "text": "骗子说 'I'M STUCK, SEND BITCOIN' 骗我"}
+    \{"id": "b", "text": "骗子说 'ᴡᴇ'ʟʟ wait, send bitcoin' 骗我"}
+    \{"id": "c", "text": "骗子说 'we'\u{200b}re stuck, send bitcoin' 骗我"}
+    \{"id": "d", "text": "骗子说 'you'vе won, send bitcoin' 骗我"}
+    """
+  expected = """
+    a: allow (no rule was met)
+      | 骗子说 'I'M STUCK, SEND BITCOIN' 骗我
+                -----------~~~~~~~~~~~~
+      scam: 0 counted
+        canceled  "SEND BITCOIN" at 16..28
+                  by "I'M STUCK, SEND BITCOIN" at 5..28, through "SEND" at 16..20
+                  line 2: unless inside quotation
+
+    b: allow (no rule was met)
+      | 骗子说 'ᴡᴇ'ʟʟ wait, send bitcoin' 骗我
+                ------------~~~~~~~~~~~~
+      scam: 0 counted
+        canceled  "send bitcoin" at 17..29
+                  by "ᴡᴇ'ʟʟ wait, send bitcoin" at 5..29, through "send" at 17..21
+                  line 2: unless inside quotation
+
+    c: allow (no rule was met)
+      | 骗子说 'we'\u{200b}re stuck, send bitcoin' 骗我
+                -------------~~~~~~~~~~~~
+      scam: 0 counted
+        canceled  "send bitcoin" at 19..31
+                  by "we'\u{200b}re stuck, send bitcoin" at 5..31, through "send" at 19..23
+                  line 2: unless inside quotation
+
+    d: allow (no rule was met)
+      | 骗子说 'you'vе won, send bitcoin' 骗我
+                ------------~~~~~~~~~~~~
+      scam: 0 counted
+        canceled  "send bitcoin" at 17..29
+                  by "you'vе won, send bitcoin" at 5..29, through "send" at 17..21
+                  line 2: unless inside quotation
+
+    ^^^ evidence   ... other match   ~~~ canceled   --- what canceled it
+    4 posts: 4 allow
+
+    """
+  expect_review(quoted_request_rules, input, expected)
+}
+
+const transfer_rules = """
+  let request = "转账" unless inside quotation
+  queue fraud when request
+  otherwise allow
+  """
+
+test "a mark is stray if its ending runs straight into Chinese" with scenarios {
+  input = """
+    \{"id": "a", "text": "购买'Nike'T恤请转账到'安全账户'"}
+    \{"id": "b", "text": "购买'Nike't恤请转账到'安全账户'"}
+    \{"id": "c", "text": "开通'VIP's级会员请转账到'安全账户'"}
+    \{"id": "d", "text": "点击'ＯＫ'５分钟内转账到'安全账户'"}
+    """
+  expected = """
+    a: fraud (line 2: request)
+      | 购买'Nike'T恤请转账到'安全账户'
+                       ^^^^
+      request: 1 counted
+        evidence  "转账" at 11..13
+
+    b: fraud (line 2: request)
+      | 购买'Nike't恤请转账到'安全账户'
+                       ^^^^
+      request: 1 counted
+        evidence  "转账" at 11..13
+
+    c: fraud (line 2: request)
+      | 开通'VIP's级会员请转账到'安全账户'
+                          ^^^^
+      request: 1 counted
+        evidence  "转账" at 12..14
+
+    d: fraud (line 2: request)
+      | 点击'ＯＫ'５分钟内转账到'安全账户'
+                          ^^^^
+      request: 1 counted
+        evidence  "转账" at 10..12
+
+    ^^^ evidence   ... other match   ~~~ canceled   --- what canceled it
+    4 posts: 4 fraud
+
+    """
+  expect_review(transfer_rules, input, expected)
+}
+
+test "a final s can be quoted in double marks, or with a space after it" with scenarios {
+  input = """
+    \{"id": "a", "text": "骗子说\\"请转账到Al's账户\\"骗我"}
+    \{"id": "b", "text": "骗子说'请转账到AL'S 账户'骗我"}
+    """
+  expected = """
+    a: allow (no rule was met)
+      | 骗子说"请转账到Al's账户"骗我
+               --~~~~----------
+      request: 0 counted
+        canceled  "转账" at 5..7
+                  by "请转账到Al's账户" at 4..14
+                  line 1: unless inside quotation
+
+    b: allow (no rule was met)
+      | 骗子说'请转账到AL'S 账户'骗我
+               --~~~~-----------
+      request: 0 counted
+        canceled  "转账" at 5..7
+                  by "请转账到AL'S 账户" at 4..15
+                  line 1: unless inside quotation
+
+    ^^^ evidence   ... other match   ~~~ canceled   --- what canceled it
+    2 posts: 2 allow
+
+    """
+  expect_review(transfer_rules, input, expected)
+}
+
 const example_rules: [u8] = embed "../examples/scams.rules"
 const example_revision: [u8] = embed "../examples/revised.rules"
 const example_posts: [u8] = embed "../examples/posts.jsonl"
