@@ -680,3 +680,112 @@ test "a mouth may be an emoji or have invisible characters, but no accent and no
     }
   }
 }
+
+const apostrophe_endings: List<Text> = ["s", "t", "d", "m", "re", "ve", "ll"]
+
+// Returns ways to type some small letters that all read as the same word.
+fn spellings_of(letters: Str) -> List<Text> {
+  var all: List<Text> = [""]
+  for letter in letters.chars {
+    look_alikes = "ѕЅтΤԁмΜѵеΕӏ".chars.map(each => "{each}")
+    forms = forms_of(letter)
+      + ["{letter}\u{301}", unicode.nfc("{letter}\u{307}"), "\u{200b}{letter}\u{200d}"]
+      + look_alikes.filter(each => spelling.normalize(each) == "{letter}")
+    all = all.flat_map(start => forms.map(form => start + form))
+  }
+
+  all
+}
+
+test "however an ending is spelled, its mark is stray just if it runs into a script with no spaces" {
+  set_time_limit(120s)
+  (opening, mark) = each(("'", "'"), ("‘", "’"), ("'", "’"), ("‘", "'"))
+  for ending in apostrophe_endings.flat_map(spellings_of) {
+    for (next, is_quoted) in [
+      (" 账户", true),
+      ("，账户", true),
+      ("-shirt", true),
+      ("💰", true),
+      ("", true),
+      ("恤", false),
+      ("\u{200b}恤", false),
+      ("シャツ", false),
+      ("เสื้อ", false),
+      ("x 账户", false),
+      ("5 账户", false),
+    ] {
+      text = "骗子说{opening}请转账到Al{mark}{ending}{next}{mark}骗我"
+      expect (text, quotations_of(text).size) == (text, if is_quoted { 1 } else { 0 })
+    }
+  }
+}
+
+expect quotations_of("he said 'pay Al'T恤' now").is_empty()
+expect quotations_of("he said 'pay O'Shea'S💰' now") == ["pay O'Shea'S💰"]
+
+// Returns the text with each small ASCII letter in the chosen one of its forms.
+fn relettered(text: Str, choice: Size) -> Text {
+  var typed = ""
+  for character in text.chars {
+    forms: List<Text> = if character is 'a'..='z' { forms_of(character) } else { ["{character}"] }
+    typed.add(forms[choice % forms.size])
+  }
+
+  typed
+}
+
+// What a quotation mark can have on either side of it.
+const lettered_neighbors: List<Text> = [
+  "", " ", ":", "的", "5", "it", "s", "t", "ll", "d", "p", "o", "c", "em", "t恤", "s级", "'s",
+]
+
+test "a post has the same quotations in each lettering, whatever is beside one of its marks" {
+  set_time_limit(120s)
+  setting = each("so _ pay me' now", "so 'pay _ me' now", "说'转账_ 到'我", "说‘转账_，到’我")
+  for mark in ["'", "’", "‘", `"`] {
+    for before in lettered_neighbors {
+      for after in lettered_neighbors {
+        plain = setting.replace("_", "{before}{mark}{after}")
+        expected = Post(plain).quotations
+        for choice in 0..forms_of('a').size {
+          text = relettered(plain, choice)
+          expect (text, Post(text).quotations) == (text, expected)
+        }
+      }
+    }
+  }
+}
+
+table Phrase | text: Str {
+  opening    | " 'pay"
+  closing    | "kids' "
+  single     | "'"
+  curly      | "‘"
+  curled     | "’"
+  double     | "\""
+  space      | " "
+  comma      | "，"
+  chinese    | "的"
+  thai       | "ก"
+  russian    | "с"
+  emoji      | "💰"
+  number     | "①"
+  grin       | ":'d"
+  tongue     | ";’p"
+  eyes       | ":"
+  mouth      | "o"
+  final_s    | "it's"
+  negative   | "don’t"
+  will       | "we'll"
+  bare_s     | "s"
+  bare_re    | "re"
+}
+
+test "any post has the same quotations in capitals, and in any mix of letterings" (
+  parts: List<(Phrase, u8)>,
+) {
+  plain = parts.map(part => part.0.text).join("")
+  mixed = parts.map(((phrase, choice)) => relettered(phrase.text, Int(choice))).join("")
+  expect Post(mixed).quotations == Post(plain).quotations
+  expect Post(unicode.upper(plain)).quotations == Post(plain).quotations
+}
