@@ -25,6 +25,8 @@
 13. A face, or a Latin word or a number beside a quotation mark, doesn't get an unquoted request
     canceled.
 14. A keycap or circled number in front of a word never hides that word from a rule.
+15. A post in capitals or in fancy letters has the same quotations as in small plain letters, whatever
+    faces, apostrophes or other scripts it has.
 
 ## Other rules
 Counting
@@ -100,8 +102,11 @@ Quotations
   quotation, and nor is the text between two of them. „, 「」 and 『』 count wherever they are.
 - A mark is *stray* if it neither opens nor closes, or is straight and would open while one of its
   kind (single or double) is open. In a paragraph with a script that has no spaces, so is an
-  apostrophe in a word, except before s, t, d, m, re, ve or ll. In any other paragraph, only a `"`
-  that touches two words can be stray.
+  apostrophe in a word, except before an ending. In any other paragraph, only a `"` that touches two
+  words can be stray.
+- The *endings* are s, t, d, m, re, ve and ll, whatever their case, accents or invisible characters,
+  and in styled, fancy or look-alike letters. One that runs straight into a script with no spaces may
+  begin the next word, as in T恤, so its mark is stray.
 - A quotation that has a stray mark of its own kind in it isn't one, unless it's between “ and ”.
 - After a stray mark, a straight one of its kind with no space on either side is stray too. That lasts
   until one is followed by a space or by `,` `;` `!` `?` `、` or `。`, or the paragraph ends.

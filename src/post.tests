@@ -316,7 +316,8 @@ test "with no spaces, a quotation is still found where its marks are clear" {
     `买5"屏幕 "请转账" 骗我`,
     "买5\"屏幕\n\n骗子说\"请转账\"骗我",
     `骗子说“请转账到"ABC"账户”骗我`,
-    `骗子说'don't worry请转账到Al's账户'骗我`,
+    `骗子说'don't worry请转账到Al's 账户'骗我`,
+    `骗子说"don't worry请转账到Al's账户"骗我`,
   ] {
     expect (text, quotations_of(text).any(each => each.contains("请转账"))) == (text, true)
   }

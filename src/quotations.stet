@@ -38,16 +38,17 @@ type Side = leading | trailing | squeezed | apart
 
 // Returns the quotations of one paragraph, which may nest. `is_quoted` says that its lines are.
 pub fn find(text: Str, paragraph: [Piece], is_quoted: Bool, all_words: [Word]) -> List<Span> {
-  is_unspaced = paragraph.any(piece => piece.kind is :sign and unicode.is_letter(piece.base))
+  is_unspaced = paragraph.any(is_unspaced_letter)
   var pairing = Pairing {}, side = Side.apart, tears_end = 0
   for at, piece in paragraph {
-    if is_unspaced and hides_mark(text, piece) { pairing.add_stray('\'') }
+    if is_unspaced and hides_mark(text, paragraph, at) { pairing.add_stray('\'') }
     if piece.kind is not :punctuation { continue }
     if paragraph.get(at - 1)?.kind != :punctuation { side = side_of_run(paragraph, at) }
     if faces.tears_end(text, paragraph, at) is some(end) { tears_end = end }
     if at < tears_end { continue }
 
-    pairing.read_mark(paragraph, at, side, can_stray(paragraph, at, is_unspaced), all_words)
+    may_stray = can_stray(text, paragraph, at, is_unspaced)
+    pairing.read_mark(paragraph, at, side, may_stray, all_words)
   }
 
   if is_quoted and paragraph is [first, .., last] {
@@ -100,27 +101,45 @@ fn Pairing.add_stray(edit self, straight: Char) {
 }
 
 // Where spaces show which way the marks face, one that does nothing is an apostrophe or an inch.
-fn can_stray(paragraph: [Piece], at: Size, is_unspaced: Bool) -> Bool {
+fn can_stray(text: Str, paragraph: [Piece], at: Size, is_unspaced: Bool) -> Bool {
   if paragraph[at].base == '"' {
     return is_unspaced or (is_word(paragraph, at - 1) and is_word(paragraph, at + 1))
   }
 
-  is_unspaced and not (paragraph.get(at - 1)?.kind == :letter and is_final_s(paragraph, at + 1))
+  is_unspaced and not is_before_final_s(text, paragraph, at)
 }
 
-fn is_final_s(paragraph: [Piece], at: Size) -> Bool {
-  paragraph.get(at) is some(piece) and piece.base == 's' and piece.end.byte - piece.start.byte == 1
+// A final s is a word of its own, so its apostrophe is the only one that's a piece.
+fn is_before_final_s(text: Str, paragraph: [Piece], at: Size) -> Bool {
+  paragraph.get(at - 1)?.kind == :letter
+    and paragraph.get(at + 1) is some(next)
+    and spelling.normalize(next.typed(text)) == "s"
+    and not runs_on(paragraph, at + 1)
 }
 
 // A single mark between two letters is read as an apostrophe, but in 点击'OK'5分钟 it isn't one.
-fn hides_mark(text: Str, word: Piece) -> Bool {
+fn hides_mark(text: Str, paragraph: [Piece], at: Size) -> Bool {
+  word = paragraph[at]
   if word.kind is not :letter or word.is_plain { return false }
 
-  typed = text[word.start.byte..word.end.byte]
+  typed = word.typed(text)
   match unicode.split_where(typed, each => straight_form(spelling.unstyled(each)) == '\'')[..] {
-    [_] | [_, "t" | "d" | "m" | "re" | "ve" | "ll"] => false
+    [_] => false
+    [_, ending] => not endings.has(spelling.normalize(ending)) or runs_on(paragraph, at)
     else => true
   }
+}
+
+const endings: List<Text> = ["t", "d", "m", "re", "ve", "ll"]
+
+// What seems to be this word's ending may begin the next word, as in 'Nike'T恤.
+fn runs_on(paragraph: [Piece], word: Size) -> Bool {
+  paragraph.get(word + 1) is some(next) and is_unspaced_letter(next)
+}
+
+// Returns whether a piece is a letter of a script that has no spaces.
+fn is_unspaced_letter(piece: Piece) -> Bool {
+  piece.kind is :sign and unicode.is_letter(piece.base)
 }
 
 // Whatever came earlier, no quotation begins at a mark that's placed like this.
