@@ -790,3 +790,5 @@ test "any post has the same quotations in capitals, and in any mix of letterings
   expect Post(mixed).quotations == Post(plain).quotations
   expect Post(unicode.upper(plain)).quotations == Post(plain).quotations
 }
+
+expect quotations_of("购买'Nike'T-shirt请转账到'安全账户'").is_empty()
