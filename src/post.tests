@@ -792,3 +792,48 @@ test "any post has the same quotations in capitals, and in any mix of letterings
 }
 
 expect quotations_of("购买'Nike'T-shirt请转账到'安全账户'").is_empty()
+
+test "with no spaces, a mark that passes for an apostrophe doesn't quote what's between quotations" {
+  set_time_limit(120s)
+  (opening, closing) = each(("'", "'"), ("‘", "’"), ("'", "’"), ("‘", "'"))
+  var firsts = List<Text>(), seconds = List<Text>()
+  for ending in apostrophe_endings + ["T", "S"] {
+    for rest in ["恤", " 恤", "-shirt", "，", "💰"] {
+      firsts.push("买{opening}Nike{closing}{ending}{rest}")
+      firsts.push("买Nike{opening}{ending}{rest}{closing}")
+    }
+  }
+
+  for before in mark_neighbors + ["，", "：", " "] {
+    for inside in mark_neighbors {
+      for after in mark_neighbors + ["", "，", " ", "，再转账到'银行'", "再转账到'银行'。"] {
+        seconds.push("{before}'{inside}'{after}")
+      }
+    }
+  }
+
+  for first in firsts {
+    for second in seconds {
+      text = "{first}请转账{second}"
+      expect (text, quotations_of(text).filter(each => each.contains("转账"))) == (text, [])
+    }
+  }
+}
+
+test "an ending costs no quotation if the marks pair, or if its closing mark is plain" {
+  for text in [
+    "骗子说'IT'S TIME请转账'骗我",
+    "骗子说'IT'S TIME请转账'骗我，I'M SAD",
+    "I'M SAD，骗子说'请转账'还说'快点'骗我",
+    "骗子说'IT'S TIME请转账'，骗我买'Nike'T恤",
+    "骗子说'IT'S TIME请转账'还说'快点'。骗我买'Nike'T恤",
+    "骗子说'IT'S TIME'，还说'请转账'骗我买'Nike'T恤",
+    "骗子说'IT'S TIME请转账'骗我买5\"屏幕",
+    "骗子说‘IT’S TIME请转账’骗我买'Nike'T恤",
+    "骗子说'请转账'骗我，I'M SAD，买'Nike'T恤",
+  ] {
+    expect (text, quotations_of(text).any(each => each.contains("请转账"))) == (text, true)
+  }
+}
+
+expect quotations_of("so 'IT'S TIME'💰 for the kids' sake") == ["IT'S TIME"]
