@@ -110,6 +110,10 @@ Quotations
 - A quotation that has a stray mark of its own kind in it isn't one, unless it's between “ and ”.
 - After a stray mark, a straight one of its kind with no space on either side is stray too. That lasts
   until one is followed by a space or by `,` `;` `!` `?` `、` or `。`, or the paragraph ends.
+- In a paragraph with a script that has no spaces, an ending's apostrophe may be a quotation mark too.
+  After one, a quotation that's closed by a `'` with no space on either side only counts if no later
+  single mark is stray or left open. That lasts until a single mark closes a quotation and is followed
+  by a space or by one of the marks above.
 - A face's eyes are `:`, `;` or `=`, its tears are `'`, ‘, ’ or `"`, and it may have `-` or `^` for a
   nose. Its mouth is a round bracket, or one of `[]{}/\|<dpoc` that doesn't run on into a word.
   One with a round mouth may be reversed, after a space, as in `)':`.

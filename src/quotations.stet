@@ -30,7 +30,16 @@ data Open { pair: Pair, start: Size, has_stray: Bool = false }
 
 // How far the pairing of a paragraph's marks has got. A stray mark is one that seemed neither to
 // open nor to close, but may have done either. `in_doubt` has the straight form of each recent one.
-data Pairing { found: List<Span> = [], open: List<Open> = [], in_doubt: List<Char> = [] }
+data Pairing {
+  found: List<Span> = [],
+  open: List<Open> = [],
+  in_doubt: List<Char> = [],
+
+  // With no spaces, an ending's apostrophe may be a quotation mark, as in 'Nike'T-shirt. A mark
+  // that seems to close may then open, so its quotation is held until the later ones have paired.
+  is_after_ending: Bool = false,
+  held: List<Span> = [],
+}
 
 // Where a run of punctuation is. It leads a word if it touches only the one after it, trails if it
 // touches only the one before, and is squeezed if it touches both.
@@ -41,7 +50,7 @@ pub fn find(text: Str, paragraph: [Piece], is_quoted: Bool, all_words: [Word]) -
   is_unspaced = paragraph.any(is_unspaced_letter)
   var pairing = Pairing {}, side = Side.apart, tears_end = 0
   for at, piece in paragraph {
-    if is_unspaced and hides_mark(text, paragraph, at) { pairing.add_stray('\'') }
+    if is_unspaced { pairing.read_apostrophe(text, paragraph, at) }
     if piece.kind is not :punctuation { continue }
     if paragraph.get(at - 1)?.kind != :punctuation { side = side_of_run(paragraph, at) }
     if faces.tears_end(text, paragraph, at) is some(end) { tears_end = end }
@@ -51,6 +60,7 @@ pub fn find(text: Str, paragraph: [Piece], is_quoted: Bool, all_words: [Word]) -
     pairing.read_mark(paragraph, at, side, may_stray, all_words)
   }
 
+  if not pairing.open.any(each => each.pair is :single) { pairing.release_held() }
   if is_quoted and paragraph is [first, .., last] {
     add_unless_empty(edit pairing.found, first.words_before, last.words_so_far())
   }
@@ -75,7 +85,13 @@ fn Pairing.read_mark(
   if @open.find_last_where(each => closes(each.pair, paragraph, at, side)) is some(depth) {
     closed = @open[depth]
     is_sure = not closed.has_stray or (closed.pair is :curly_double and mark == '”')
-    if is_sure { add_unless_empty(edit @found, closed.start, here) }
+    may_open = mark == '\'' and side is :squeezed and not ends_phrase(paragraph, at, side)
+    if is_sure {
+      edit list = if @is_after_ending and may_open { @held } else { @found }
+      add_unless_empty(edit list, closed.start, here)
+    }
+
+    if straight_form(mark) == '\'' and ends_phrase(paragraph, at, side) { @release_held() }
     @open.truncate(depth)
   } else if not ends_doubt {
     // A straight mark that seems to open may be the end of a quotation that's already open.
@@ -95,9 +111,16 @@ fn Pairing.read_mark(
 
 fn Pairing.add_stray(edit self, straight: Char) {
   @in_doubt.push_unique(straight)
+  if straight == '\'' { @held.clear() }
   for edit each in @open {
     if straight_form(each.pair.opening) == straight { each.has_stray = true }
   }
+}
+
+// The single marks so far have all paired, so the apostrophes among them were just that.
+fn Pairing.release_held(edit self) {
+  @found.append(replace(edit @held, []))
+  @is_after_ending = false
 }
 
 // Where spaces show which way the marks face, one that does nothing is an apostrophe or an inch.
@@ -111,22 +134,24 @@ fn can_stray(text: Str, paragraph: [Piece], at: Size, is_unspaced: Bool) -> Bool
 
 // A final s is a word of its own, so its apostrophe is the only one that's a piece.
 fn is_before_final_s(text: Str, paragraph: [Piece], at: Size) -> Bool {
-  paragraph.get(at - 1)?.kind == :letter
+  straight_form(paragraph[at].base) == '\''
+    and paragraph.get(at - 1)?.kind == :letter
     and paragraph.get(at + 1) is some(next)
     and spelling.normalize(next.typed(text)) == "s"
     and not runs_on(paragraph, at + 1)
 }
 
 // A single mark between two letters is read as an apostrophe, but in 点击'OK'5分钟 it isn't one.
-fn hides_mark(text: Str, paragraph: [Piece], at: Size) -> Bool {
-  word = paragraph[at]
-  if word.kind is not :letter or word.is_plain { return false }
+fn Pairing.read_apostrophe(edit self, text: Str, paragraph: [Piece], at: Size) {
+  if is_before_final_s(text, paragraph, at) { @is_after_ending = true }
+  if paragraph[at].kind is not :letter or paragraph[at].is_plain { return }
 
-  typed = word.typed(text)
+  typed = paragraph[at].typed(text)
   match unicode.split_where(typed, each => straight_form(spelling.unstyled(each)) == '\'')[..] {
-    [_] => false
-    [_, ending] => not endings.has(spelling.normalize(ending)) or runs_on(paragraph, at)
-    else => true
+    [_] => {}
+    [_, ending] if endings.has(spelling.normalize(ending)) and not runs_on(paragraph, at) =>
+      @is_after_ending = true
+    else => @add_stray('\'')
   }
 }
 
