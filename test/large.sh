@@ -60,10 +60,14 @@ expect_line '  scam: 1 counted' review rules posts
 { repeat 500000 '\\ud83d'; printf 'send bitcoin'; } | save_post
 expect_line '    evidence  "send bitcoin" at 500000..500012' review rules posts
 
-for row in ":'(a" "a:')" "'-" '的\\"5' "的a'b'c"; do
+for row in ":'(a" "a:')" "'-" '的\\"5' "的a'b'c" ":'ᴅ " "的ɪᴛ'ꜱ" "I'M '的'的"; do
   { repeat 200000 "$row"; printf ' send bitcoin'; } | save_post
   expect_line '  scam: 1 counted' review rules posts
 done
+
+{ printf "的:'d"; repeat 500000 '\\u200d'; printf " IT'S"; repeat 500000 '\\u0301'; printf ' send bitcoin'; } |
+  save_post
+expect_line '  scam: 1 counted' review rules posts
 
 { repeat 300000 '①'; printf ' '; repeat 300000 '①'; repeat 100000 'send bitcoin ②'; } | save_post
 expect_line '  scam: 100000 counted' review rules posts
