@@ -1,9 +1,11 @@
 # Notes
 
 ## Open questions
-- Should a list's number be split from a word that begins with a digit, as in "①5end"? The ticket
-  says that such a number never hides a word, but also that it's only split off before a letter. So
-  it isn't, which keeps "5️⃣3nd" as "send", and "①800flowers.com" as one link.
+- Which wins when an ending doesn't run into Chinese, but a single mark is left over? By the rule for
+  endings, `购买'Nike'T-shirt请转账到'安全账户'` has its request quoted, which rule 13 forbids. Rule 13
+  is kept, so the real quotation in `骗子说'it's time请转账'骗我买'Nike'T恤` is missed. If no mark is
+  left over, as in `购买'Nike'T-shirt请转账到App'M 码'`, the post looks just like a report with two
+  endings, and its request is canceled.
 
 ## Rules that must always hold
 1. An exception cancels the passages that it covers, and leaves every other match in the post alive.
@@ -24,7 +26,8 @@
     there was a `different`.
 13. A face, or a Latin word or a number beside a quotation mark, doesn't get an unquoted request
     canceled.
-14. A keycap or circled number in front of a word never hides that word from a rule.
+14. A keycap or circled number in front of a word that begins with a letter never hides that word from
+    a rule.
 15. A post in capitals or in fancy letters has the same quotations as in small plain letters, whatever
     faces, apostrophes or other scripts it has.
 
@@ -113,7 +116,7 @@ Quotations
 - In a paragraph with a script that has no spaces, an ending's apostrophe may be a quotation mark too.
   After one, a quotation that's closed by a `'` with no space on either side only counts if no later
   single mark is stray or left open. That lasts until a single mark closes a quotation and is followed
-  by a space or by one of the marks above.
+  by a space or by `,` `;` `!` `?` `、` or `。`.
 - A face's eyes are `:`, `;` or `=`, its tears are `'`, ‘, ’ or `"`, and it may have `-` or `^` for a
   nose. Its mouth is a round bracket, or one of `[]{}/\|<dpoc` that doesn't run on into a word.
   One with a round mouth may be reversed, after a space, as in `)':`.
