@@ -1,35 +1,29 @@
 # Notes
 
-## Open questions
-- Which wins when an ending doesn't run into Chinese, but a single mark is left over? By the rule for
-  endings, `购买'Nike'T-shirt请转账到'安全账户'` has its request quoted, which rule 13 forbids. Rule 13
-  is kept, so the real quotation in `骗子说'it's time请转账'骗我买'Nike'T恤` is missed. If no mark is
-  left over, as in `购买'Nike'T-shirt请转账到App'M 码'`, the post looks just like a report with two
-  endings, and its request is canceled.
-
 ## Rules that must always hold
 1. An exception cancels the passages that it covers, and leaves every other match in the post alive.
 2. A canceled match is shown with its cause, and never counts toward a queue.
-3. A highlight points to the exact characters that the author typed, however they were spelled, and
-   also after a cut-off emoji.
-4. A passage that's found by two routes counts once toward a threshold.
+3. A highlight points to the exact characters that the author typed, however they were spelled. That
+   goes for an item too, and for whatever follows a cut-off emoji.
+4. A passage that's found by two routes counts once toward a threshold, and no two matches that count
+   toward a `different` one say the same.
 5. A post goes to the first queue in the file whose thresholds it meets.
 6. A comparison of two policies lists every post whose queue changed, and no other.
-7. A post in the fancy letters that are listed under Spelling gets the same queue and counts as the
-   same post in plain letters. The one exception is a host that `to` compares.
+7. A post in the fancy letters that are listed under Spelling gets the same queue and counts as in
+   plain letters, unless `to` compares a host that's in them. In those letters or in capitals, it has
+   the same quotations, whatever faces, apostrophes or other scripts it has.
 8. A link or an email is `to` a host only if it really goes there or under it, whatever else it says
-   or looks like, and also where it's only a piece of a longer address.
-9. No word is in two items, and each item's highlight is exactly what was typed.
-10. Items make no difference to the review of a post that has none.
-11. No two matches that count toward a `different` threshold say the same.
-12. A policy that doesn't ask for different passages gives exactly the output that it did before
-    there was a `different`.
-13. A face, or a Latin word or a number beside a quotation mark, doesn't get an unquoted request
-    canceled.
-14. A keycap or circled number in front of a word that begins with a letter never hides that word from
+   or looks like, and also where it's only a piece of a longer address. The exceptions are where an
+   address only seems to end. Any blank ends one, so the link in `https://bank.example @167772161` is
+   `to "bank.example"` even if that blank is U+2800 or U+3164, and the whole goes to 10.0.0.1.
+   README.md has the others among its limits.
+9. No word is in two items.
+10. A face, or a Latin word or a number beside a quotation mark, doesn't get an unquoted request
+    canceled. Where a single mark is left over, the request stays alive, though a real quotation may
+    be missed. The limit is where two marks pass for apostrophes and none is left over, as in
+    `购买'Nike'T-shirt请转账到App'M 码'`. That request is taken to be quoted.
+11. A keycap or circled number in front of a word that begins with a letter never hides that word from
     a rule.
-15. A post in capitals or in fancy letters has the same quotations as in small plain letters, whatever
-    faces, apostrophes or other scripts it has.
 
 ## Other rules
 Counting
@@ -69,14 +63,16 @@ Words
   a distance. An `@` beside them only separates words.
 
 Spelling
-- Case, accents, styled letters, skin tones and invisible characters are ignored. Cyrillic and Greek
-  letters that look Latin are read as Latin, in rules too. Greek η, μ, ν and υ are read as their
-  capitals look, as h, m, n and y.
+- Case, accents, styled letters, skin tones and invisible characters are ignored.
+- The *look-alikes* are read as Latin letters, in either case and in rules too. They're the Cyrillic
+  авсԁенһіјкӏморԛѕтѵԝхуү, the Greek αβεηιϳκμνορτχυζ, and ı. Greek η, μ, ν and υ are read as their
+  capitals look, as h, m, n and y. The Cyrillic Ӏ is an l and never an I, and Ԍ and Ϝ aren't Latin.
 - These are their plain letters, in a post and in a rule's phrases, and join a word as those do: the
   small capitals ᴀ to ᴢ, 🅐 to 🅩, 🅰 to 🆉 (as emoji too), ⒜ to ⒵, 🄐 to 🄩, and in either case ø, ł,
   đ, ħ, ŧ, the Cyrillic ғ (f) and the Greek ϲ (c). Flags, σ and ς aren't Latin letters.
-- A combining mark is ignored unless it's on a letter of its own script, as a Hindi or Thai vowel, a
-  Hebrew point or a Japanese voicing mark is.
+- A combining mark that takes no room is ignored unless it's on a letter of its own script, as a
+  Hindi or Thai vowel, a Hebrew point or a Japanese voicing mark is. Most of those that take room,
+  such as U+093E, are part of the word that they follow, whatever its script.
 - In a post's word that has a Latin letter, 0, 1, 3, 4, 5, 7, `@` and `$` may stand for o, i or l,
   e, a, s, t, a and s. A letter that's typed three or more times matches a shorter run.
 - A word that's spelled with gaps, as in "g i f t", isn't put back together.
@@ -96,8 +92,11 @@ Quotations
 - A line that begins with a run of `>` is quoted, unless punctuation comes straight after that run
   (>_<), or its last visible character is `<`. Then it's an ordinary line, for sentences too. A space
   ends the run, and a sign that's a word isn't punctuation, so "> >_<" and ">$5" are quoted.
-- A mark that's never closed quotes nothing. The mark in 5", '90s, 'em or a few words like it opens
-  nothing, but one that ends a word, as in 5" or kids', does close a quotation that's open.
+- A mark that's never closed quotes nothing.
+- A straight mark opens nothing if it has a letter or a digit right before it, or a blank right after
+  it. So `5"`, `wrote"this"` and `" this "` begin no quotation. But a mark that ends a word, as in 5"
+  or kids', does close one that's open.
+- A single mark opens nothing before a digit ('90s, ‘2 days’), or in 'em and a few words like it.
 - A straight mark with a letter right after it closes nothing, so the Korean "…"라고 isn't a
   quotation.
 - A mark that's joined only to the word before it opens nothing, unless it follows a colon or an
@@ -132,7 +131,9 @@ Items
   that has begun. It's no part of a host, a number or a handle, so ca$h.com and $1'000 aren't items.
   But a link's host may end at such an `@`, as in bank.com@167772161.
 - A host's parts are taken whole, so paypal.com-login.test has no part `com`. An email or a link
-  doesn't begin or end with a hyphen. ‐ and ‑ are hyphens too, and any one blank is a space.
+  doesn't begin or end with a hyphen.
+- Any one blank is a space. U+2010 and U+2011 are hyphens too, except in the first part of an email's
+  host, where they keep the email from being found.
 - A currency sign is any that Unicode lists. An amount has one sign or name, so that of "$5 USD" is
   "$5".
 - A phone's run of digits starts after the item before it, and stops before a second group in
