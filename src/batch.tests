@@ -1,3 +1,6 @@
+import server/scenarios { run_command }
+import ./tool { refusal, with_policy }
+
 // What an export may write in a string, and how each reads by itself.
 table Unit     | written: Str | alone: Str {
   high         | `\ud83d`     | "\u{fffd}"
@@ -69,4 +72,16 @@ test "a bad line gets the same refusal when its text has a half" {
   )
   expected = refusal_of(line.replace("_", `\ufffd`))
   expect expected is not none and refusal_of(line.replace("_", `\ud83d`)) == expected
+}
+
+test "a comparison refuses a repeated id, and counts blank lines to say where" with scenarios {
+  input = """
+    \{"id": "a", "text": "one"}
+
+    \{"id": "a", "text": "two"}
+    """
+  with_policy("queue seen when link\notherwise allow\n", () => {
+    expect run_command("compare rules rules -", input: input)
+      == refusal(1, "-:3: line 1 has the same id")
+  })
 }

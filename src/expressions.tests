@@ -1,6 +1,8 @@
 import tasks
+import server/scenarios
 import ./post { Post }
 import ./tokens { Mistake }
+import ./tool { expect_review }
 
 // Returns the passages that an expression finds, with a "~" before each that was canceled.
 fn found(expression: Str, text: Str) -> List<Text> {
@@ -174,4 +176,56 @@ test "only quoted hosts can follow 'to'" {
   expect mistake("link to") == "{expected} the end of the policy"
   expect mistake(`link to ("a.test")`) == "{expected} '('"
   expect mistake(`link to "a.test" or email`) == "{expected} 'email'"
+}
+
+test "'with' and 'near' look both ways, and a canceled denial cancels nothing" with scenarios {
+  source = """
+    let denial = "never" or "don't" unless before "forget" within 0 words
+    let request = "send" unless after denial within 3 words
+    let scam = request with "bitcoin" within 2 words
+    let hurried = scam near "urgent" in the same sentence
+    queue urgent when hurried
+    queue fraud when scam
+    otherwise allow
+    """
+  input = """
+    \{"id": "a", "text": "Bitcoin only, so send it. Urgent!"}
+    \{"id": "b", "text": "Don't forget to send bitcoin"}
+    \{"id": "c", "text": "Urgent: send bitcoin"}
+    \{"id": "d", "text": "Don't send bitcoin"}
+    """
+  expected = """
+    a: fraud (line 6: scam)
+      | Bitcoin only, so send it. Urgent!
+        ^^^^^^^^^^^^^^^^^^^^^
+      scam: 1 counted
+        evidence  "Bitcoin only, so send" at 0..21
+
+    b: fraud (line 6: scam)
+      | Don't forget to send bitcoin
+                        ^^^^^^^^^^^^
+      scam: 1 counted
+        evidence  "send bitcoin" at 16..28
+
+    c: urgent (line 5: hurried)
+      | Urgent: send bitcoin
+                ^^^^^^^^^^^^
+      scam: 1 counted
+        found     "send bitcoin" at 8..20
+      hurried: 1 counted
+        evidence  "send bitcoin" at 8..20
+
+    d: allow (no rule was met)
+      | Don't send bitcoin
+        ----- ~~~~~~~~~~~~
+      scam: 0 counted
+        canceled  "send bitcoin" at 6..18
+                  by "Don't" at 0..5, through "send" at 6..10
+                  line 2: unless after denial within 3 words
+
+    ^^^ evidence   ... other match   ~~~ canceled   --- what canceled it
+    4 posts: 2 fraud, 1 urgent, 1 allow
+
+    """
+  expect_review(source, input, expected)
 }

@@ -1,8 +1,10 @@
 import unicode
 import url
+import server/scenarios
 import ./characters { characters_with }
 import ./post { Post }
 import ./spelling
+import ./tool { expect_review, trusting_rules }
 
 // Returns where a text's first item goes.
 fn host_of(text: Str) -> Text? { Post(text).items[0].host }
@@ -337,4 +339,102 @@ test "two of our addresses are ours with a sign between them, if they can't be o
   ] {
     expect ours_in("{first}{between}{second}") == [first, second]
   }
+}
+
+test "a name, a port or a user that changes a link's host is noticed" with scenarios {
+  input = """
+    \{"id": "a", "text": "See my_bank.example/login"}
+    \{"id": "b", "text": "See my_www.bank.example"}
+    \{"id": "c", "text": "See https://bank.example:8080/a"}
+    \{"id": "d", "text": "See https://bank.example:65536/a"}
+    \{"id": "e", "text": "See https://bank.example!@evil.test"}
+    \{"id": "f", "text": "See https://bank.example.tm"}
+    \{"id": "g", "text": "See https://bank.example™"}
+    """
+  expected = """
+    a: allow (no rule was met)
+      | See my_bank.example/login
+
+    b: trusted (line 2: ours)
+      | See my_www.bank.example
+               ^^^^^^^^^^^^^^^^
+      ours: 1 counted
+        evidence  "www.bank.example" at 7..23
+
+    c: trusted (line 2: ours)
+      | See https://bank.example:8080/a
+            ^^^^^^^^^^^^^^^^^^^^^^^^^^^
+      ours: 1 counted
+        evidence  "https://bank.example:8080/a" at 4..31
+
+    d: allow (no rule was met)
+      | See https://bank.example:65536/a
+
+    e: allow (no rule was met)
+      | See https://bank.example!@evil.test
+
+    f: allow (no rule was met)
+      | See https://bank.example.tm
+
+    g: allow (no rule was met)
+      | See https://bank.example™
+
+    ^^^ evidence   ... other match   ~~~ canceled   --- what canceled it
+    7 posts: 5 allow, 2 trusted
+
+    """
+  expect_review(trusting_rules, input, expected)
+}
+
+test "an address that touches another is ours only if it's clear where it ends" with scenarios {
+  input = """
+    \{"id": "a", "text": "https://bank.example💰help@bank.example"}
+    \{"id": "b", "text": "https://bank.example💰x@evil.test"}
+    \{"id": "c", "text": "www.bank.example💰x@evil.test"}
+    \{"id": "d", "text": "https://evil.test/a,www.bank.example"}
+    \{"id": "e", "text": "https://bank.example/a👉https://bank.example/b"}
+    """
+  expected = """
+    a: trusted (line 2: ours)
+      | https://bank.example💰help@bank.example
+        ^^^^^^^^^^^^^^^^^^^^  ^^^^^^^^^^^^^^^^^
+      ours: 2 counted
+        evidence  "https://bank.example" at 0..20
+        evidence  "help@bank.example" at 21..38
+
+    b: allow (no rule was met)
+      | https://bank.example💰x@evil.test
+
+    c: trusted (line 2: ours)
+      | www.bank.example💰x@evil.test
+        ^^^^^^^^^^^^^^^^
+      ours: 1 counted
+        evidence  "www.bank.example" at 0..16
+
+    d: trusted (line 2: ours)
+      | https://evil.test/a,www.bank.example
+                            ^^^^^^^^^^^^^^^^
+      ours: 1 counted
+        evidence  "www.bank.example" at 20..36
+
+    e: trusted (line 2: ours)
+      | https://bank.example/a👉https://bank.example/b
+        ^^^^^^^^^^^^^^^^^^^^^^
+      ours: 1 counted
+        evidence  "https://bank.example/a" at 0..22
+
+    ^^^ evidence   ... other match   ~~~ canceled   --- what canceled it
+    5 posts: 4 trusted, 1 allow
+
+    """
+  expect_review(trusting_rules, input, expected)
+}
+
+// README.md gives these as limits.
+test "a blank or a slash with an accent is taken to end an address, though it may go on" {
+  for blank in "\u{2800}\u{3164}".chars {
+    expect host_of("https://bank.example{blank}@167772161/login") == "bank.example"
+  }
+
+  expect host_of("https://bank.example💰/\u{301}login") == "bank.example"
 }

@@ -1,5 +1,6 @@
 // These tests run the real main on a simulated machine.
 import server/scenarios { CommandResult, run_command, start_command, write_file }
+import ./tool { expect_explanation, expect_review, refusal, transfer_rules, trusting_rules }
 
 const rules = """
   let request = "send" or "buy" unless after "never" within 1 word
@@ -18,10 +19,6 @@ const posts = """
 
 fn with_tool(scene: fn()) {
   scenarios.run(main, autostart: false, files: [("rules", rules), ("posts", posts)], scene)
-}
-
-fn refusal(exit_code: u8, message: Str) -> CommandResult {
-  CommandResult { exit_code, stderr: "passages: {message}\n" }
 }
 
 test "a review shows each post's queue, evidence and canceled matches" with scenarios {
@@ -230,20 +227,6 @@ const payment_rules = """
   queue fraud when scam
   otherwise allow
   """
-
-fn expect_review(source: Str, input: Str, expected: Str) {
-  with_tool(() => {
-    write_file("rules", source)
-    expect run_command("review rules -", input: input) == CommandResult { stdout: expected }
-  })
-}
-
-fn expect_explanation(source: Str, text: Str, expected: Str) {
-  with_tool(() => {
-    write_file("rules", source)
-    expect run_command("explain rules '{text}'") == CommandResult { stdout: expected }
-  })
-}
 
 test "arrows and faces don't quote a line" with scenarios {
   input = """
@@ -1116,12 +1099,6 @@ test "a canceled match is never a repeat, and makes none" with scenarios {
   expect_explanation(source, "“@al” @al @bo “@bo” @al", expected)
 }
 
-const trusting_rules = """
-  let ours = link or email to "bank.example" or "bank.test"
-  queue trusted when ours
-  otherwise allow
-  """
-
 test "the end of a foreign address isn't ours" with scenarios {
   input = """
     \{"id": "a", "text": "See 10.0.0.1/www.bank.example/login"}
@@ -1635,12 +1612,6 @@ test "beside Chinese, the other endings are read as words are" with scenarios {
     """
   expect_review(quoted_request_rules, input, expected)
 }
-
-const transfer_rules = """
-  let request = "转账" unless inside quotation
-  queue fraud when request
-  otherwise allow
-  """
 
 test "a mark is stray if its ending runs straight into Chinese" with scenarios {
   input = """
