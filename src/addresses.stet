@@ -1,7 +1,8 @@
 // Recognizes emails, links and handles. Each position is that of a piece.
 import unicode
 import ./items { Attempt, begins_at }
-import ./words { Reading }
+import ./reading { Reading }
+import ./words
 
 pub fn email_at(reading: Reading, start: Size) -> Attempt {
   claim begins_at(result, reading.pieces, start)
@@ -77,7 +78,8 @@ pub fn handle_at(reading: Reading, word: Size) -> Attempt {
 
 // Returns whether the whole of a text is one host.
 pub fn is_host(text: Str) -> Bool {
-  reading = words.split(text)
+  split = words.split(text)
+  reading = split.reading(text)
   [first, .., last] = reading.pieces[..] else return false
   first.start.byte == 0
     and last.end.byte == text.size
@@ -146,7 +148,7 @@ fn is_link_host(reading: Reading, start: Size, parts: Parts) -> Bool {
 // word.
 fn hidden_part(reading: Reading, period: Size) -> Str? {
   if reading.mark_at(period) != '.' or reading.kind_at(period + 1) != :letter { return none }
-  (part, rest) = reading.words[reading.pieces[period + 1].words_before].spelling.cut('@')
+  (part, rest) = (try reading.spelling_at(period + 1)).cut('@')
   if rest is none { none } else { part }
 }
 

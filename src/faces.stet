@@ -1,7 +1,8 @@
 // Recognizes the tears of a face such as :'( or )-': so that they aren't taken for quotation marks.
 // Each position is that of a piece in one paragraph.
+import ./reading { Piece }
 import ./spelling
-import ./words { Piece, is_gap, is_word }
+import ./words { is_gap, is_word }
 
 // Returns where a face's tears and nose end, if they begin here.
 pub fn tears_end(text: Str, pieces: [Piece], start: Size) -> Size? {

@@ -2,9 +2,9 @@
 // Hosts are read from the characters that were typed, since a look-alike is another site.
 import ./addresses
 import ./items { Stretch }
+import ./reading { Reading }
 import ./spelling
 import ./surroundings { Earlier, Place }
-import ./words { Reading }
 
 // Each of these ends the part of an address that has its user, host and port.
 const authority_ends = ascii_set("/\\?#")

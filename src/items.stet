@@ -3,9 +3,10 @@ import ./addresses
 import ./glyphs { Offset, is_range }
 import ./hosts
 import ./numbers
+import ./reading { Piece, Reading }
 import ./span { Span }
 import ./surroundings { Earlier }
-import ./words { Piece, Reading, Word, are_cut }
+import ./words { Word, are_cut }
 
 // Of two items that begin at the same word, the kind that's listed first wins.
 pub type Kind = email | link | amount | phone | handle
@@ -112,14 +113,15 @@ fn is_lone_word(reading: Reading, at: Size) -> Bool {
     and reading.kind_at(at + 1) is none | some(:space)
 }
 
-pub fn find(text: Str, reading: Reading) -> List<Item> {
-  proved require words.are_placed(text, reading.words), are_cut(text, reading.words, reading.pieces)
-  claim are_placed(text, reading.words, result)
+pub fn find(reading: Reading) -> List<Item> {
+  proved require words.are_placed(reading.text, reading.words)
+  proved require are_cut(reading.text, reading.words, reading.pieces)
+  claim are_placed(reading.text, reading.words, result)
 
   all = stretches(reading)
   var found = List<Item>()
   for at, stretch in all {
-    invariant are_placed(text, reading.words, found) and found.size == at
+    invariant are_placed(reading.text, reading.words, found) and found.size == at
     invariant every i in 0..at {
       all[i].end <= reading.pieces.size
         and found[i].span.end == reading.pieces[all[i].end - 1].words_so_far()
@@ -133,7 +135,7 @@ pub fn find(text: Str, reading: Reading) -> List<Item> {
       span: Span { start: first.words_before, end: last.words_so_far() },
       start: first.start,
       end: last.end,
-      host: host_of(text, reading, all, found),
+      host: host_of(reading, all, found),
     })
   }
 
@@ -153,7 +155,7 @@ proof fn no_words_are_passed(pieces: [Piece], start: Int, word: Int) {
 fn Stretch.is_address(self) -> Bool { @kind is :email | :link }
 
 // Returns the host of the first stretch that isn't among the items `done` yet.
-fn host_of(text: Str, reading: Reading, all: [Stretch], done: [Item]) -> Text? {
+fn host_of(reading: Reading, all: [Stretch], done: [Item]) -> Text? {
   stretch = all[done.size]
   if not stretch.is_address() { return none }
 
@@ -164,5 +166,5 @@ fn host_of(text: Str, reading: Reading, all: [Stretch], done: [Item]) -> Text? {
   })
 
   next = all[done.size + 1..].first_where(each => each.is_address())
-  hosts.of(text, reading, stretch, earlier, next)
+  hosts.of(reading.text, reading, stretch, earlier, next)
 }

@@ -1,7 +1,7 @@
 // Returns each item's kind, and then the characters that were typed for it.
 fn found(text: Str) -> List<Text> {
-  find(text, words.split(text))
-    .map(item => "{item.kind.name} {text[item.start.byte..item.end.byte]}")
+  split = words.split(text)
+  find(split.reading(text)).map(item => "{item.kind.name} {text[item.start.byte..item.end.byte]}")
 }
 
 fn expect_whole(kind: Kind, texts: [Str]) {

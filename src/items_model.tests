@@ -153,8 +153,9 @@ test "the items of any text are those that the model finds" (seed: u64) {
     for _ in 0..10 {
       var text = ""
       for _ in 0..12 { text.add(bits[rng.below(bits.size)]) }
+      split = words.split(text)
       found =
-        items.find(text, words.split(text)).map(item => (item.kind, item.start.byte, item.end.byte))
+        items.find(split.reading(text)).map(item => (item.kind, item.start.byte, item.end.byte))
       if found != model(text) { panic("in {text}, found {found} and not {model(text)}") }
     }
   }

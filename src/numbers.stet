@@ -1,7 +1,7 @@
 // Recognizes amounts of money and phone numbers. Each position is that of a piece.
 import unicode
 import ./items { Attempt, begins_at }
-import ./words { Reading }
+import ./reading { Reading }
 
 pub fn amount_at(reading: Reading, start: Size) -> Attempt {
   claim begins_at(result, reading.pieces, start)

@@ -4,10 +4,11 @@ import ./items { Item }
 import ./layout { Layout }
 import ./property { Property }
 import ./quotations
+import ./reading { Piece, Reading }
 import ./sites { Sites, is_under }
 import ./span { Span }
 import ./spelling
-import ./words { Piece, Reading, Word, are_placed }
+import ./words { Word, are_placed }
 
 pub type Post {
   pub readonly text: Text,
@@ -31,18 +32,15 @@ pub fn Post.new(text: Str, finds_items: Bool = true) -> Post {
     word.spelling == spelling.normalize(text[word.start.byte..word.end.byte])
   }
 
-  reading = words.split(text)
-  found = if finds_items { items.find(text, reading) } else { List<Item>() }
-  (breaks, quoted) = breaks_and_quotations(text, reading, found)
+  split = words.split(text)
+  reading = split.reading(text)
+  found = if finds_items { items.find(reading) } else { List<Item>() }
+  (breaks, quoted) = breaks_and_quotations(reading, found)
   layout = Layout { breaks, joins: joins_of(found) }
-  Post { text, words: reading.words, layout, quotations: quoted, items: found }
+  Post { text, words: split.words, layout, quotations: quoted, items: found }
 }
 
-fn breaks_and_quotations(
-  text: Str,
-  reading: Reading,
-  all_items: [Item],
-) -> (List<Size>, List<Span>) {
+fn breaks_and_quotations(reading: Reading, all_items: [Item]) -> (List<Size>, List<Span>) {
   var breaks = List<Size>(), quoted = List<Span>()
   for paragraph in paragraphs(reading.pieces) {
     pieces = reading.pieces[paragraph.start..paragraph.end]
@@ -53,7 +51,7 @@ fn breaks_and_quotations(
       }
     }
 
-    quoted.append(quotations.find(text, pieces, paragraph.is_quoted, reading.words))
+    quoted.append(quotations.find(reading.text, pieces, paragraph.is_quoted, reading.words))
   }
 
   breaks.retain(position => 0 < position < reading.words.size)

@@ -2,9 +2,10 @@
 // mark that's never closed quotes nothing.
 import unicode
 import ./faces
+import ./reading { Piece }
 import ./span { Span }
 import ./spelling
-import ./words { Piece, Word, is_gap, is_word }
+import ./words { Word, is_gap, is_word }
 
 // Editors curl some marks and not others, so a straight mark can close a curly one.
 table Pair     | opening: Char | closing: Char | other_closing: Char? {

@@ -4,7 +4,7 @@
 import unicode
 import ./addresses
 import ./property { Property }
-import ./words { Piece, Reading }
+import ./reading { Piece, Reading }
 
 // Where a piece is in an address that began earlier, with no space since. A query and a fragment
 // count as a path.

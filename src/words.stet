@@ -1,30 +1,11 @@
 // Finds the words of a text, and keeps where each one was typed.
 import unicode
 import ./glyphs { Glyph, Offset, is_range }
+import ./reading { Piece, Reading }
 import ./spelling
 
 // `start..end` is where the word is in the original text, and `spelling` is its normal form.
 pub data Word { start: Offset, end: Offset, spelling: Text }
-
-// A word, or one glyph between words. A word has the kind and the base of its first glyph.
-pub data Piece {
-  kind: glyphs.Kind,
-  base: Char,
-  is_plain: Bool,        // It's a word of letters and digits alone, unlike "don't" or "c@$h".
-  is_list_number: Bool,  // It's the ① of "①Send", which was split off the word after it.
-  words_before: Size,
-  start: Offset,
-  end: Offset,
-}
-
-pub fn Piece.is_word(self) -> Bool { @kind is :letter | :sign }
-
-pub fn Piece.typed(self, text: Str) -> Str { text[@start.byte..@end.byte] }
-
-// Counts the words up to this piece's end.
-pub fn Piece.words_so_far(self) -> Size {
-  @words_before + if @is_word() { 1 } else { 0 }
-}
 
 // Returns whether a position has a blank, or is beyond either end of the pieces.
 pub fn is_gap(pieces: [Piece], at: Int) -> Bool {
@@ -33,39 +14,6 @@ pub fn is_gap(pieces: [Piece], at: Int) -> Bool {
 }
 
 pub fn is_word(pieces: [Piece], at: Int) -> Bool { pieces.get(at)?.is_word() == true }
-
-pub data Reading { words: List<Word>, pieces: List<Piece> }
-
-pub fn Reading.has_punctuation(self, at: Int, mark: Char) -> Bool {
-  @pieces.get(at) is some(piece) and piece.kind is :punctuation and piece.base == mark
-}
-
-// These three look at one piece, and return none beyond either end of the text.
-pub fn Reading.kind_at(self, at: Int) -> glyphs.Kind? { @pieces.get(at)?.kind }
-
-// Returns the piece's base, with every hyphen as the ASCII one.
-pub fn Reading.mark_at(self, at: Int) -> Char? {
-  base = try @pieces.get(at)?.base
-  if base is '\u{2010}' | '\u{2011}' { '-' } else { base }
-}
-
-// Returns the piece's spelling, if it's a word of letters and digits alone.
-pub fn Reading.plain_word_at(self, at: Int) -> Str? {
-  piece = try @pieces.get(at)
-  if piece.is_plain { @words[piece.words_before].spelling[..] } else { none }
-}
-
-pub fn Reading.is_list_number(self, at: Int) -> Bool { @pieces.get(at)?.is_list_number == true }
-
-// Returns where the piece ends as it was typed. A list's number takes in the word after it.
-pub fn Reading.typed_end(self, at: Size) -> Size {
-  claim result > at
-
-  if not @is_list_number(at) { return at + 1 }
-
-  word = @pieces[at + 1..].find_where(piece => piece.kind is :letter) else panic("a word follows")
-  at + word + 2
-}
 
 // Each word is a range of the text. They're in order, and no two share a character.
 pub spec fn are_placed(text: [u8], words: [Word]) -> Bool {
@@ -96,7 +44,15 @@ pub spec fn are_cut(text: [u8], words: [Word], pieces: [Piece]) -> Bool {
     }
 }
 
-pub fn split(text: Str) -> Reading {
+// A text's words, and its pieces, which are those words and all that's between them.
+pub data Split { words: List<Word>, pieces: List<Piece> }
+
+// `text` is the one that was split.
+pub fn Split.reading(self, text: Str) -> Reading {
+  Reading { text, words: @words, pieces: @pieces }
+}
+
+pub fn split(text: Str) -> Split {
   claim are_placed(text, result.words)
   claim are_cut(text, result.words, result.pieces)
 
@@ -142,7 +98,7 @@ pub fn split(text: Str) -> Reading {
     }
   }
 
-  Reading { words, pieces }
+  Split { words, pieces }
 }
 
 // These glyphs begin a word. Returns how many are a list's number, if a letter follows it.

@@ -1,0 +1,64 @@
+// Looks at a text that has been split into pieces. Whatever finds an item, a sentence or a
+// quotation reads the text through this.
+import ./glyphs { Offset }
+import ./words { Word }
+
+// A word, or one glyph between words. A word has the kind and the base of its first glyph.
+pub data Piece {
+  kind: glyphs.Kind,
+  base: Char,
+  is_plain: Bool,        // It's a word of letters and digits alone, unlike "don't" or "c@$h".
+  is_list_number: Bool,  // It's the ① of "①Send", which was split off the word after it.
+  words_before: Size,
+  start: Offset,
+  end: Offset,
+}
+
+pub fn Piece.is_word(self) -> Bool { @kind is :letter | :sign }
+
+pub fn Piece.typed(self, text: Str) -> Str { text[@start.byte..@end.byte] }
+
+// Counts the words up to this piece's end.
+pub fn Piece.words_so_far(self) -> Size {
+  @words_before + if @is_word() { 1 } else { 0 }
+}
+
+pub data Reading { text: Str, words: [Word], pieces: [Piece] }
+
+pub fn Reading.has_punctuation(self, at: Int, mark: Char) -> Bool {
+  @pieces.get(at) is some(piece) and piece.kind is :punctuation and piece.base == mark
+}
+
+// Each of these that returns an optional returns none beyond either end of the pieces.
+pub fn Reading.kind_at(self, at: Int) -> glyphs.Kind? { @pieces.get(at)?.kind }
+
+// Returns the piece's base, with every hyphen as the ASCII one.
+pub fn Reading.mark_at(self, at: Int) -> Char? {
+  base = try @pieces.get(at)?.base
+  if base is '\u{2010}' | '\u{2011}' { '-' } else { base }
+}
+
+// Returns the piece's spelling, if it's a word.
+pub fn Reading.spelling_at(self, at: Int) -> Str? {
+  piece = try @pieces.get(at)
+  if piece.is_word() { @words[piece.words_before].spelling[..] } else { none }
+}
+
+// Returns the piece's spelling, if it's a word of letters and digits alone.
+pub fn Reading.plain_word_at(self, at: Int) -> Str? {
+  if @pieces.get(at)?.is_plain == true { @spelling_at(at) } else { none }
+}
+
+pub fn Reading.typed_at(self, at: Size) -> Str { @pieces[at].typed(@text) }
+
+pub fn Reading.is_list_number(self, at: Int) -> Bool { @pieces.get(at)?.is_list_number == true }
+
+// Returns where the piece ends as it was typed. A list's number takes in the word after it.
+pub fn Reading.typed_end(self, at: Size) -> Size {
+  claim result > at
+
+  if not @is_list_number(at) { return at + 1 }
+
+  word = @pieces[at + 1..].find_where(piece => piece.kind is :letter) else panic("a word follows")
+  at + word + 2
+}
