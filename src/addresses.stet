@@ -27,7 +27,7 @@ pub fn email_at(reading: Reading, start: Size) -> Attempt {
 pub fn link_at(reading: Reading, start: Size) -> Attempt {
   claim begins_at(result, reading.pieces, start)
 
-  if has_scheme(reading, start) { return :found(start, link_end(reading, start)) }
+  if scheme_end(reading, start) is not none { return :found(start, link_end(reading, start)) }
   if reading.plain_word_at(start) is none or is_before_item(reading, start) {
     return :none_before(start + 1)
   }
@@ -158,11 +158,13 @@ fn is_www(reading: Reading, at: Size) -> Bool {
   reading.mark_at(at + 1) == '.' and reading.plain_word_at(at) == "www"
 }
 
-pub fn has_scheme(reading: Reading, at: Size) -> Bool {
-  reading.mark_at(at + 1) == ':'
+// Returns where "http://" or "https://" ends, if one begins here.
+pub fn scheme_end(reading: Reading, at: Size) -> Size? {
+  is_scheme = reading.mark_at(at + 1) == ':'
     and reading.mark_at(at + 2) == '/'
     and reading.mark_at(at + 3) == '/'
     and reading.plain_word_at(at) is some("http" | "https")
+  if is_scheme { at + 4 } else { none }
 }
 
 pub fn is_link_mark(mark: Char) -> Bool {

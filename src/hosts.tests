@@ -1,16 +1,14 @@
-import unicode
 import url
 import server/scenarios
 import ./characters { characters_with }
 import ./post { Post }
-import ./spelling
 import ./tool { expect_review, trusting_rules }
 
 // Returns where a text's first item goes.
-fn host_of(text: Str) -> Text? { Post(text).items[0].host }
+fn first_host(text: Str) -> Text? { Post(text).items[0].host }
 
 fn expect_host(host: Text?, texts: [Str]) {
-  for text in texts { expect (text, host_of(text)) == (text, host) }
+  for text in texts { expect (text, first_host(text)) == (text, host) }
 }
 
 test "a link goes to the host that a browser would visit" {
@@ -59,14 +57,14 @@ test "only a host is read exactly, and only its capitals A to Z are changed" {
     expect_host(host, ["https://{host}/a"[..], "a@{host}"[..]])
   }
 
-  expect host_of("https://bank.example./") == "bank.example."
+  expect first_host("https://bank.example./") == "bank.example."
   expect_host("bank.example", ["🅷🆃🆃🅿🆂：\u{ff0f}/bank.example/🅰", "ʙᴏʙ＠bank.example"])
 }
 
 test "a link that begins in the middle of a name doesn't go to the rest of it" {
-  expect host_of("my_bank.example/") == "_bank.example"
-  expect host_of("my-www.bank.example") == "-www.bank.example"
-  expect host_of("-https://bank.example") == "bank.example"
+  expect first_host("my_bank.example/") == "_bank.example"
+  expect first_host("my-www.bank.example") == "-www.bank.example"
+  expect first_host("-https://bank.example") == "bank.example"
 }
 
 test "a link that a browser would refuse, or that a reader would misread, has no host" {
@@ -87,7 +85,7 @@ test "a link that a browser would refuse, or that a reader would misread, has no
     ])
   }
 
-  expect host_of("https://bank.example:65535") == "bank.example"
+  expect first_host("https://bank.example:65535") == "bank.example"
 }
 
 // This letter joins the next character, whatever it is, so the item runs on through it.
@@ -113,7 +111,7 @@ test "an address that goes on after its item has no host" {
     "💰%2eevil%2etest",
     "(.evil.test",
   ] {
-    expect (rest, host_of(start + rest)) == (rest, none)
+    expect (rest, first_host(start + rest)) == (rest, none)
   }
 }
 
@@ -129,11 +127,11 @@ test "what ordinarily follows an address leaves its host alone" {
     ".", ". Bye", "...", "!", "?", ").", "'s", "”", ", @joe", "\n.a", "💰", "。谢谢", "谢谢",
     ",www.evil.test", ";b@evil.test", "/a!@evil.test",
   ] {
-    expect (rest, host_of(start + rest)) == (rest, "bank.example")
+    expect (rest, first_host(start + rest)) == (rest, "bank.example")
   }
 }
 
-expect host_of("a@bank.example...thanks") == "bank.example"
+expect first_host("a@bank.example...thanks") == "bank.example"
 
 // The URL library knows nothing of words or items, so it shares none of this program's beliefs.
 test "a link never hides another host from the URL library, whatever is between its hosts" {
@@ -433,8 +431,8 @@ test "an address that touches another is ours only if it's clear where it ends" 
 // README.md gives these as limits.
 test "a blank or a slash with an accent is taken to end an address, though it may go on" {
   for blank in "\u{2800}\u{3164}".chars {
-    expect host_of("https://bank.example{blank}@167772161/login") == "bank.example"
+    expect first_host("https://bank.example{blank}@167772161/login") == "bank.example"
   }
 
-  expect host_of("https://bank.example💰/\u{301}login") == "bank.example"
+  expect first_host("https://bank.example💰/\u{301}login") == "bank.example"
 }

@@ -5,11 +5,12 @@ import ./hosts
 import ./numbers
 import ./reading { Piece, Reading }
 import ./span { Span }
-import ./surroundings { Earlier }
 import ./words { Word, are_cut }
 
 // Of two items that begin at the same word, the kind that's listed first wins.
 pub type Kind = email | link | amount | phone | handle
+
+pub fn Kind.is_address(self) -> Bool { self is :email | :link }
 
 // `start..end` has all of the item's characters, even the punctuation that's outside its words.
 // `host` is where a link or an email goes, if that's sure, with A to Z in lower case.
@@ -120,13 +121,14 @@ pub fn find(reading: Reading) -> List<Item> {
 
   all = stretches(reading)
   var found = List<Item>()
-  for at, stretch in all {
+  for at, host in take hosts.find(reading, all) {
     invariant are_placed(reading.text, reading.words, found) and found.size == at
     invariant every i in 0..at {
       all[i].end <= reading.pieces.size
         and found[i].span.end == reading.pieces[all[i].end - 1].words_so_far()
     }
 
+    stretch = all[at]
     proof no_words_are_passed(reading.pieces, stretch.start, stretch.word)
     first = reading.pieces[stretch.start]
     last = reading.pieces[stretch.end - 1]
@@ -135,7 +137,7 @@ pub fn find(reading: Reading) -> List<Item> {
       span: Span { start: first.words_before, end: last.words_so_far() },
       start: first.start,
       end: last.end,
-      host: host_of(reading, all, found),
+      host,
     })
   }
 
@@ -150,21 +152,4 @@ proof fn no_words_are_passed(pieces: [Piece], start: Int, word: Int) {
   decreases word
 
   if start < word { no_words_are_passed(pieces, start, word - 1) }
-}
-
-fn Stretch.is_address(self) -> Bool { @kind is :email | :link }
-
-// Returns the host of the first stretch that isn't among the items `done` yet.
-fn host_of(reading: Reading, all: [Stretch], done: [Item]) -> Text? {
-  stretch = all[done.size]
-  if not stretch.is_address() { return none }
-
-  earlier = all[..done.size].find_last_where(each => each.is_address()).map(at => Earlier {
-    start: all[at].start,
-    end: all[at].end,
-    has_host: done[at].host is not none,
-  })
-
-  next = all[done.size + 1..].first_where(each => each.is_address())
-  hosts.of(reading.text, reading, stretch, earlier, next)
 }
