@@ -1,64 +1,70 @@
 // Recognizes the tears of a face such as :'( or )-': so that they aren't taken for quotation marks.
 // Each position is that of a piece in one paragraph.
-import ./reading { Piece }
+import ./reading { Reading }
 import ./spelling
-import ./words { is_gap, is_word }
 
 // Returns where a face's tears and nose end, if they begin here.
-pub fn tears_end(text: Str, pieces: [Piece], start: Size) -> Size? {
-  if not is_tear_or_nose(pieces, start) or is_tear_or_nose(pieces, start - 1) { return none }
+pub fn tears_end(paragraph: Reading, start: Size) -> Size? {
+  if not is_tear_or_nose(paragraph, start) or is_tear_or_nose(paragraph, start - 1) { return none }
 
   var end = start
-  while is_tear_or_nose(pieces, end) { end += 1 }
+  while is_tear_or_nose(paragraph, end) { end += 1 }
 
-  is_upright = is_eyes(pieces, start - 1) and is_mouth(text, pieces, start - 1, end)
-  is_reversed = is_round(pieces, start - 1) and is_gap(pieces, start - 2) and is_eyes(pieces, end)
+  is_upright = is_eyes(paragraph, start - 1) and is_mouth(paragraph, start - 1, end)
+  is_reversed =
+    is_round(paragraph, start - 1) and paragraph.is_gap(start - 2) and is_eyes(paragraph, end)
   if is_upright or is_reversed { end } else { none }
 }
 
-fn is_tear_or_nose(pieces: [Piece], at: Int) -> Bool {
-  pieces.get(at)?.base is some('\'' | '‘' | '’' | '"' | '-' | '^')
+// Of the hyphens, only the ASCII one is a nose.
+fn is_tear_or_nose(paragraph: Reading, at: Int) -> Bool {
+  paragraph.mark_at(at) is some('\'' | '‘' | '’' | '"' | '^') or paragraph.has_punctuation(at, '-')
 }
 
-fn is_eyes(pieces: [Piece], at: Int) -> Bool { pieces.get(at)?.base is some(':' | ';' | '=') }
+fn is_eyes(paragraph: Reading, at: Int) -> Bool { paragraph.mark_at(at) is some(':' | ';' | '=') }
 
-fn is_round(pieces: [Piece], at: Int) -> Bool { pieces.get(at)?.base is some('(' | ')') }
+fn is_round(paragraph: Reading, at: Int) -> Bool { paragraph.mark_at(at) is some('(' | ')') }
 
 // Straight after a word, a bracket that has a partner is no mouth, as in
 // wrote:'(urgent) pay' and (see 'Note:').
-fn is_mouth(text: Str, pieces: [Piece], eyes: Int, at: Size) -> Bool {
-  piece = pieces.get(at) else return false
-  is_alone = is_gap(pieces, at + 1) or not (is_word(pieces, at + 1) or is_word(pieces, at + 2))
+fn is_mouth(paragraph: Reading, eyes: Int, at: Size) -> Bool {
+  piece = paragraph.pieces.get(at) else return false
+  is_alone =
+    paragraph.is_gap(at + 1) or not (paragraph.is_word(at + 1) or paragraph.is_word(at + 2))
   match piece.base {
-    '(' => is_gap(pieces, eyes - 1) or is_alone or not is_closed_later(pieces, at)
-    ')' => is_gap(pieces, eyes - 1) or not is_opened_earlier(pieces, at)
+    '(' => paragraph.is_gap(eyes - 1) or is_alone or not is_closed_later(paragraph, at)
+    ')' => paragraph.is_gap(eyes - 1) or not is_opened_earlier(paragraph, at)
     '[' | ']' | '{' | '}' | '/' | '\\' | '|' | '<' => is_alone
     else => is_alone
       and piece.kind is :letter
-      and spelling.lone_letter(piece.typed(text)) is some('d' | 'p' | 'o' | 'c')
+      and spelling.lone_letter(paragraph.typed_at(at)) is some('d' | 'p' | 'o' | 'c')
   }
 }
 
-fn is_closed_later(pieces: [Piece], opening: Size) -> Bool {
-  for at in opening + 1..pieces.size {
-    if is_round(pieces, at) {
-      return pieces[at].base == ')' and not is_gap(pieces, at - 1) and not ends_face(pieces, at)
+fn is_closed_later(paragraph: Reading, opening: Size) -> Bool {
+  for at in opening + 1..paragraph.pieces.size {
+    if is_round(paragraph, at) {
+      return paragraph.pieces[at].base == ')'
+        and not paragraph.is_gap(at - 1)
+        and not ends_face(paragraph, at)
     }
   }
 
   false
 }
 
-fn is_opened_earlier(pieces: [Piece], closing: Size) -> Bool {
+fn is_opened_earlier(paragraph: Reading, closing: Size) -> Bool {
   for at in reverse 0..closing {
-    if is_round(pieces, at) {
-      return pieces[at].base == '(' and not is_gap(pieces, at + 1) and not ends_face(pieces, at)
+    if is_round(paragraph, at) {
+      return paragraph.pieces[at].base == '('
+        and not paragraph.is_gap(at + 1)
+        and not ends_face(paragraph, at)
     }
   }
 
   false
 }
 
-fn ends_face(pieces: [Piece], bracket: Size) -> Bool {
-  is_eyes(pieces, bracket - 1) or is_tear_or_nose(pieces, bracket - 1)
+fn ends_face(paragraph: Reading, bracket: Size) -> Bool {
+  is_eyes(paragraph, bracket - 1) or is_tear_or_nose(paragraph, bracket - 1)
 }

@@ -51,7 +51,9 @@ fn breaks_and_quotations(reading: Reading, all_items: [Item]) -> (List<Size>, Li
       }
     }
 
-    quoted.append(quotations.find(reading.text, pieces, paragraph.is_quoted, reading.words))
+    quoted.append(
+      quotations.find(reading.part(paragraph.start, paragraph.end), paragraph.is_quoted)
+    )
   }
 
   breaks.retain(position => 0 < position < reading.words.size)

@@ -368,6 +368,7 @@ test "a face with a round mouth needs no spaces around it" {
 
 expect quotations_of("(sad :'(help) pay me for the kids' sake").is_empty()
 expect quotations_of("(^^') pay me (^^')").is_empty()
+expect quotations_of("so :'\u{2010}( pay me' now") == ["pay me"]
 
 test "a bracket or a word that's part of a quotation isn't a face's mouth" {
   mark = each("'", `"`)

@@ -2,10 +2,9 @@
 // mark that's never closed quotes nothing.
 import unicode
 import ./faces
-import ./reading { Piece }
+import ./reading { Piece, Reading }
 import ./span { Span }
 import ./spelling
-import ./words { Word, is_gap, is_word }
 
 // Editors curl some marks and not others, so a straight mark can close a curly one.
 table Pair     | opening: Char | closing: Char | other_closing: Char? {
@@ -47,38 +46,31 @@ data Pairing {
 type Side = leading | trailing | squeezed | apart
 
 // Returns the quotations of one paragraph, which may nest. `is_quoted` says that its lines are.
-pub fn find(text: Str, paragraph: [Piece], is_quoted: Bool, all_words: [Word]) -> List<Span> {
-  is_unspaced = paragraph.any(is_unspaced_letter)
+pub fn find(paragraph: Reading, is_quoted: Bool) -> List<Span> {
+  is_unspaced = paragraph.pieces.any(is_unspaced_letter)
   var pairing = Pairing {}, side = Side.apart, tears_end = 0
-  for at, piece in paragraph {
-    if is_unspaced { pairing.read_apostrophe(text, paragraph, at) }
+  for at, piece in paragraph.pieces {
+    if is_unspaced { pairing.read_apostrophe(paragraph, at) }
     if piece.kind is not :punctuation { continue }
-    if paragraph.get(at - 1)?.kind != :punctuation { side = side_of_run(paragraph, at) }
-    if faces.tears_end(text, paragraph, at) is some(end) { tears_end = end }
+    if paragraph.kind_at(at - 1) != :punctuation { side = side_of_run(paragraph, at) }
+    if faces.tears_end(paragraph, at) is some(end) { tears_end = end }
     if at < tears_end { continue }
 
-    may_stray = can_stray(text, paragraph, at, is_unspaced)
-    pairing.read_mark(paragraph, at, side, may_stray, all_words)
+    may_stray = can_stray(paragraph, at, is_unspaced)
+    pairing.read_mark(paragraph, at, side, may_stray)
   }
 
   if not pairing.open.any(each => each.pair is :single) { pairing.release_held() }
-  if is_quoted and paragraph is [first, .., last] {
+  if is_quoted and paragraph.pieces is [first, .., last] {
     add_unless_empty(edit pairing.found, first.words_before, last.words_so_far())
   }
 
   pairing.found
 }
 
-fn Pairing.read_mark(
-  edit self,
-  paragraph: [Piece],
-  at: Size,
-  side: Side,
-  may_stray: Bool,
-  all_words: [Word],
-) {
-  mark = paragraph[at].base
-  here = paragraph[at].words_before
+fn Pairing.read_mark(edit self, paragraph: Reading, at: Size, side: Side, may_stray: Bool) {
+  mark = paragraph.pieces[at].base
+  here = paragraph.pieces[at].words_before
   is_in_doubt = @in_doubt.has(mark)
   ends_doubt = is_in_doubt and ends_phrase(paragraph, at, side)
   if is_in_doubt and side is :squeezed and not ends_doubt { return @add_stray(mark) }
@@ -98,8 +90,7 @@ fn Pairing.read_mark(
     // A straight mark that seems to open may be the end of a quotation that's already open.
     is_second = may_stray and @open.any(each => straight_form(each.pair.opening) == mark)
     if not is_second
-        and Pair.all.first_where(pair => opens(pair, paragraph, at, side, all_words))
-          is some(pair) {
+        and Pair.all.first_where(pair => opens(pair, paragraph, at, side)) is some(pair) {
       @open.retain(each => each.pair != pair)  // An earlier mark of this kind was never closed.
       @open.push(Open { pair, start: here })
     } else if may_stray and straight_form(mark) is some(straight) {
@@ -125,29 +116,28 @@ fn Pairing.release_held(edit self) {
 }
 
 // Where spaces show which way the marks face, one that does nothing is an apostrophe or an inch.
-fn can_stray(text: Str, paragraph: [Piece], at: Size, is_unspaced: Bool) -> Bool {
-  if paragraph[at].base == '"' {
-    return is_unspaced or (is_word(paragraph, at - 1) and is_word(paragraph, at + 1))
+fn can_stray(paragraph: Reading, at: Size, is_unspaced: Bool) -> Bool {
+  if paragraph.pieces[at].base == '"' {
+    return is_unspaced or (paragraph.is_word(at - 1) and paragraph.is_word(at + 1))
   }
 
-  is_unspaced and not is_before_final_s(text, paragraph, at)
+  is_unspaced and not is_before_final_s(paragraph, at)
 }
 
 // A final s is a word of its own, so its apostrophe is the only one that's a piece.
-fn is_before_final_s(text: Str, paragraph: [Piece], at: Size) -> Bool {
-  straight_form(paragraph[at].base) == '\''
-    and paragraph.get(at - 1)?.kind == :letter
-    and paragraph.get(at + 1) is some(next)
-    and spelling.normalize(next.typed(text)) == "s"
+fn is_before_final_s(paragraph: Reading, at: Size) -> Bool {
+  straight_form(paragraph.pieces[at].base) == '\''
+    and paragraph.kind_at(at - 1) == :letter
+    and paragraph.spelling_at(at + 1) == "s"
     and not runs_on(paragraph, at + 1)
 }
 
 // A single mark between two letters is read as an apostrophe, but in 点击'OK'5分钟 it isn't one.
-fn Pairing.read_apostrophe(edit self, text: Str, paragraph: [Piece], at: Size) {
-  if is_before_final_s(text, paragraph, at) { @is_after_ending = true }
-  if paragraph[at].kind is not :letter or paragraph[at].is_plain { return }
+fn Pairing.read_apostrophe(edit self, paragraph: Reading, at: Size) {
+  if is_before_final_s(paragraph, at) { @is_after_ending = true }
+  if paragraph.pieces[at].kind is not :letter or paragraph.pieces[at].is_plain { return }
 
-  typed = paragraph[at].typed(text)
+  typed = paragraph.typed_at(at)
   match unicode.split_where(typed, each => straight_form(spelling.unstyled(each)) == '\'')[..] {
     [_] => {}
     [_, ending] if endings.has(spelling.normalize(ending)) and not runs_on(paragraph, at) =>
@@ -159,8 +149,8 @@ fn Pairing.read_apostrophe(edit self, text: Str, paragraph: [Piece], at: Size) {
 const endings: List<Text> = ["t", "d", "m", "re", "ve", "ll"]
 
 // What seems to be this word's ending may begin the next word, as in 'Nike'T恤.
-fn runs_on(paragraph: [Piece], word: Size) -> Bool {
-  paragraph.get(word + 1) is some(next) and is_unspaced_letter(next)
+fn runs_on(paragraph: Reading, word: Size) -> Bool {
+  paragraph.pieces.get(word + 1) is some(next) and is_unspaced_letter(next)
 }
 
 // Returns whether a piece is a letter of a script that has no spaces.
@@ -169,20 +159,20 @@ fn is_unspaced_letter(piece: Piece) -> Bool {
 }
 
 // Whatever came earlier, no quotation begins at a mark that's placed like this.
-fn ends_phrase(paragraph: [Piece], at: Size, side: Side) -> Bool {
+fn ends_phrase(paragraph: Reading, at: Size, side: Side) -> Bool {
   side is :trailing
     or (side is :squeezed
-      and paragraph.get(at + 1)?.base is some(',' | ';' | '!' | '?' | '、' | '。'))
+      and paragraph.mark_at(at + 1) is some(',' | ';' | '!' | '?' | '、' | '。'))
 }
 
 fn add_unless_empty(edit found: List<Span>, start: Size, end: Size) {
   if start < end { found.push(Span { start, end }) }
 }
 
-fn side_of_run(paragraph: [Piece], start: Size) -> Side {
+fn side_of_run(paragraph: Reading, start: Size) -> Side {
   var end = start
-  while paragraph.get(end)?.kind == :punctuation { end += 1 }
-  match (is_gap(paragraph, start - 1), is_gap(paragraph, end)) {
+  while paragraph.kind_at(end) == :punctuation { end += 1 }
+  match (paragraph.is_gap(start - 1), paragraph.is_gap(end)) {
     (true, false) => :leading
     (false, true) => :trailing
     (false, false) => :squeezed
@@ -193,37 +183,37 @@ fn side_of_run(paragraph: [Piece], start: Size) -> Side {
 // The other marks open a quotation in one language and close it in another, as in «a» and »a«.
 fn has_one_use(mark: Char) -> Bool { mark is '„' | '「' | '」' | '『' | '』' }
 
-fn opens(pair: Pair, paragraph: [Piece], at: Size, side: Side, all_words: [Word]) -> Bool {
-  if paragraph[at].base != pair.opening { return false }
+fn opens(pair: Pair, paragraph: Reading, at: Size, side: Side) -> Bool {
+  if paragraph.pieces[at].base != pair.opening { return false }
   if has_one_use(pair.opening) { return true }
-  if paragraph.get(at + 1)?.base == ')' { return false }  // As in the face (^^').
-  if side is :trailing and not introduces(paragraph[at - 1].base) { return false }
-  if pair is :single | :curly_single and begins_elision(paragraph, at, all_words) { return false }
+  if paragraph.mark_at(at + 1) == ')' { return false }  // As in the face (^^').
+  if side is :trailing and not introduces(paragraph.pieces[at - 1].base) { return false }
+  if pair is :single | :curly_single and begins_elision(paragraph, at) { return false }
 
   // A straight mark faces neither way, so its neighbors have to show that it opens.
   pair is not :double | :single
-    or (paragraph.get(at - 1)?.kind != :letter and not is_gap(paragraph, at + 1))
+    or (paragraph.kind_at(at - 1) != :letter and not paragraph.is_gap(at + 1))
 }
 
 // A quotation can follow one of these with no gap, as in l’« avis ».
 fn introduces(mark: Char) -> Bool { mark == ':' or spelling.is_apostrophe(mark) }
 
-fn closes(pair: Pair, paragraph: [Piece], at: Size, side: Side) -> Bool {
-  mark = paragraph[at].base
+fn closes(pair: Pair, paragraph: Reading, at: Size, side: Side) -> Bool {
+  mark = paragraph.pieces[at].base
   if mark != pair.closing and mark != pair.other_closing { return false }
   if side is :leading { return has_one_use(mark) }
   if mark is not '"' | '\'' | '’' { return true }
 
-  faces_forward = is_gap(paragraph, at - 1) and not is_gap(paragraph, at + 1)
-  not faces_forward and paragraph.get(at + 1)?.kind != :letter
+  faces_forward = paragraph.is_gap(at - 1) and not paragraph.is_gap(at + 1)
+  not faces_forward and paragraph.kind_at(at + 1) != :letter
 }
 
 // Returns whether a mark stands for missing letters, as in 'em or '90s.
-fn begins_elision(paragraph: [Piece], at: Size, all_words: [Word]) -> Bool {
-  next = paragraph.get(at + 1) else return false
+fn begins_elision(paragraph: Reading, at: Size) -> Bool {
+  next = paragraph.pieces.get(at + 1) else return false
   if next.kind is not :letter { return false }
 
-  next.base.is_digit() or elided_words.has(all_words[next.words_before].spelling)
+  next.base.is_digit() or (paragraph.spelling_at(at + 1) is some(word) and elided_words.has(word))
 }
 
 const elided_words: List<Text> = [

@@ -16,14 +16,22 @@ pub data Piece {
 
 pub fn Piece.is_word(self) -> Bool { @kind is :letter | :sign }
 
-pub fn Piece.typed(self, text: Str) -> Str { text[@start.byte..@end.byte] }
-
 // Counts the words up to this piece's end.
 pub fn Piece.words_so_far(self) -> Size {
   @words_before + if @is_word() { 1 } else { 0 }
 }
 
 pub data Reading { text: Str, words: [Word], pieces: [Piece] }
+
+// Returns the pieces `start..end` as if there were no others. Words keep their positions.
+pub fn Reading.part(self, start: Size, end: Size) -> Reading {
+  Reading { text: @text, words: @words, pieces: @pieces[start..end] }
+}
+
+// Returns whether a position has a blank, or is beyond either end of the pieces.
+pub fn Reading.is_gap(self, at: Int) -> Bool { @kind_at(at) is none | some(:space | :line_break) }
+
+pub fn Reading.is_word(self, at: Int) -> Bool { @pieces.get(at)?.is_word() == true }
 
 pub fn Reading.has_punctuation(self, at: Int, mark: Char) -> Bool {
   @pieces.get(at) is some(piece) and piece.kind is :punctuation and piece.base == mark
@@ -49,7 +57,10 @@ pub fn Reading.plain_word_at(self, at: Int) -> Str? {
   if @pieces.get(at)?.is_plain == true { @spelling_at(at) } else { none }
 }
 
-pub fn Reading.typed_at(self, at: Size) -> Str { @pieces[at].typed(@text) }
+pub fn Reading.typed_at(self, at: Size) -> Str {
+  piece = @pieces[at]
+  @text[piece.start.byte..piece.end.byte]
+}
 
 pub fn Reading.is_list_number(self, at: Int) -> Bool { @pieces.get(at)?.is_list_number == true }
 

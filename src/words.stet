@@ -7,14 +7,6 @@ import ./spelling
 // `start..end` is where the word is in the original text, and `spelling` is its normal form.
 pub data Word { start: Offset, end: Offset, spelling: Text }
 
-// Returns whether a position has a blank, or is beyond either end of the pieces.
-pub fn is_gap(pieces: [Piece], at: Int) -> Bool {
-  piece = pieces.get(at) else return true
-  piece.kind is :space | :line_break
-}
-
-pub fn is_word(pieces: [Piece], at: Int) -> Bool { pieces.get(at)?.is_word() == true }
-
 // Each word is a range of the text. They're in order, and no two share a character.
 pub spec fn are_placed(text: [u8], words: [Word]) -> Bool {
   (every word in words { is_range(text, word.start, word.end) }) and every j in 0..words.size {
