@@ -1,8 +1,8 @@
 // Finds quoted passages. Policies use these to cancel matches, so a doubtful one doesn't count: a
 // mark that's never closed quotes nothing.
-import unicode
+import ./endings
 import ./faces
-import ./reading { Piece, Reading }
+import ./reading { Reading }
 import ./span { Span }
 import ./spelling
 
@@ -24,6 +24,8 @@ table straight_form(mark: Char) -> Char? {
   '\'' or '‘' or '’' => '\''
   else               => none
 }
+
+pub fn is_single(mark: Char) -> Bool { straight_form(mark) == '\'' }
 
 // A quotation that has begun. `start` is the position of its first word.
 data Open { pair: Pair, start: Size, has_stray: Bool = false }
@@ -47,16 +49,24 @@ type Side = leading | trailing | squeezed | apart
 
 // Returns the quotations of one paragraph, which may nest. `is_quoted` says that its lines are.
 pub fn find(paragraph: Reading, is_quoted: Bool) -> List<Span> {
-  is_unspaced = paragraph.pieces.any(is_unspaced_letter)
+  is_unspaced = paragraph.pieces.any(piece => piece.is_unspaced_letter())
   var pairing = Pairing {}, side = Side.apart, tears_end = 0
   for at, piece in paragraph.pieces {
-    if is_unspaced { pairing.read_apostrophe(paragraph, at) }
+    // A single mark between two letters is read as an apostrophe, but in 点击'OK'5分钟 it isn't
+    // one.
+    is_ending = is_unspaced and endings.is_at(paragraph, at)
+    if is_ending {
+      pairing.is_after_ending = true
+    } else if is_unspaced and endings.has_inner_mark(paragraph, at) {
+      pairing.add_stray('\'')
+    }
+
     if piece.kind is not :punctuation { continue }
     if paragraph.kind_at(at - 1) != :punctuation { side = side_of_run(paragraph, at) }
     if faces.tears_end(paragraph, at) is some(end) { tears_end = end }
     if at < tears_end { continue }
 
-    may_stray = can_stray(paragraph, at, is_unspaced)
+    may_stray = if is_unspaced { not is_ending } else { is_double_between_words(paragraph, at) }
     pairing.read_mark(paragraph, at, side, may_stray)
   }
 
@@ -116,46 +126,9 @@ fn Pairing.release_held(edit self) {
 }
 
 // Where spaces show which way the marks face, one that does nothing is an apostrophe or an inch.
-fn can_stray(paragraph: Reading, at: Size, is_unspaced: Bool) -> Bool {
-  if paragraph.pieces[at].base == '"' {
-    return is_unspaced or (paragraph.is_word(at - 1) and paragraph.is_word(at + 1))
-  }
-
-  is_unspaced and not is_before_final_s(paragraph, at)
-}
-
-// A final s is a word of its own, so its apostrophe is the only one that's a piece.
-fn is_before_final_s(paragraph: Reading, at: Size) -> Bool {
-  straight_form(paragraph.pieces[at].base) == '\''
-    and paragraph.kind_at(at - 1) == :letter
-    and paragraph.spelling_at(at + 1) == "s"
-    and not runs_on(paragraph, at + 1)
-}
-
-// A single mark between two letters is read as an apostrophe, but in 点击'OK'5分钟 it isn't one.
-fn Pairing.read_apostrophe(edit self, paragraph: Reading, at: Size) {
-  if is_before_final_s(paragraph, at) { @is_after_ending = true }
-  if paragraph.pieces[at].kind is not :letter or paragraph.pieces[at].is_plain { return }
-
-  typed = paragraph.typed_at(at)
-  match unicode.split_where(typed, each => straight_form(spelling.unstyled(each)) == '\'')[..] {
-    [_] => {}
-    [_, ending] if endings.has(spelling.normalize(ending)) and not runs_on(paragraph, at) =>
-      @is_after_ending = true
-    else => @add_stray('\'')
-  }
-}
-
-const endings: List<Text> = ["t", "d", "m", "re", "ve", "ll"]
-
-// What seems to be this word's ending may begin the next word, as in 'Nike'T恤.
-fn runs_on(paragraph: Reading, word: Size) -> Bool {
-  paragraph.pieces.get(word + 1) is some(next) and is_unspaced_letter(next)
-}
-
-// Returns whether a piece is a letter of a script that has no spaces.
-fn is_unspaced_letter(piece: Piece) -> Bool {
-  piece.kind is :sign and unicode.is_letter(piece.base)
+// But a double mark that touches two words is neither.
+fn is_double_between_words(paragraph: Reading, at: Size) -> Bool {
+  paragraph.mark_at(at) == '"' and paragraph.is_word(at - 1) and paragraph.is_word(at + 1)
 }
 
 // Whatever came earlier, no quotation begins at a mark that's placed like this.

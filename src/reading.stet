@@ -1,5 +1,6 @@
 // Looks at a text that has been split into pieces. Whatever finds an item, a sentence or a
 // quotation reads the text through this.
+import unicode
 import ./glyphs { Offset }
 import ./words { Word }
 
@@ -15,6 +16,9 @@ pub data Piece {
 }
 
 pub fn Piece.is_word(self) -> Bool { @kind is :letter | :sign }
+
+// Returns whether it's a letter of a script that has no spaces.
+pub fn Piece.is_unspaced_letter(self) -> Bool { @kind is :sign and unicode.is_letter(@base) }
 
 // Counts the words up to this piece's end.
 pub fn Piece.words_so_far(self) -> Size {

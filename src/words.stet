@@ -1,5 +1,6 @@
 // Finds the words of a text, and keeps where each one was typed.
 import unicode
+import ./endings { Ending }
 import ./glyphs { Glyph, Offset, is_range }
 import ./reading { Piece, Reading }
 import ./spelling
@@ -109,10 +110,10 @@ fn next_in_word(rest: [Glyph]) -> Size? {
   next = try rest.first()
   if next.kind is :letter { return 0 }
 
-  // "Don't" is one word, but a rule for "PayPal" should find "PayPal's".
+  // An ending that's a word of its own has one letter.
   if spelling.is_apostrophe(next.base) and is_letter_at(rest, 1) {
-    is_final_s = not is_letter_at(rest, 2) and spelling.normalize("{rest[1].base}") == "s"
-    return if is_final_s { none } else { 1 }
+    ending = if is_letter_at(rest, 2) { none } else { Ending.read("{rest[1].base}") }
+    return if ending?.is_own_word == true { none } else { 1 }
   }
 
   // "c@$h" is one word, but "US$5" is three, and so is "bob@bank.example".
