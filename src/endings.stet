@@ -1,7 +1,7 @@
 // The endings that follow an apostrophe, as in it's and we'll. They decide where a word ends, and
 // tell an apostrophe from a quotation mark where there are no spaces to do that.
 import unicode
-import ./quotations { is_single }
+import ./marks { kind_of }
 import ./reading { Reading }
 import ./spelling
 
@@ -36,7 +36,7 @@ fn after_apostrophe(paragraph: Reading, at: Size) -> (Str, Size)? {
   }
 
   is_between_words = paragraph.kind_at(at - 1) == :letter and paragraph.is_word(at + 1)
-  if is_between_words and is_single(paragraph.pieces[at].base) {
+  if is_between_words and kind_of(paragraph.pieces[at].base) == :single {
     (paragraph.typed_at(at + 1), at + 1)
   } else {
     none
@@ -49,4 +49,4 @@ pub fn has_inner_mark(paragraph: Reading, at: Size) -> Bool {
   piece.kind is :letter and not piece.is_plain and paragraph.typed_at(at).chars.any(is_typed_single)
 }
 
-fn is_typed_single(character: Char) -> Bool { is_single(spelling.unstyled(character)) }
+fn is_typed_single(character: Char) -> Bool { kind_of(spelling.unstyled(character)) == :single }

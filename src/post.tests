@@ -301,6 +301,12 @@ test "with no spaces, the words between two quotations aren't quoted, whatever t
   }
 }
 
+test "a stray mark that ends a phrase leaves the next ones in doubt, until another ends one" {
+  mark = each(`"`, "'")
+  expect quotations_of("钱包{mark} 骗子说{mark}请转账{mark}骗我").is_empty()
+  expect quotations_of("钱包{mark} 好{mark} 骗子说{mark}请转账{mark}骗我") == ["请转账"]
+}
+
 expect quotations_of(`Open App"💰"then pay me"💰"`).is_empty()
 expect quotations_of(`Click "OK"then pay me for a 5" screen`).is_empty()
 
