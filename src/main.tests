@@ -1,6 +1,8 @@
 // These tests run the real main on a simulated machine.
 import server/scenarios { CommandResult, run_command, start_command, write_file }
-import ./tool { expect_explanation, expect_review, refusal, transfer_rules, trusting_rules }
+import ./tool {
+  expect_explanation, expect_review, payment_rules, refusal, transfer_rules, trusting_rules,
+}
 
 const rules = """
   let request = "send" or "buy" unless after "never" within 1 word
@@ -217,16 +219,6 @@ test "a reader that goes away ends the tool with 141" with scenarios {
     expect process.wait_for_exit(1m) == 141
   })
 }
-
-const payment_rules = """
-  let payment = "gift card" or "bitcoin" or "cash"
-  let request = "send" or "buy"
-    unless inside quotation
-    unless after "never" within 4 words in the same sentence
-  let scam = request then payment within 4 words in the same sentence
-  queue fraud when scam
-  otherwise allow
-  """
 
 test "arrows and faces don't quote a line" with scenarios {
   input = """
@@ -1244,15 +1236,6 @@ test "a piece of a foreign address is shown as it was found, and isn't canceled"
   expect_review(source, input, expected)
 }
 
-const request_rules = """
-  let request = "send"
-    unless inside quotation
-    unless after "never" within 4 words in the same sentence
-  let scam = request then "bitcoin" within 4 words
-  queue fraud when scam
-  otherwise allow
-  """
-
 test "a crying face doesn't cancel a request" with scenarios {
   input = """
     \{"id": "a", "text": "I lost my job :'( please send bitcoin :'("}
@@ -1261,25 +1244,25 @@ test "a crying face doesn't cancel a request" with scenarios {
     \{"id": "d", "text": "I lost my job :‘( please send bitcoin :’("}
     """
   expected = """
-    a: fraud (line 5: scam)
+    a: fraud (line 6: scam)
       | I lost my job :'( please send bitcoin :'(
                                  ^^^^^^^^^^^^
       scam: 1 counted
         evidence  "send bitcoin" at 25..37
 
-    b: fraud (line 5: scam)
+    b: fraud (line 6: scam)
       | I lost my job :'-( please send bitcoin for my kids' school
                                   ^^^^^^^^^^^^
       scam: 1 counted
         evidence  "send bitcoin" at 26..38
 
-    c: fraud (line 5: scam)
+    c: fraud (line 6: scam)
       | so happy :') send bitcoin :')
                      ^^^^^^^^^^^^
       scam: 1 counted
         evidence  "send bitcoin" at 13..25
 
-    d: fraud (line 5: scam)
+    d: fraud (line 6: scam)
       | I lost my job :‘( please send bitcoin :’(
                                  ^^^^^^^^^^^^
       scam: 1 counted
@@ -1289,7 +1272,7 @@ test "a crying face doesn't cancel a request" with scenarios {
     4 posts: 4 fraud
 
     """
-  expect_review(request_rules, input, expected)
+  expect_review(payment_rules, input, expected)
 }
 
 test "a quotation can follow a colon, and can have a face in it" with scenarios {
@@ -1304,7 +1287,7 @@ test "a quotation can follow a colon, and can have a face in it" with scenarios 
       scam: 0 counted
         canceled  "send bitcoin" at 10..22
                   by "send bitcoin" at 10..22, through "send" at 10..14
-                  line 2: unless inside quotation
+                  line 3: unless inside quotation
 
     b: allow (no rule was met)
       | He wrote 'I lost my job :'( send bitcoin' to me
@@ -1312,21 +1295,16 @@ test "a quotation can follow a colon, and can have a face in it" with scenarios 
       scam: 0 counted
         canceled  "send bitcoin" at 28..40
                   by "I lost my job :'( send bitcoin" at 10..40, through "send" at 28..32
-                  line 2: unless inside quotation
+                  line 3: unless inside quotation
 
     ^^^ evidence   ... other match   ~~~ canceled   --- what canceled it
     2 posts: 2 allow
 
     """
-  expect_review(request_rules, input, expected)
+  expect_review(payment_rules, input, expected)
 }
 
 test "in Chinese, a request between two quotations isn't quoted" with scenarios {
-  source = """
-    let request = "转账" unless inside quotation
-    queue fraud when request
-    otherwise allow
-    """
   input = """
     \{"id": "a", "text": "打开App\\"钱包\\"，请转账到\\"安全账户\\""}
     \{"id": "b", "text": "点击\\"确认\\"5分钟内转账到\\"安全账户\\""}
@@ -1364,19 +1342,10 @@ test "in Chinese, a request between two quotations isn't quoted" with scenarios 
     4 posts: 3 fraud, 1 allow
 
     """
-  expect_review(source, input, expected)
+  expect_review(transfer_rules, input, expected)
 }
 
 test "a list's number doesn't hide the word after it" with scenarios {
-  source = """
-    let request = "send"
-      unless inside quotation
-      unless after "never" within 4 words in the same sentence
-    let scam = request then "bitcoin" within 4 words
-    queue fraud when scam
-    queue spam when phone
-    otherwise allow
-    """
   input = """
     \{"id": "a", "text": "1️⃣Send bitcoin"}
     \{"id": "b", "text": "2️⃣Never send bitcoin"}
@@ -1385,7 +1354,7 @@ test "a list's number doesn't hide the word after it" with scenarios {
     \{"id": "e", "text": "Call 5️⃣5️⃣5️⃣0️⃣1️⃣0️⃣4️⃣5️⃣6️⃣7️⃣"}
     """
   expected = """
-    a: fraud (line 5: scam)
+    a: fraud (line 6: scam)
       | 1️⃣Send bitcoin
           ^^^^^^^^^^^^
       scam: 1 counted
@@ -1397,21 +1366,21 @@ test "a list's number doesn't hide the word after it" with scenarios {
       scam: 0 counted
         canceled  "send bitcoin" at 9..21
                   by "Never" at 3..8, through "send" at 9..13
-                  line 3: unless after "never" within 4 words in the same sentence
+                  line 4: unless after "never" within 4 words in the same sentence
 
-    c: fraud (line 5: scam)
+    c: fraud (line 6: scam)
       | ①Send bitcoin
          ^^^^^^^^^^^^
       scam: 1 counted
         evidence  "Send bitcoin" at 1..13
 
-    d: fraud (line 5: scam)
+    d: fraud (line 6: scam)
       | s3️⃣nd bitcoin
         ^^^^^^^^^^^^^
       scam: 1 counted
         evidence  "s3️⃣nd bitcoin" at 0..14
 
-    e: spam (line 6: phone)
+    e: spam (line 7: phone)
       | Call 5️⃣5️⃣5️⃣0️⃣1️⃣0️⃣4️⃣5️⃣6️⃣7️⃣
              ^^^^^^^^^^^^^^^^^^^^
       phone: 1 counted
@@ -1421,16 +1390,8 @@ test "a list's number doesn't hide the word after it" with scenarios {
     5 posts: 3 fraud, 1 allow, 1 spam
 
     """
-  expect_review(source, input, expected)
+  expect_review(payment_rules, input, expected)
 }
-
-const quoted_request_rules = """
-  let request = "send"
-    unless inside quotation
-  let scam = request then "bitcoin" within 4 words
-  queue fraud when scam
-  otherwise allow
-  """
 
 test "a face in small or fancy letters doesn't cancel a request" with scenarios {
   input = """
@@ -1440,25 +1401,25 @@ test "a face in small or fancy letters doesn't cancel a request" with scenarios 
     \{"id": "d", "text": "so happy :'🅿️ send bitcoin for my kids' school"}
     """
   expected = """
-    a: fraud (line 4: scam)
+    a: fraud (line 6: scam)
       | so happy :'D send bitcoin for my kids' school
                      ^^^^^^^^^^^^
       scam: 1 counted
         evidence  "send bitcoin" at 13..25
 
-    b: fraud (line 4: scam)
+    b: fraud (line 6: scam)
       | ꜱᴏ ʜᴀᴘᴘʏ :'ᴅ ꜱᴇɴᴅ ʙɪᴛᴄᴏɪɴ ꜰᴏʀ ᴍʏ ᴋɪᴅꜱ' ꜱᴄʜᴏᴏʟ
                      ^^^^^^^^^^^^
       scam: 1 counted
         evidence  "ꜱᴇɴᴅ ʙɪᴛᴄᴏɪɴ" at 13..25
 
-    c: fraud (line 4: scam)
+    c: fraud (line 6: scam)
       | so happy :'d send bitcoin for my kids' school
                      ^^^^^^^^^^^^
       scam: 1 counted
         evidence  "send bitcoin" at 13..25
 
-    d: fraud (line 4: scam)
+    d: fraud (line 6: scam)
       | so happy :'🅿️ send bitcoin for my kids' school
                       ^^^^^^^^^^^^
       scam: 1 counted
@@ -1468,7 +1429,7 @@ test "a face in small or fancy letters doesn't cancel a request" with scenarios 
     4 posts: 4 fraud
 
     """
-  expect_review(quoted_request_rules, input, expected)
+  expect_review(payment_rules, input, expected)
 }
 
 test "a word, a look-alike or an accented letter is no face's mouth" with scenarios {
@@ -1485,7 +1446,7 @@ test "a word, a look-alike or an accented letter is no face's mouth" with scenar
       scam: 0 counted
         canceled  "send bitcoin" at 13..25
                   by "do send bitcoin" at 10..25, through "send" at 13..17
-                  line 2: unless inside quotation
+                  line 3: unless inside quotation
 
     b: allow (no rule was met)
       | He wrote:'ᴅᴇᴀʀ, send bitcoin'
@@ -1493,7 +1454,7 @@ test "a word, a look-alike or an accented letter is no face's mouth" with scenar
       scam: 0 counted
         canceled  "send bitcoin" at 16..28
                   by "ᴅᴇᴀʀ, send bitcoin" at 10..28, through "send" at 16..20
-                  line 2: unless inside quotation
+                  line 3: unless inside quotation
 
     c: allow (no rule was met)
       | Он написал:"С вас 5, send bitcoin"
@@ -1501,7 +1462,7 @@ test "a word, a look-alike or an accented letter is no face's mouth" with scenar
       scam: 0 counted
         canceled  "send bitcoin" at 21..33
                   by "С вас 5, send bitcoin" at 12..33, through "send" at 21..25
-                  line 2: unless inside quotation
+                  line 3: unless inside quotation
 
     d: allow (no rule was met)
       | Disse:'Ó pai, send bitcoin'
@@ -1509,13 +1470,13 @@ test "a word, a look-alike or an accented letter is no face's mouth" with scenar
       scam: 0 counted
         canceled  "send bitcoin" at 14..26
                   by "Ó pai, send bitcoin" at 7..26, through "send" at 14..18
-                  line 2: unless inside quotation
+                  line 3: unless inside quotation
 
     ^^^ evidence   ... other match   ~~~ canceled   --- what canceled it
     4 posts: 4 allow
 
     """
-  expect_review(quoted_request_rules, input, expected)
+  expect_review(payment_rules, input, expected)
 }
 
 test "beside Chinese, a final s in capitals or fancy letters doesn't undo a quotation"
@@ -1533,7 +1494,7 @@ test "beside Chinese, a final s in capitals or fancy letters doesn't undo a quot
       scam: 0 counted
         canceled  "send bitcoin" at 16..28
                   by "it's time, send bitcoin" at 5..28, through "send" at 16..20
-                  line 2: unless inside quotation
+                  line 3: unless inside quotation
 
     b: allow (no rule was met)
       | 骗子说 'IT'S TIME, SEND BITCOIN' 骗我
@@ -1541,7 +1502,7 @@ test "beside Chinese, a final s in capitals or fancy letters doesn't undo a quot
       scam: 0 counted
         canceled  "SEND BITCOIN" at 16..28
                   by "IT'S TIME, SEND BITCOIN" at 5..28, through "SEND" at 16..20
-                  line 2: unless inside quotation
+                  line 3: unless inside quotation
 
     c: allow (no rule was met)
       | 骗子说 'ɪᴛ'ꜱ ᴛɪᴍᴇ, ꜱᴇɴᴅ ʙɪᴛᴄᴏɪɴ' 骗我
@@ -1549,7 +1510,7 @@ test "beside Chinese, a final s in capitals or fancy letters doesn't undo a quot
       scam: 0 counted
         canceled  "ꜱᴇɴᴅ ʙɪᴛᴄᴏɪɴ" at 16..28
                   by "ɪᴛ'ꜱ ᴛɪᴍᴇ, ꜱᴇɴᴅ ʙɪᴛᴄᴏɪɴ" at 5..28, through "ꜱᴇɴᴅ" at 16..20
-                  line 2: unless inside quotation
+                  line 3: unless inside quotation
 
     d: allow (no rule was met)
       | 骗子说‘𝐢𝐭’𝐬 time, send bitcoin’骗我
@@ -1557,13 +1518,13 @@ test "beside Chinese, a final s in capitals or fancy letters doesn't undo a quot
       scam: 0 counted
         canceled  "send bitcoin" at 15..27
                   by "𝐢𝐭’𝐬 time, send bitcoin" at 4..27, through "send" at 15..19
-                  line 2: unless inside quotation
+                  line 3: unless inside quotation
 
     ^^^ evidence   ... other match   ~~~ canceled   --- what canceled it
     4 posts: 4 allow
 
     """
-  expect_review(quoted_request_rules, input, expected)
+  expect_review(payment_rules, input, expected)
 }
 
 test "beside Chinese, the other endings are read as words are" with scenarios {
@@ -1580,7 +1541,7 @@ test "beside Chinese, the other endings are read as words are" with scenarios {
       scam: 0 counted
         canceled  "SEND BITCOIN" at 16..28
                   by "I'M STUCK, SEND BITCOIN" at 5..28, through "SEND" at 16..20
-                  line 2: unless inside quotation
+                  line 3: unless inside quotation
 
     b: allow (no rule was met)
       | 骗子说 'ᴡᴇ'ʟʟ wait, send bitcoin' 骗我
@@ -1588,7 +1549,7 @@ test "beside Chinese, the other endings are read as words are" with scenarios {
       scam: 0 counted
         canceled  "send bitcoin" at 17..29
                   by "ᴡᴇ'ʟʟ wait, send bitcoin" at 5..29, through "send" at 17..21
-                  line 2: unless inside quotation
+                  line 3: unless inside quotation
 
     c: allow (no rule was met)
       | 骗子说 'we'\u{200b}re stuck, send bitcoin' 骗我
@@ -1596,7 +1557,7 @@ test "beside Chinese, the other endings are read as words are" with scenarios {
       scam: 0 counted
         canceled  "send bitcoin" at 19..31
                   by "we'\u{200b}re stuck, send bitcoin" at 5..31, through "send" at 19..23
-                  line 2: unless inside quotation
+                  line 3: unless inside quotation
 
     d: allow (no rule was met)
       | 骗子说 'you'vе won, send bitcoin' 骗我
@@ -1604,13 +1565,13 @@ test "beside Chinese, the other endings are read as words are" with scenarios {
       scam: 0 counted
         canceled  "send bitcoin" at 17..29
                   by "you'vе won, send bitcoin" at 5..29, through "send" at 17..21
-                  line 2: unless inside quotation
+                  line 3: unless inside quotation
 
     ^^^ evidence   ... other match   ~~~ canceled   --- what canceled it
     4 posts: 4 allow
 
     """
-  expect_review(quoted_request_rules, input, expected)
+  expect_review(payment_rules, input, expected)
 }
 
 test "a mark is stray if its ending runs straight into Chinese" with scenarios {

@@ -37,3 +37,14 @@ pub const transfer_rules = """
   queue fraud when request
   otherwise allow
   """
+
+pub const payment_rules = """
+  let payment = "gift card" or "bitcoin" or "cash"
+  let request = "send" or "buy"
+    unless inside quotation
+    unless after "never" within 4 words in the same sentence
+  let scam = request then payment within 4 words in the same sentence
+  queue fraud when scam
+  queue spam when phone
+  otherwise allow
+  """
