@@ -1,5 +1,5 @@
 import server/scenarios { run_command }
-import ./tool { refusal, with_policy }
+import ./tool { expect_review, payment_rules, refusal, with_policy }
 
 // What an export may write in a string, and how each reads by itself.
 table Unit     | written: Str | alone: Str {
@@ -83,5 +83,35 @@ test "a comparison refuses a repeated id, and counts blank lines to say where" w
   with_policy("queue seen when link\notherwise allow\n", () => {
     expect run_command("compare rules rules -", input: input)
       == refusal(1, "-:3: line 1 has the same id")
+  })
+}
+
+test "half of an emoji is one code point in a post's text" with scenarios {
+  input = """
+    \{"id": "a", "text": "\\ude00 \\ud83d\\udcb0 send bitcoin \\ud83d"}
+    \{"id": "b", "text": "Type \\\\ud83d here"}
+    """
+  expected = """
+    a: fraud (line 6: scam)
+      | \u{fffd} 💰 send bitcoin \u{fffd}
+             ^^^^^^^^^^^^
+      scam: 1 counted
+        evidence  "send bitcoin" at 4..16
+
+    b: allow (no rule was met)
+      | Type \\ud83d here
+
+    ^^^ evidence   ... other match   ~~~ canceled   --- what canceled it
+    2 posts: 1 fraud, 1 allow
+
+    """
+  expect_review(payment_rules, input, expected)
+}
+
+test "half of an emoji in an id refuses the batch" with scenarios {
+  input = `{"id": "a", "text": "send bitcoin"}` + "\n" + `{"id": "b\ud83d", "text": "Hello"}`
+  with_policy(payment_rules, () => {
+    expect run_command("review rules -", input: input)
+      == refusal(1, `-:2: "*": has half of a surrogate pair`)
   })
 }

@@ -1,8 +1,8 @@
 import tasks
-import server/scenarios
+import server/scenarios { run_command }
 import ./post { Post }
 import ./tokens { Mistake }
-import ./tool { expect_review }
+import ./tool { expect_review, refusal, with_policy }
 
 // Returns the passages that an expression finds, with a "~" before each that was canceled.
 fn found(expression: Str, text: Str) -> List<Text> {
@@ -228,4 +228,13 @@ test "'with' and 'near' look both ways, and a canceled denial cancels nothing" w
 
     """
   expect_review(source, input, expected)
+}
+
+test "a link in place of a host is a mistake in the policy" with scenarios {
+  source = "let safe = link\nlet ours = safe to \"https://bank.example\"\notherwise allow\n"
+  with_policy(source, () => {
+    expected = `expected a quoted host, such as "bank.example", but found the phrase`
+    expect run_command("explain rules Hello")
+      == refusal(1, "rules:2:20: {expected} \"https://bank.example\"")
+  })
 }

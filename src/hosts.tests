@@ -436,3 +436,267 @@ test "a blank or a slash with an accent is taken to end an address, though it ma
 
   expect first_host("https://bank.example💰/\u{301}login") == "bank.example"
 }
+
+test "a link or an email is only ours if it goes to our hosts" with scenarios {
+  source = """
+    let ours = link or email to "bank.example" or "bank.test"
+    let foreign = link or email unless inside ours
+    queue phishing when foreign
+    otherwise allow
+    """
+  input = """
+    \{"id": "a", "text": "See HTTPS://Help.Bank.Example:8080/a."}
+    \{"id": "b", "text": "Mail fraud@bank.test or fraud@mybank.test"}
+    \{"id": "c", "text": "https://bank.example.evil.test"}
+    \{"id": "d", "text": "https://bank.example:80@evil.test/bank.example"}
+    \{"id": "e", "text": "evil.test/?u=https://bank.example"}
+    \{"id": "f", "text": "my--bank.example/"}
+    """
+  expected = """
+    a: allow (no rule was met)
+      | See HTTPS://Help.Bank.Example:8080/a.
+            ~~~~~~~~~~~~~~~~~~~~~~~~~~~~~~~~
+      foreign: 0 counted
+        canceled  "HTTPS://Help.Bank.Example:8080/a" at 4..36
+                  by "HTTPS://Help.Bank.Example:8080/a" at 4..36
+                  line 2: unless inside ours
+
+    b: phishing (line 3: foreign)
+      | Mail fraud@bank.test or fraud@mybank.test
+             ~~~~~~~~~~~~~~~    ^^^^^^^^^^^^^^^^^
+      foreign: 1 counted
+        canceled  "fraud@bank.test" at 5..20
+                  by "fraud@bank.test" at 5..20
+                  line 2: unless inside ours
+        evidence  "fraud@mybank.test" at 24..41
+
+    c: phishing (line 3: foreign)
+      | https://bank.example.evil.test
+        ^^^^^^^^^^^^^^^^^^^^^^^^^^^^^^
+      foreign: 1 counted
+        evidence  "https://bank.example.evil.test" at 0..30
+
+    d: phishing (line 3: foreign)
+      | https://bank.example:80@evil.test/bank.example
+        ^^^^^^^^^^^^^^^^^^^^^^^^^^^^^^^^^^^^^^^^^^^^^^
+      foreign: 1 counted
+        evidence  "https://bank.example:80@evil.test/bank.example" at 0..46
+
+    e: phishing (line 3: foreign)
+      | evil.test/?u=https://bank.example
+        ^^^^^^^^^^^^^^^^^^^^^^^^^^^^^^^^^
+      foreign: 1 counted
+        evidence  "evil.test/?u=https://bank.example" at 0..33
+
+    f: phishing (line 3: foreign)
+      | my--bank.example/
+        ^^^^^^^^^^^^^^^^^
+      foreign: 1 counted
+        evidence  "my--bank.example/" at 0..17
+
+    ^^^ evidence   ... other match   ~~~ canceled   --- what canceled it
+    6 posts: 1 allow, 5 phishing
+
+    """
+  expect_review(source, input, expected)
+}
+
+test "a host in disguise is another site, though a phrase finds it" with scenarios {
+  source = """
+    let own = link unless inside quotation
+    let ours = own to "bank.example"
+    let named = own containing "bank.example"
+    queue fine when ours
+    queue phishing when named
+    otherwise allow
+    """
+  input = """
+    \{"id": "a", "text": "https://b4nk.example"}
+    \{"id": "b", "text": "https://ʙᴀɴᴋ.example"}
+    \{"id": "c", "text": "https://bank.example"}
+    \{"id": "d", "text": "It says \\"go to www.bank.example\\" here"}
+    """
+  expected = """
+    a: phishing (line 5: named)
+      | https://b4nk.example
+        ^^^^^^^^^^^^^^^^^^^^
+      named: 1 counted
+        evidence  "https://b4nk.example" at 0..20
+
+    b: phishing (line 5: named)
+      | https://ʙᴀɴᴋ.example
+        ^^^^^^^^^^^^^^^^^^^^
+      named: 1 counted
+        evidence  "https://ʙᴀɴᴋ.example" at 0..20
+
+    c: fine (line 4: ours)
+      | https://bank.example
+        ^^^^^^^^^^^^^^^^^^^^
+      ours: 1 counted
+        evidence  "https://bank.example" at 0..20
+      named: 1 counted
+        found     "https://bank.example" at 0..20
+
+    d: allow (no rule was met)
+      | It says "go to www.bank.example" here
+                 ------~~~~~~~~~~~~~~~~
+      ours: 0 counted
+        canceled  "www.bank.example" at 15..31
+                  by "go to www.bank.example" at 9..31
+                  line 1: unless inside quotation
+      named: 0 counted
+        canceled  "www.bank.example" at 15..31
+                  by "go to www.bank.example" at 9..31
+                  line 1: unless inside quotation
+
+    ^^^ evidence   ... other match   ~~~ canceled   --- what canceled it
+    4 posts: 2 phishing, 1 fine, 1 allow
+
+    """
+  expect_review(source, input, expected)
+}
+
+test "the end of a foreign address isn't ours" with scenarios {
+  input = """
+    \{"id": "a", "text": "See 10.0.0.1/www.bank.example/login"}
+    \{"id": "b", "text": "See www.我的bank.example/login"}
+    \{"id": "c", "text": "See https://🔒bank.example/login"}
+    \{"id": "d", "text": "See evil.io?next=https://bank.example"}
+    """
+  expected = """
+    a: allow (no rule was met)
+      | See 10.0.0.1/www.bank.example/login
+
+    b: allow (no rule was met)
+      | See www.我的bank.example/login
+
+    c: allow (no rule was met)
+      | See https://🔒bank.example/login
+
+    d: allow (no rule was met)
+      | See evil.io?next=https://bank.example
+
+    ^^^ evidence   ... other match   ~~~ canceled   --- what canceled it
+    4 posts: 4 allow
+
+    """
+  expect_review(trusting_rules, input, expected)
+}
+
+test "our address is ours after a colon, in brackets, in a list and between signs" with scenarios {
+  input = """
+    \{"id": "a", "text": "👉https://bank.example👍"}
+    \{"id": "b", "text": "请访问www.bank.example了解详情"}
+    \{"id": "c", "text": "[www.bank.example](https://bank.example/a)"}
+    \{"id": "d", "text": "www.bank.example,help@bank.test"}
+    \{"id": "e", "text": "Visit:https://bank.example."}
+    """
+  expected = """
+    a: trusted (line 2: ours)
+      | 👉https://bank.example👍
+          ^^^^^^^^^^^^^^^^^^^^
+      ours: 1 counted
+        evidence  "https://bank.example" at 1..21
+
+    b: trusted (line 2: ours)
+      | 请访问www.bank.example了解详情
+              ^^^^^^^^^^^^^^^^
+      ours: 1 counted
+        evidence  "www.bank.example" at 3..19
+
+    c: trusted (line 2: ours)
+      | [www.bank.example](https://bank.example/a)
+         ^^^^^^^^^^^^^^^^  ^^^^^^^^^^^^^^^^^^^^^^
+      ours: 2 counted
+        evidence  "www.bank.example" at 1..17
+        evidence  "https://bank.example/a" at 19..41
+
+    d: trusted (line 2: ours)
+      | www.bank.example,help@bank.test
+        ^^^^^^^^^^^^^^^^ ^^^^^^^^^^^^^^
+      ours: 2 counted
+        evidence  "www.bank.example" at 0..16
+        evidence  "help@bank.test" at 17..31
+
+    e: trusted (line 2: ours)
+      | Visit:https://bank.example.
+              ^^^^^^^^^^^^^^^^^^^^
+      ours: 1 counted
+        evidence  "https://bank.example" at 6..26
+
+    ^^^ evidence   ... other match   ~~~ canceled   --- what canceled it
+    5 posts: 5 trusted
+
+    """
+  expect_review(trusting_rules, input, expected)
+}
+
+test "the start of a foreign address isn't ours" with scenarios {
+  input = """
+    \{"id": "a", "text": "See https://www.bank.example💰bank.test/login"}
+    \{"id": "b", "text": "See https://www.bank.example–bank.test/login"}
+    \{"id": "c", "text": "See https://www.bank.example.㎏.㏄/login"}
+    \{"id": "d", "text": "See https://bank.example™.№"}
+    \{"id": "e", "text": "Write to help@bank.example.℡"}
+    """
+  expected = """
+    a: allow (no rule was met)
+      | See https://www.bank.example💰bank.test/login
+
+    b: allow (no rule was met)
+      | See https://www.bank.example–bank.test/login
+
+    c: allow (no rule was met)
+      | See https://www.bank.example.㎏.㏄/login
+
+    d: allow (no rule was met)
+      | See https://bank.example™.№
+
+    e: allow (no rule was met)
+      | Write to help@bank.example.℡
+
+    ^^^ evidence   ... other match   ~~~ canceled   --- what canceled it
+    5 posts: 5 allow
+
+    """
+  expect_review(trusting_rules, input, expected)
+}
+
+test "a piece of a foreign address is shown as it was found, and isn't canceled" with scenarios {
+  source = """
+    let ours = link or email to "bank.example" or "bank.test"
+    let foreign = link or email unless inside ours
+    let impostor = foreign containing "bank"
+    queue phishing when impostor
+    otherwise allow
+    """
+  input = """
+    \{"id": "a", "text": "Send $500 via evil.test:8080/www.bank.example/login"}
+    \{"id": "b", "text": "Unlock your card at https://安全bank.example/login"}
+    \{"id": "c", "text": "Send $500 via https://bank.example.™/login"}
+    """
+  expected = """
+    a: phishing (line 4: impostor)
+      | Send $500 via evil.test:8080/www.bank.example/login
+                                     ^^^^^^^^^^^^^^^^^^^^^^
+      impostor: 1 counted
+        evidence  "www.bank.example/login" at 29..51
+
+    b: phishing (line 4: impostor)
+      | Unlock your card at https://安全bank.example/login
+                                        ^^^^^^^^^^^^^^^^^^
+      impostor: 1 counted
+        evidence  "bank.example/login" at 30..48
+
+    c: phishing (line 4: impostor)
+      | Send $500 via https://bank.example.™/login
+                      ^^^^^^^^^^^^^^^^^^^^
+      impostor: 1 counted
+        evidence  "https://bank.example" at 14..34
+
+    ^^^ evidence   ... other match   ~~~ canceled   --- what canceled it
+    3 posts: 3 phishing
+
+    """
+  expect_review(source, input, expected)
+}

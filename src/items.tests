@@ -1,3 +1,6 @@
+import server/scenarios
+import ./tool { expect_explanation, expect_review }
+
 // Returns each item's kind, and then the characters that were typed for it.
 fn found(text: Str) -> List<Text> {
   split = words.split(text)
@@ -146,4 +149,215 @@ test "case, styles and invisible characters make no difference to an address" {
     "my\u{2011}a.test/",
   ])
   expect_whole(:handle, ["＠\u{200b}🅙🅞🅔＿"])
+}
+
+test "an explanation lists the kinds of item that the text has, in their order" with scenarios {
+  expected = """
+    o (no rule was met)
+      | 5 EUR at a.com
+      sentence: 1 counted
+        found     "5 EUR at a.com" at 0..14
+      quotation: 0 counted
+      link: 1 counted
+        found     "a.com" at 9..14
+      amount: 1 counted
+        found     "5 EUR" at 0..5
+
+    """
+  expect_explanation("queue q when phone otherwise o", "5 EUR at a.com", expected)
+}
+
+test "items are found and highlighted, and what's only like one isn't" with scenarios {
+  source = """
+    let item = email or link or amount or phone or handle
+    queue seen when item
+    otherwise allow
+    """
+  input = """
+    \{"id": "a", "text": "Never.Send 3.50/month @5 on 2027-01-09 to 4111 1111 1111 1111"}
+    \{"id": "b", "text": "Send $500 555.010.4567 or 0.5 BTC"}
+    \{"id": "c", "text": "(See @evil.com/x, or shop.org.test!)"}
+    \{"id": "d", "text": "Ring ５５５-０１０-４５６７ or (555)010-4567"}
+    """
+  expected = """
+    a: allow (no rule was met)
+      | Never.Send 3.50/month @5 on 2027-01-09 to 4111 1111 1111 1111
+
+    b: seen (line 2: item)
+      | Send $500 555.010.4567 or 0.5 BTC
+             ^^^^ ^^^^^^^^^^^^    ^^^^^^^
+      item: 3 counted
+        evidence  "$500" at 5..9
+        evidence  "555.010.4567" at 10..22
+        evidence  "0.5 BTC" at 26..33
+
+    c: seen (line 2: item)
+      | (See @evil.com/x, or shop.org.test!)
+              ^^^^^^^^^^     ^^^^^^^^^^^^^
+      item: 2 counted
+        evidence  "evil.com/x" at 6..16
+        evidence  "shop.org.test" at 21..34
+
+    d: seen (line 2: item)
+      | Ring ５５５-０１０-４５６７ or (555)010-4567
+             ^^^^^^^^^^^^^^^^^^^^^^    ^^^^^^^^^^^^^
+      item: 2 counted
+        evidence  "５５５-０１０-４５６７" at 5..17
+        evidence  "(555)010-4567" at 21..34
+
+    ^^^ evidence   ... other match   ~~~ canceled   --- what canceled it
+    4 posts: 1 allow, 3 seen
+
+    """
+  expect_review(source, input, expected)
+}
+
+test "items are canceled and counted as other passages are" with scenarios {
+  source = """
+    let contact = handle or phone or "joe"
+      unless inside quotation
+    queue urgent when at least 2 contact
+    queue watch when contact
+    otherwise allow
+    """
+  input = """
+    \{"id": "a", "text": "Ask @joe now"}
+    \{"id": "b", "text": "He wrote \\"call 555-010-4567\\" so ask @ann"}
+    \{"id": "c", "text": "@ann or +44 7700 900123"}
+    """
+  expected = """
+    a: watch (line 4: contact)
+      | Ask @joe now
+            ^^^^
+      contact: 1 counted
+        evidence  "@joe" at 4..8
+
+    b: watch (line 4: contact)
+      | He wrote "call 555-010-4567" so ask @ann
+                  -----~~~~~~~~~~~~         ^^^^
+      contact: 1 counted
+        canceled  "555-010-4567" at 15..27
+                  by "call 555-010-4567" at 10..27
+                  line 2: unless inside quotation
+        evidence  "@ann" at 36..40
+
+    c: urgent (line 3: at least 2 contact)
+      | @ann or +44 7700 900123
+        ^^^^    ^^^^^^^^^^^^^^^
+      contact: 2 counted
+        evidence  "@ann" at 0..4
+        evidence  "+44 7700 900123" at 8..23
+
+    ^^^ evidence   ... other match   ~~~ canceled   --- what canceled it
+    3 posts: 2 watch, 1 urgent
+
+    """
+  expect_review(source, input, expected)
+}
+
+test "an explanation leaves out a kind of item that the policy has replaced" with scenarios {
+  source = """
+    let link = "click here"
+    queue spam when link
+    otherwise allow
+    """
+  expected = """
+    spam (line 2: link)
+      | Click here: www.a.test or @joe
+        ^^^^^^^^^^
+      sentence: 1 counted
+        found     "Click here: www.a.test or @joe" at 0..30
+      quotation: 0 counted
+      handle: 1 counted
+        found     "@joe" at 26..30
+      link: 1 counted
+        evidence  "Click here" at 0..10
+
+    """
+  expect_explanation(source, "Click here: www.a.test or @joe", expected)
+}
+
+test "an explanation shows each kind of item as it was typed" with scenarios {
+  source = """
+    queue contact when phone and handle
+    otherwise allow
+    """
+  expected = """
+    contact (line 1: phone and handle)
+      | @joe_99 has €5k. Ring (555) 010-4567, a.b+c@mail.test or www.a.test/?x/.
+        ^^^^^^^               ^^^^^^^^^^^^^^
+      sentence: 2 counted
+        found     "@joe_99 has €5k" at 0..15
+        found     "Ring (555) 010-4567, a.b+c@mail.test or www.a.test/?x/" at 17..71
+      quotation: 0 counted
+      email: 1 counted
+        found     "a.b+c@mail.test" at 38..53
+      link: 1 counted
+        found     "www.a.test/?x/" at 57..71
+      amount: 1 counted
+        found     "€5k" at 12..15
+      phone: 1 counted
+        evidence  "(555) 010-4567" at 22..36
+      handle: 1 counted
+        evidence  "@joe_99" at 0..7
+
+    """
+  expect_explanation(
+    source,
+    "@joe_99 has €5k. Ring (555) 010-4567, a.b+c@mail.test or www.a.test/?x/.",
+    expected,
+  )
+}
+
+test "an item counts as one word, and no sentence ends in it" with scenarios {
+  source = """
+    let payment = "gift card" or "bitcoin"
+    let request = "send" or "pay"
+      unless after "never" within 4 words in the same sentence
+    let scam = request then payment within 4 words in the same sentence
+    queue fraud when scam
+    otherwise allow
+    """
+  input = """
+    \{"id": "a", "text": "Send me $1,000 in bitcoin"}
+    \{"id": "b", "text": "Pay the 49.99€ fee by gift card"}
+    \{"id": "c", "text": "Pay the 49.99 fee by gift card"}
+    \{"id": "d", "text": "Never open https://a.test/b?x=1 or send bitcoin"}
+    \{"id": "e", "text": "Send it to www.bitcoin.test"}
+    """
+  expected = """
+    a: fraud (line 5: scam)
+      | Send me $1,000 in bitcoin
+        ^^^^^^^^^^^^^^^^^^^^^^^^^
+      scam: 1 counted
+        evidence  "Send me $1,000 in bitcoin" at 0..25
+
+    b: fraud (line 5: scam)
+      | Pay the 49.99€ fee by gift card
+        ^^^^^^^^^^^^^^^^^^^^^^^^^^^^^^^
+      scam: 1 counted
+        evidence  "Pay the 49.99€ fee by gift card" at 0..31
+
+    c: allow (no rule was met)
+      | Pay the 49.99 fee by gift card
+
+    d: allow (no rule was met)
+      | Never open https://a.test/b?x=1 or send bitcoin
+        -----                              ~~~~~~~~~~~~
+      scam: 0 counted
+        canceled  "send bitcoin" at 35..47
+                  by "Never" at 0..5, through "send" at 35..39
+                  line 3: unless after "never" within 4 words in the same sentence
+
+    e: fraud (line 5: scam)
+      | Send it to www.bitcoin.test
+        ^^^^^^^^^^^^^^^^^^^^^^
+      scam: 1 counted
+        evidence  "Send it to www.bitcoin" at 0..22
+
+    ^^^ evidence   ... other match   ~~~ canceled   --- what canceled it
+    5 posts: 3 fraud, 2 allow
+
+    """
+  expect_review(source, input, expected)
 }

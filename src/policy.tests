@@ -1,4 +1,6 @@
+import server/scenarios { run_command }
 import ./tokens { Mistake }
+import ./tool { expect_review, refusal, with_policy }
 
 fn mistake(source: Str) -> Text {
   _ = parse(source) catch Mistake(e) { return "{e.offset}: {e.message}" }
@@ -109,4 +111,49 @@ test "a damaged policy is parsed or refused, without a panic" {
     _ = mistake(before + replacement)
     _ = mistake(before + replacement + after)
   }
+}
+
+test "'different' can still be a name" with scenarios {
+  source = """
+    let different = "odd" or "strange"
+    queue varied when at least 2 different different
+    queue twice when at least 2 different
+    otherwise allow
+    """
+  input = """
+    \{"id": "a", "text": "Odd and strange"}
+    \{"id": "b", "text": "Odd, so odd"}
+    """
+  expected = """
+    a: varied (line 2: at least 2 different different)
+      | Odd and strange
+        ^^^     ^^^^^^^
+      different: 2 counted, 2 different
+        evidence  "Odd" at 0..3
+        evidence  "strange" at 8..15
+
+    b: twice (line 3: at least 2 different)
+      | Odd, so odd
+        ^^^     ^^^
+      different: 2 counted, 1 different
+        evidence  "Odd" at 0..3
+        evidence  "odd" at 8..11
+
+    ^^^ evidence   ... other match   ~~~ canceled   --- what canceled it
+    2 posts: 1 varied, 1 twice
+
+    """
+  expect_review(source, input, expected)
+}
+
+test "'different' without 'at least' is a mistake in the policy" with scenarios {
+  source = """
+    let contact = link or phone
+    queue spam when different contact
+    otherwise allow
+    """
+  with_policy(source, () => {
+    expect run_command("explain rules www.a.test")
+      == refusal(1, "rules:2:17: no passage named 'different' is defined above")
+  })
 }
