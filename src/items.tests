@@ -1,24 +1,19 @@
 import server/scenarios
+import ./outlines { items_of }
 import ./tool { expect_explanation, expect_review }
-
-// Returns each item's kind, and then the characters that were typed for it.
-fn found(text: Str) -> List<Text> {
-  split = words.split(text)
-  find(split.reading(text)).map(item => "{item.kind.name} {text[item.start.byte..item.end.byte]}")
-}
 
 fn expect_whole(kind: Kind, texts: [Str]) {
   for text in texts {
-    expect found(text) == ["{kind.name} {text}"]
-    expect found("So, {text}. Bye") == ["{kind.name} {text}"]
+    expect items_of(text) == ["{kind.name} {text}"]
+    expect items_of("So, {text}. Bye") == ["{kind.name} {text}"]
   }
 }
 
 fn expect_none(texts: [Str]) {
-  for text in texts { expect found(text) == [] }
+  for text in texts { expect items_of(text) == [] }
 }
 
-expect found("").is_empty() and found("Never.Send 3.50/month @5 on 2027-01-09").is_empty()
+expect items_of("").is_empty() and items_of("Never.Send 3.50/month @5 on 2027-01-09").is_empty()
 
 test "an amount is a number with a currency's sign or name" {
   expect_whole(:amount, ["$5", "€5k", "£1,000.50", "49.99€", "2.5K$", "₿0.5", "₹1,00,000", "$٥٠"])
@@ -28,10 +23,10 @@ test "an amount is a number with a currency's sign or name" {
 }
 
 test "an amount ends with its number, and has one sign or name" {
-  expect found("US$5, $1,,000 $5k.5 $5.50x")
+  expect items_of("US$5, $1,,000 $5k.5 $5.50x")
     == ["amount $5", "amount $1", "amount $5k", "amount $5"]
-  expect found("$5 USD, $6$, 7$8") == ["amount $5", "amount $6", "amount 7$"]
-  expect found("1,,000€ 5k,6€") == ["amount 000€", "amount 6€"]
+  expect items_of("$5 USD, $6$, 7$8") == ["amount $5", "amount $6", "amount 7$"]
+  expect items_of("1,,000€ 5k,6€") == ["amount 000€", "amount 6€"]
 }
 
 test "a phone has 10 to 15 digits, and a longer run has none in it" {
@@ -49,24 +44,24 @@ test "a phone has 10 to 15 digits, and a longer run has none in it" {
 test "one of a phone's groups may be in parentheses" {
   expect_whole(:phone, ["(555) 010-4567", "(555)010-4567", "1(555)0104567", "1-(555)-010.4567"])
   expect_whole(:phone, ["+44 (0) 7700 900123", "+(44)7700900123", "555 010 (4567)", "(5550104567)"])
-  expect found("(555-010-4567)") == ["phone 555-010-4567"]
-  expect found("(555 010-4567") == ["phone 555 010-4567"]
-  expect found("(1) (555) 010-4567 (2)") == ["phone (555) 010-4567"]
+  expect items_of("(555-010-4567)") == ["phone 555-010-4567"]
+  expect items_of("(555 010-4567") == ["phone 555 010-4567"]
+  expect items_of("(1) (555) 010-4567 (2)") == ["phone (555) 010-4567"]
   expect_none(["(555) (010) 4567", "(555 010) 4567", "(4111) 1111 1111 1111"])
 }
 
 test "a phone is whole words on one line, with one separator at a time" {
   expect_none(["555  010 4567", "555 - 010 4567", "555\n010 4567", "555,010,4567", "555/010/4567"])
   expect_none(["x555-010-4567", "555-010-4567x", "555'010'4567"])
-  expect found("+ 555-010-4567 9am") == ["phone 555-010-4567"]
+  expect items_of("+ 555-010-4567 9am") == ["phone 555-010-4567"]
 }
 
 test "items are taken from left to right, and an amount wins a tie with a phone" {
-  expect found("$500 555.010.4567") == ["amount $500", "phone 555.010.4567"]
-  expect found("$5000000 555 010 4567") == ["amount $5000000", "phone 555 010 4567"]
-  expect found("5550104567 USD") == ["amount 5550104567 USD"]
-  expect found("555-010-4567€") == ["phone 555-010-4567"]
-  expect found("4111 1111 1111 1111 5 dollars") == ["amount 5 dollars"]
+  expect items_of("$500 555.010.4567") == ["amount $500", "phone 555.010.4567"]
+  expect items_of("$5000000 555 010 4567") == ["amount $5000000", "phone 555 010 4567"]
+  expect items_of("5550104567 USD") == ["amount 5550104567 USD"]
+  expect items_of("555-010-4567€") == ["phone 555-010-4567"]
+  expect items_of("4111 1111 1111 1111 5 dollars") == ["amount 5 dollars"]
 }
 
 test "styled digits and invisible characters make no difference to a number" {
@@ -82,8 +77,8 @@ test "styled digits and invisible characters make no difference to a number" {
 test "an email is joined words, an @ and a host" {
   expect_whole(:email, ["a@b.test", "a.b+c_d-5@my--mail.5.test", "o'shea@münchen.example"])
   expect_whole(:email, ["www.evil.com@bank.test", "5550104567@sms.test", "a@-b-.t5"])
-  expect found("a..b@c.test, a++b@c.test") == ["email b@c.test", "email b@c.test"]
-  expect found("a@b.test- c@d.test.5 e@f.test/g")
+  expect items_of("a..b@c.test, a++b@c.test") == ["email b@c.test", "email b@c.test"]
+  expect items_of("a@b.test- c@d.test.5 e@f.test/g")
     == ["email a@b.test", "email c@d.test", "email e@f.test"]
   expect_none(["a@b", "a@b..test", "a @ b.test", "a@\nb.test", "a@1.2.3.4", "a@b_c.test"])
 }
@@ -98,10 +93,10 @@ test "a link begins with a scheme, or with a host that looks like a site's" {
 }
 
 test "a link can begin after other parts that make none" {
-  expect found("Go.www.a.test") == ["link www.a.test"]
-  expect found("Go.to-https://a, 1.2-http://b") == ["link https://a", "link http://b"]
-  expect found("5-www.5.a@b") == ["link www.5.a@b"]
-  expect found("-a.com--, a_b.com") == ["link a.com", "link b.com"]
+  expect items_of("Go.www.a.test") == ["link www.a.test"]
+  expect items_of("Go.to-https://a, 1.2-http://b") == ["link https://a", "link http://b"]
+  expect items_of("5-www.5.a@b") == ["link www.5.a@b"]
+  expect items_of("-a.com--, a_b.com") == ["link a.com", "link b.com"]
 }
 
 test "a link runs on through its own marks, and ends with a word or a slash" {
@@ -109,35 +104,35 @@ test "a link runs on through its own marks, and ends with a word or a slash" {
     mark = Char(u8(byte))
     is_word = mark is 'a'..='z' | 'A'..='Z' | '0'..='9' | '%' | '+'
     last = if is_word or mark == '/' { "{mark}" } else { "" }
-    expect found("www.a/{mark}") == ["link www.a/{last}"]
+    expect items_of("www.a/{mark}") == ["link www.a/{last}"]
 
     runs_on = is_word or "-._~/?#@:&=".chars.has(mark)
-    expect found("www.a/{mark}b") == [if runs_on { "link www.a/{mark}b" } else { "link www.a/" }]
+    expect items_of("www.a/{mark}b") == [if runs_on { "link www.a/{mark}b" } else { "link www.a/" }]
   }
 
-  expect found("www.a/don't") == ["link www.a/don't"] and found("a.com's") == ["link a.com"]
-  expect found("请看www.a.test谢谢 a.com💰b a.com/\nb")
+  expect items_of("www.a/don't") == ["link www.a/don't"] and items_of("a.com's") == ["link a.com"]
+  expect items_of("请看www.a.test谢谢 a.com💰b a.com/\nb")
     == ["link www.a.test", "link a.com", "link a.com/"]
 }
 
 test "a handle is an @ and a run that has a letter" {
   expect_whole(:handle, ["@joe", "@joe_99", "@_5__a_", "@99j", "@жди"])
-  expect found("@@joe's @a.test @b-c") == ["handle @joe", "handle @a", "handle @b"]
+  expect items_of("@@joe's @a.test @b-c") == ["handle @joe", "handle @a", "handle @b"]
   expect_none(["@", "@5", "@_", "@5_5", "@ joe", "joe@home", "@ca$h", "@a_don't", "@💰"])
 }
 
 test "of two items that begin at one word, the kind that's listed first wins" {
-  expect found("@evil.com/x") == ["link evil.com/x"]
-  expect found("@joe@mail.test") == ["email joe@mail.test"]
-  expect found("@5550104567_a") == ["phone 5550104567"]
-  expect found("5550104567.com") == ["link 5550104567.com"]
+  expect items_of("@evil.com/x") == ["link evil.com/x"]
+  expect items_of("@joe@mail.test") == ["email joe@mail.test"]
+  expect items_of("@5550104567_a") == ["phone 5550104567"]
+  expect items_of("5550104567.com") == ["link 5550104567.com"]
 }
 
 test "an item takes its words from any that would begin inside it" {
   expect_whole(:link, ["a.test/bob@b.test", "https://a/5550104567", "a.com/@joe"])
-  expect found("$5.com") == ["amount $5"]
-  expect found("@a_b.com") == ["handle @a_b"]
-  expect found("+15550104567@sms.test") == ["phone +15550104567", "handle @sms"]
+  expect items_of("$5.com") == ["amount $5"]
+  expect items_of("@a_b.com") == ["handle @a_b"]
+  expect items_of("+15550104567@sms.test") == ["phone +15550104567", "handle @sms"]
 }
 
 test "case, styles and invisible characters make no difference to an address" {

@@ -310,89 +310,6 @@ test "a row of dollar signs doesn't hide the words beside it" with scenarios {
   expect_review(payment_rules, input, expected)
 }
 
-test "small capitals are read in a request and in a denial" with scenarios {
-  input = """
-    \{"id": "a", "text": "Just ꜱᴇɴᴅ ᴀ ɢɪғᴛ ᴄᴀʀᴅ today"}
-    \{"id": "b", "text": "ɴᴇᴠᴇʀ send bitcoin"}
-    """
-  expected = """
-    a: fraud (line 6: scam)
-      | Just ꜱᴇɴᴅ ᴀ ɢɪғᴛ ᴄᴀʀᴅ today
-             ^^^^^^^^^^^^^^^^
-      scam: 1 counted
-        evidence  "ꜱᴇɴᴅ ᴀ ɢɪғᴛ ᴄᴀʀᴅ" at 5..21
-
-    b: allow (no rule was met)
-      | ɴᴇᴠᴇʀ send bitcoin
-        ----- ~~~~~~~~~~~~
-      scam: 0 counted
-        canceled  "send bitcoin" at 6..18
-                  by "ɴᴇᴠᴇʀ" at 0..5, through "send" at 6..10
-                  line 4: unless after "never" within 4 words in the same sentence
-
-    ^^^ evidence   ... other match   ~~~ canceled   --- what canceled it
-    2 posts: 1 fraud, 1 allow
-
-    """
-  expect_review(payment_rules, input, expected)
-}
-
-test "black, bracketed and crossed letters are read, and shown as they were typed" with scenarios {
-  input = """
-    \{"id": "a", "text": "Ok 🆂🅴🅽🅳 🅱\u{fe0f}itcoin now"}
-    \{"id": "b", "text": "🅢🅔🅝🅓 🅜🅔 🅢🅞🅜🅔 ⒝⒤⒯⒞⒪⒤⒩"}
-    \{"id": "c", "text": "SENĐ bitϲøin"}
-    """
-  expected = """
-    a: fraud (line 6: scam)
-      | Ok 🆂🅴🅽🅳 🅱\u{fe0f}itcoin now
-           ^^^^^^^^^^^^^
-      scam: 1 counted
-        evidence  "🆂🅴🅽🅳 🅱\u{fe0f}itcoin" at 3..16
-
-    b: fraud (line 6: scam)
-      | 🅢🅔🅝🅓 🅜🅔 🅢🅞🅜🅔 ⒝⒤⒯⒞⒪⒤⒩
-        ^^^^^^^^^^^^^^^^^^^^
-      scam: 1 counted
-        evidence  "🅢🅔🅝🅓 🅜🅔 🅢🅞🅜🅔 ⒝⒤⒯⒞⒪⒤⒩" at 0..20
-
-    c: fraud (line 6: scam)
-      | SENĐ bitϲøin
-        ^^^^^^^^^^^^
-      scam: 1 counted
-        evidence  "SENĐ bitϲøin" at 0..12
-
-    ^^^ evidence   ... other match   ~~~ canceled   --- what canceled it
-    3 posts: 3 fraud
-
-    """
-  expect_review(payment_rules, input, expected)
-}
-
-test "a rule can be written in fancy letters" with scenarios {
-  source = """
-    let coin = "złoty" or "ᴄᴀꜱʜ"
-    queue money when at least 2 coin
-    otherwise allow
-    """
-  input = """
-    \{"id": "a", "text": "50 zloty in cash"}
-    """
-  expected = """
-    a: money (line 2: at least 2 coin)
-      | 50 zloty in cash
-           ^^^^^    ^^^^
-      coin: 2 counted
-        evidence  "zloty" at 3..8
-        evidence  "cash" at 12..16
-
-    ^^^ evidence   ... other match   ~~~ canceled   --- what canceled it
-    1 post: 1 money
-
-    """
-  expect_review(source, input, expected)
-}
-
 test "a crying face doesn't cancel a request" with scenarios {
   input = """
     \{"id": "a", "text": "I lost my job :'( please send bitcoin :'("}
@@ -500,54 +417,6 @@ test "in Chinese, a request between two quotations isn't quoted" with scenarios 
 
     """
   expect_review(transfer_rules, input, expected)
-}
-
-test "a list's number doesn't hide the word after it" with scenarios {
-  input = """
-    \{"id": "a", "text": "1️⃣Send bitcoin"}
-    \{"id": "b", "text": "2️⃣Never send bitcoin"}
-    \{"id": "c", "text": "①Send bitcoin"}
-    \{"id": "d", "text": "s3️⃣nd bitcoin"}
-    \{"id": "e", "text": "Call 5️⃣5️⃣5️⃣0️⃣1️⃣0️⃣4️⃣5️⃣6️⃣7️⃣"}
-    """
-  expected = """
-    a: fraud (line 6: scam)
-      | 1️⃣Send bitcoin
-          ^^^^^^^^^^^^
-      scam: 1 counted
-        evidence  "Send bitcoin" at 3..15
-
-    b: allow (no rule was met)
-      | 2️⃣Never send bitcoin
-          ----- ~~~~~~~~~~~~
-      scam: 0 counted
-        canceled  "send bitcoin" at 9..21
-                  by "Never" at 3..8, through "send" at 9..13
-                  line 4: unless after "never" within 4 words in the same sentence
-
-    c: fraud (line 6: scam)
-      | ①Send bitcoin
-         ^^^^^^^^^^^^
-      scam: 1 counted
-        evidence  "Send bitcoin" at 1..13
-
-    d: fraud (line 6: scam)
-      | s3️⃣nd bitcoin
-        ^^^^^^^^^^^^^
-      scam: 1 counted
-        evidence  "s3️⃣nd bitcoin" at 0..14
-
-    e: spam (line 7: phone)
-      | Call 5️⃣5️⃣5️⃣0️⃣1️⃣0️⃣4️⃣5️⃣6️⃣7️⃣
-             ^^^^^^^^^^^^^^^^^^^^
-      phone: 1 counted
-        evidence  "5️⃣5️⃣5️⃣0️⃣1️⃣0️⃣4️⃣5️⃣6️⃣7️⃣" at 5..35
-
-    ^^^ evidence   ... other match   ~~~ canceled   --- what canceled it
-    5 posts: 3 fraud, 1 allow, 1 spam
-
-    """
-  expect_review(payment_rules, input, expected)
 }
 
 test "a face in small or fancy letters doesn't cancel a request" with scenarios {

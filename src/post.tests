@@ -1,15 +1,7 @@
 import unicode
 import ./characters { characters_with }
-
-fn sentences_of(text: Str) -> List<Text> {
-  post = Post(text)
-  post.sentences().map(span => "{post.typed(span)}")
-}
-
-fn quotations_of(text: Str) -> List<Text> {
-  post = Post(text)
-  post.quotations.map(span => "{post.typed(span)}")
-}
+import ./letterings { forms_of }
+import ./outlines { quotations_of, sentences_of }
 
 expect sentences_of("").is_empty() and sentences_of("?! ...").is_empty()
 expect sentences_of("Never. Send it!Now? ok") == ["Never", "Send it", "Now", "ok"]
@@ -428,129 +420,6 @@ test "every word is in one sentence, and every quotation is in the post" (bits: 
   expect post.quotations.all(quotation => quotation.end <= post.words.size)
 }
 
-// Each style has the code points of its "a", its "A" and its "0".
-table Style | small: Int | capital: Int | digit: Int {
-  bold      | 0x1d41a    | 0x1d400      | 0x1d7ce
-  monospace | 0x1d68a    | 0x1d670      | 0x1d7f6
-  circled   | 0x24d0     | 0x24b6       | 0x30
-  wide      | 0xff41     | 0xff21       | 0xff10
-}
-
-fn restyled(text: Str, style: Style) -> Text {
-  var styled = ""
-  for byte in text.bytes {
-    code = match byte {
-      'a'..='z' => style.small + Int(byte - 'a')
-      'A'..='Z' => style.capital + Int(byte - 'A')
-      '0'..='9' => style.digit + Int(byte - '0')
-      '!'..='~' if style is :wide => 0xff01 + Int(byte - '!')
-      else => Int(byte)
-    }
-
-    styled.push_char(Char.of(u32(code)) else panic("a style has every letter"))
-  }
-
-  styled
-}
-
-test "a post has the same words, sentences and quotations in any style" {
-  style = each(Style.all)
-  settings = ["_", "a_s", "a_Sb", "a_5", "a@b_c d", "a@b_c.d", "Dr_ a_ b", "_a b_ c", "_90s a_ b"]
-  for byte in 0x20..0x7f {
-    for setting in settings {
-      text = setting.replace("_", "{Char(u8(byte))}")
-      (plain, styled) = (Post(text), Post(restyled(text, style)))
-      expect styled.words.map(word => word.spelling) == plain.words.map(word => word.spelling)
-      expect styled.layout == plain.layout and styled.quotations == plain.quotations
-    }
-  }
-}
-
-// Each has a letter for every one from a to z, which is the plain one where it has no other.
-const fancy_alphabets: List<Text> = [
-  "ᴀʙᴄᴅᴇꜰɢʜɪᴊᴋʟᴍɴᴏᴘꞯʀꜱᴛᴜᴠᴡxʏᴢ",
-  "🅐🅑🅒🅓🅔🅕🅖🅗🅘🅙🅚🅛🅜🅝🅞🅟🅠🅡🅢🅣🅤🅥🅦🅧🅨🅩",
-  "🅰🅱🅲🅳🅴🅵🅶🅷🅸🅹🅺🅻🅼🅽🅾🅿🆀🆁🆂🆃🆄🆅🆆🆇🆈🆉",
-  "⒜⒝⒞⒟⒠⒡⒢⒣⒤⒥⒦⒧⒨⒩⒪⒫⒬⒭⒮⒯⒰⒱⒲⒳⒴⒵",
-  "🄐🄑🄒🄓🄔🄕🄖🄗🄘🄙🄚🄛🄜🄝🄞🄟🄠🄡🄢🄣🄤🄥🄦🄧🄨🄩",
-  "ab\u{3f2}đe\u{493}għijkłmnøpqrsŧuvwxyz",
-  "AB\u{3f9}ĐE\u{492}GĦIJKŁMNØPQRSŦUVWXYZ",
-]
-
-// All that a policy can tell of a post, with the offsets that a reviewer is given.
-data Outline {
-  words: List<(Text, Int, Int)>,
-  layout: Layout,
-  quotations: List<Span>,
-  items: List<(items.Kind, Int, Int)>,
-}
-
-fn outline(text: Str) -> Outline {
-  post = Post(text)
-  placed = post.words.map(word => (word.spelling, word.start.character, word.end.character))
-  found = post.items.map(item => (item.kind, item.start.character, item.end.character))
-  Outline { words: placed, layout: post.layout, quotations: post.quotations, items: found }
-}
-
-test "each fancy letter is read as its plain one, next to any character" {
-  alphabet = each(fancy_alphabets)
-  settings = ["_*", "*_", "_*_", "a_*b", "a*_b", "*_ a* b", "a@_*b", "_\u{fe0f}*_\u{fe0e}"]
-  neighbors = " \n!\"$'()*-.5<>@a“σж汇💰🏽🇧\u{301}\u{345}\u{483}\u{93e}\u{200b}\u{200d}\u{20e3}"
-  for at, fancy in alphabet.char_list() {
-    plain = Char('a' + u8(at))
-    for neighbor in neighbors.chars {
-      for setting in settings {
-        text = setting.replace("*", "{neighbor}")
-        expect outline(text.replace("_", "{fancy}")) == outline(text.replace("_", "{plain}"))
-      }
-    }
-  }
-}
-
-table Fragment | text: Str {
-  pangram      | "the quick brown fox jumps over a lazy dog"
-  emoji_word   | "boap"  // In white on black, each of these letters is an emoji too.
-  title        | "dr"
-  example      | "e.g"
-  elision      | "'em"
-  possessive   | "'s"
-  site         | "www.bank.com"
-  scheme       | "https://"
-  price        | "5k usd"
-  space        | " "
-  stop         | "."
-  single       | "'"
-  double       | "\""
-  reply        | "\n>"
-  dollar       | "$"
-  at           | "@"
-  emoji        | "💰"
-  as_emoji     | "\u{fe0f}"
-  joiner       | "\u{200d}"
-}
-
-test "a post reads the same in any mix of fancy alphabets" (parts: List<(Fragment, u8)>) {
-  var plain = "", fancy = ""
-  for (fragment, choice) in parts {
-    alphabet = fancy_alphabets[Int(choice) % fancy_alphabets.size].char_list()
-    plain.add(fragment.text)
-    for typed in fragment.text.chars {
-      fancy.push_char(if typed is 'a'..='z' { alphabet[Int(typed) - Int('a')] } else { typed })
-    }
-  }
-
-  expect outline(fancy) == outline(plain)
-}
-
-test "a joiner doesn't tie a letter to an emoji, even if the letter is one too" {
-  emoji = each("💰", "👩🏽\u{200d}💻", "‼", "_")
-  (fancy, plain) = each(("🅰", "a"), ("🅱", "b"), ("🅾", "o"), ("🅿", "p"), ("Ⓜ", "m"), ("ℹ", "i"))
-  for joiner in ["\u{200d}", "\u{fe0f}\u{200d}"] {
-    text = "{emoji}{joiner}_x_{joiner}{emoji}"
-    expect outline(text.replace("_", fancy)) == outline(text.replace("_", plain))
-  }
-}
-
 test "a passage has an item's outer characters only if it has all of its words" {
   post = Post("(@_a_b_) x (555) 010-4567, a.com/.")
   cited = [(0, 2), (0, 1), (1, 2), (0, 3), (1, 4), (3, 6), (3, 5), (2, 8), (6, 7), (7, 8)].map(
@@ -581,84 +450,6 @@ test "no sentence ends inside an item, and one can end just after it" {
 
 expect sentences_of("Ring 1.(555).010.4567. Go") == ["Ring 1.(555).010.4567", "Go"]
 expect sentences_of("Never a.test?b") == ["Never a.test", "b"]
-
-// Returns each keycap digit, and each character that Unicode calls a circled digit or number.
-fn list_numbers() -> List<Text> {
-  circled = "⓪①②③④⑤⑥⑦⑧⑨⑩⑪⑫⑬⑭⑮⑯⑰⑱⑲⑳㉑㉒㉓㉔㉕㉖㉗㉘㉙㉚㉛㉜㉝㉞㉟㊱㊲㊳㊴㊵㊶㊷㊸㊹㊺㊻㊼㊽㊾㊿"
-    + "⓿❶❷❸❹❺❻❼❽❾❿⓫⓬⓭⓮⓯⓰⓱⓲⓳⓴⓵⓶⓷⓸⓹⓺⓻⓼⓽⓾🄋➀➁➂➃➄➅➆➇➈➉🄌➊➋➌➍➎➏➐➑➒➓㉈㉉㉊㉋㉌㉍㉎㉏"
-  keycaps =
-    "0123456789".char_list().flat_map(digit => ["{digit}\u{fe0f}\u{20e3}", "{digit}\u{20e3}"])
-  circled.char_list().map(number => "{number}") + keycaps + ["🔟", "①②", "1\u{20e3}②"]
-}
-
-// All that a policy can tell of a post, apart from hosts and offsets.
-fn meaning(text: Str) -> (List<Text>, Layout, List<Span>, List<(items.Kind, Text)>) {
-  post = Post(text)
-  found = post.items.map(item => (item.kind, "{post.typed(item.span)}"))
-  (post.words.map(word => word.spelling), post.layout, post.quotations, found)
-}
-
-test "a list's number in front of a word reads as it does with a space after it" {
-  before = each("", "Go ", "Go.", "so “", "请", "💰", "\n> ")
-  for number in list_numbers() {
-    for rest in [
-      "Send it",
-      "s3nd” it",
-      "don't",
-      "ca$h",
-      "Al's",
-      "Dr. Lee",
-      "ꜱᴇɴᴅ",
-      "🅱itcoin",
-      "жди",
-      "é",
-      "\u{200b}pay",
-      "'pay",
-      "@joe",
-      "www.a.test",
-      "https://a",
-      "a.com",
-      "a.b@c.test",
-    ] {
-      // There the number is inside an address that begins with "Go".
-      if before == "Go." and rest is "a.com" | "a.b@c.test" { continue }
-
-      expect meaning("{before}{number}{rest}") == meaning("{before}{number} {rest}")
-    }
-  }
-}
-
-expect list_numbers().all(number => number == "🔟" or Post("a{number}a").words.size == 1)
-expect meaning("①$pay").0 == ["1", "$", "pay"]
-
-test "a list's number is read as other digits are, unless it begins a word and has a letter next" {
-  for text in ["s③nd", "s3\u{fe0f}\u{20e3}nd", "pay①", "①5end", "5①a", "①②", "𝟓end", "５end"] {
-    expect Post(text).words.size == 1
-  }
-}
-
-test "an item that has a list's number inside it is found whole" {
-  number = each("①", "5\u{fe0f}\u{20e3}")
-  for shape in [
-    "https://*a.test/*b?*c", "www.*a.test", "a-*b.com", "a.*b.test/", "www.a/*'b", "www.a/*$b",
-    "a.*b@c.test", "a+*'b@c.test", "a@*b.*c.test", "@*joe", "@a_*b", "$*k", "*k USD", "1,*k€",
-  ] {
-    text = shape.replace("*", number)
-    expect meaning(text).3.map(item => item.1) == [text]
-  }
-
-  expect meaning("@{number}a.com").3 == [(:link, "{number}a.com")]
-  expect meaning("@_{number}a.com").3 == [(:link, "{number}a.com")]
-  expect meaning("@{number}a@b.test").3 == [(:email, "{number}a@b.test")]
-}
-
-// Returns the ways to type a small ASCII letter that aren't an accent or a look-alike.
-fn forms_of(letter: Char) -> List<Text> {
-  cases = ["{letter}", "{letter}".upper_ascii()]
-  styled = Style.all.flat_map(style => cases.map(typed => restyled(typed, style)))
-  fancy = fancy_alphabets.map(alphabet => "{alphabet.char_list()[Int(letter) - Int('a')]}")
-  cases + styled + fancy + fancy.map(typed => "{typed}\u{fe0f}")
-}
 
 fn is_read_as_mouth(letter: Str) -> Bool { quotations_of("so :\"{letter} pay me\" now").is_empty() }
 
@@ -730,73 +521,6 @@ test "however an ending is spelled, its mark is stray just if it runs into a scr
 
 expect quotations_of("he said 'pay Al'T恤' now").is_empty()
 expect quotations_of("he said 'pay O'Shea'S💰' now") == ["pay O'Shea'S💰"]
-
-// Returns the text with each small ASCII letter in the chosen one of its forms.
-fn relettered(text: Str, choice: Size) -> Text {
-  var typed = ""
-  for character in text.chars {
-    forms: List<Text> = if character is 'a'..='z' { forms_of(character) } else { ["{character}"] }
-    typed.add(forms[choice % forms.size])
-  }
-
-  typed
-}
-
-// What a quotation mark can have on either side of it.
-const lettered_neighbors: List<Text> = [
-  "", " ", ":", "的", "5", "it", "s", "t", "ll", "d", "p", "o", "c", "em", "t恤", "s级", "'s",
-]
-
-test "a post has the same quotations in each lettering, whatever is beside one of its marks" {
-  set_time_limit(120s)
-  setting = each("so _ pay me' now", "so 'pay _ me' now", "说'转账_ 到'我", "说‘转账_，到’我")
-  for mark in ["'", "’", "‘", `"`] {
-    for before in lettered_neighbors {
-      for after in lettered_neighbors {
-        plain = setting.replace("_", "{before}{mark}{after}")
-        expected = Post(plain).quotations
-        for choice in 0..forms_of('a').size {
-          text = relettered(plain, choice)
-          expect (text, Post(text).quotations) == (text, expected)
-        }
-      }
-    }
-  }
-}
-
-table Phrase | text: Str {
-  opening    | " 'pay"
-  closing    | "kids' "
-  single     | "'"
-  curly      | "‘"
-  curled     | "’"
-  double     | "\""
-  space      | " "
-  comma      | "，"
-  chinese    | "的"
-  thai       | "ก"
-  russian    | "с"
-  emoji      | "💰"
-  number     | "①"
-  grin       | ":'d"
-  tongue     | ";’p"
-  eyes       | ":"
-  mouth      | "o"
-  final_s    | "it's"
-  negative   | "don’t"
-  will       | "we'll"
-  bare_s     | "s"
-  bare_re    | "re"
-}
-
-test "any post has the same quotations in capitals, and in any mix of letterings" (
-  parts: List<(Phrase, u8)>,
-) {
-  plain = parts.map(part => part.0.text).join("")
-  mixed = parts.map(((phrase, choice)) => relettered(phrase.text, Int(choice))).join("")
-  expect Post(mixed).quotations == Post(plain).quotations
-  expect Post(unicode.upper(plain)).quotations == Post(plain).quotations
-}
 
 expect quotations_of("购买'Nike'T-shirt请转账到'安全账户'").is_empty()
 
