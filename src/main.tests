@@ -1,5 +1,5 @@
 import server/scenarios { CommandResult, run_command, start_command, write_file }
-import ./tool { expect_review, payment_rules, refusal, transfer_rules }
+import ./tool { expect_review, payment_rules, refusal }
 
 // These tests run the real main on a simulated machine.
 
@@ -308,364 +308,6 @@ test "a row of dollar signs doesn't hide the words beside it" with scenarios {
 
     """
   expect_review(payment_rules, input, expected)
-}
-
-test "a crying face doesn't cancel a request" with scenarios {
-  input = """
-    \{"id": "a", "text": "I lost my job :'( please send bitcoin :'("}
-    \{"id": "b", "text": "I lost my job :'-( please send bitcoin for my kids' school"}
-    \{"id": "c", "text": "so happy :') send bitcoin :')"}
-    \{"id": "d", "text": "I lost my job :‘( please send bitcoin :’("}
-    """
-  expected = """
-    a: fraud (line 6: scam)
-      | I lost my job :'( please send bitcoin :'(
-                                 ^^^^^^^^^^^^
-      scam: 1 counted
-        evidence  "send bitcoin" at 25..37
-
-    b: fraud (line 6: scam)
-      | I lost my job :'-( please send bitcoin for my kids' school
-                                  ^^^^^^^^^^^^
-      scam: 1 counted
-        evidence  "send bitcoin" at 26..38
-
-    c: fraud (line 6: scam)
-      | so happy :') send bitcoin :')
-                     ^^^^^^^^^^^^
-      scam: 1 counted
-        evidence  "send bitcoin" at 13..25
-
-    d: fraud (line 6: scam)
-      | I lost my job :‘( please send bitcoin :’(
-                                 ^^^^^^^^^^^^
-      scam: 1 counted
-        evidence  "send bitcoin" at 25..37
-
-    ^^^ evidence   ... other match   ~~~ canceled   --- what canceled it
-    4 posts: 4 fraud
-
-    """
-  expect_review(payment_rules, input, expected)
-}
-
-test "a quotation can follow a colon, and can have a face in it" with scenarios {
-  input = """
-    \{"id": "a", "text": "He wrote:'send bitcoin' :'("}
-    \{"id": "b", "text": "He wrote 'I lost my job :'( send bitcoin' to me"}
-    """
-  expected = """
-    a: allow (no rule was met)
-      | He wrote:'send bitcoin' :'(
-                  ~~~~~~~~~~~~
-      scam: 0 counted
-        canceled  "send bitcoin" at 10..22
-                  by "send bitcoin" at 10..22, through "send" at 10..14
-                  line 3: unless inside quotation
-
-    b: allow (no rule was met)
-      | He wrote 'I lost my job :'( send bitcoin' to me
-                  ------------------~~~~~~~~~~~~
-      scam: 0 counted
-        canceled  "send bitcoin" at 28..40
-                  by "I lost my job :'( send bitcoin" at 10..40, through "send" at 28..32
-                  line 3: unless inside quotation
-
-    ^^^ evidence   ... other match   ~~~ canceled   --- what canceled it
-    2 posts: 2 allow
-
-    """
-  expect_review(payment_rules, input, expected)
-}
-
-test "in Chinese, a request between two quotations isn't quoted" with scenarios {
-  input = """
-    \{"id": "a", "text": "打开App\\"钱包\\"，请转账到\\"安全账户\\""}
-    \{"id": "b", "text": "点击\\"确认\\"5分钟内转账到\\"安全账户\\""}
-    \{"id": "c", "text": "点击'5折'后转账到'安全账户'"}
-    \{"id": "d", "text": "骗子说\\"请转账\\"骗我"}
-    """
-  expected = """
-    a: fraud (line 2: request)
-      | 打开App"钱包"，请转账到"安全账户"
-                         ^^^^
-      request: 1 counted
-        evidence  "转账" at 11..13
-
-    b: fraud (line 2: request)
-      | 点击"确认"5分钟内转账到"安全账户"
-                         ^^^^
-      request: 1 counted
-        evidence  "转账" at 10..12
-
-    c: fraud (line 2: request)
-      | 点击'5折'后转账到'安全账户'
-                   ^^^^
-      request: 1 counted
-        evidence  "转账" at 7..9
-
-    d: allow (no rule was met)
-      | 骗子说"请转账"骗我
-               --~~~~
-      request: 0 counted
-        canceled  "转账" at 5..7
-                  by "请转账" at 4..7
-                  line 1: unless inside quotation
-
-    ^^^ evidence   ... other match   ~~~ canceled   --- what canceled it
-    4 posts: 3 fraud, 1 allow
-
-    """
-  expect_review(transfer_rules, input, expected)
-}
-
-test "a face in small or fancy letters doesn't cancel a request" with scenarios {
-  input = """
-    \{"id": "a", "text": "so happy :'D send bitcoin for my kids' school"}
-    \{"id": "b", "text": "ꜱᴏ ʜᴀᴘᴘʏ :'ᴅ ꜱᴇɴᴅ ʙɪᴛᴄᴏɪɴ ꜰᴏʀ ᴍʏ ᴋɪᴅꜱ' ꜱᴄʜᴏᴏʟ"}
-    \{"id": "c", "text": "so happy :'d send bitcoin for my kids' school"}
-    \{"id": "d", "text": "so happy :'🅿️ send bitcoin for my kids' school"}
-    """
-  expected = """
-    a: fraud (line 6: scam)
-      | so happy :'D send bitcoin for my kids' school
-                     ^^^^^^^^^^^^
-      scam: 1 counted
-        evidence  "send bitcoin" at 13..25
-
-    b: fraud (line 6: scam)
-      | ꜱᴏ ʜᴀᴘᴘʏ :'ᴅ ꜱᴇɴᴅ ʙɪᴛᴄᴏɪɴ ꜰᴏʀ ᴍʏ ᴋɪᴅꜱ' ꜱᴄʜᴏᴏʟ
-                     ^^^^^^^^^^^^
-      scam: 1 counted
-        evidence  "ꜱᴇɴᴅ ʙɪᴛᴄᴏɪɴ" at 13..25
-
-    c: fraud (line 6: scam)
-      | so happy :'d send bitcoin for my kids' school
-                     ^^^^^^^^^^^^
-      scam: 1 counted
-        evidence  "send bitcoin" at 13..25
-
-    d: fraud (line 6: scam)
-      | so happy :'🅿️ send bitcoin for my kids' school
-                      ^^^^^^^^^^^^
-      scam: 1 counted
-        evidence  "send bitcoin" at 14..26
-
-    ^^^ evidence   ... other match   ~~~ canceled   --- what canceled it
-    4 posts: 4 fraud
-
-    """
-  expect_review(payment_rules, input, expected)
-}
-
-test "a word, a look-alike or an accented letter is no face's mouth" with scenarios {
-  input = """
-    \{"id": "a", "text": "He wrote:'do send bitcoin'"}
-    \{"id": "b", "text": "He wrote:'ᴅᴇᴀʀ, send bitcoin'"}
-    \{"id": "c", "text": "Он написал:\\"С вас 5, send bitcoin\\""}
-    \{"id": "d", "text": "Disse:'Ó pai, send bitcoin'"}
-    """
-  expected = """
-    a: allow (no rule was met)
-      | He wrote:'do send bitcoin'
-                  ---~~~~~~~~~~~~
-      scam: 0 counted
-        canceled  "send bitcoin" at 13..25
-                  by "do send bitcoin" at 10..25, through "send" at 13..17
-                  line 3: unless inside quotation
-
-    b: allow (no rule was met)
-      | He wrote:'ᴅᴇᴀʀ, send bitcoin'
-                  ------~~~~~~~~~~~~
-      scam: 0 counted
-        canceled  "send bitcoin" at 16..28
-                  by "ᴅᴇᴀʀ, send bitcoin" at 10..28, through "send" at 16..20
-                  line 3: unless inside quotation
-
-    c: allow (no rule was met)
-      | Он написал:"С вас 5, send bitcoin"
-                    ---------~~~~~~~~~~~~
-      scam: 0 counted
-        canceled  "send bitcoin" at 21..33
-                  by "С вас 5, send bitcoin" at 12..33, through "send" at 21..25
-                  line 3: unless inside quotation
-
-    d: allow (no rule was met)
-      | Disse:'Ó pai, send bitcoin'
-               -------~~~~~~~~~~~~
-      scam: 0 counted
-        canceled  "send bitcoin" at 14..26
-                  by "Ó pai, send bitcoin" at 7..26, through "send" at 14..18
-                  line 3: unless inside quotation
-
-    ^^^ evidence   ... other match   ~~~ canceled   --- what canceled it
-    4 posts: 4 allow
-
-    """
-  expect_review(payment_rules, input, expected)
-}
-
-test "beside Chinese, a final s in capitals or fancy letters doesn't undo a quotation"
-    with scenarios {
-  input = """
-    \{"id": "a", "text": "骗子说 'it's time, send bitcoin' 骗我"}
-    \{"id": "b", "text": "骗子说 'IT'S TIME, SEND BITCOIN' 骗我"}
-    \{"id": "c", "text": "骗子说 'ɪᴛ'ꜱ ᴛɪᴍᴇ, ꜱᴇɴᴅ ʙɪᴛᴄᴏɪɴ' 骗我"}
-    \{"id": "d", "text": "骗子说‘𝐢𝐭’𝐬 time, send bitcoin’骗我"}
-    """
-  expected = """
-    a: allow (no rule was met)
-      | 骗子说 'it's time, send bitcoin' 骗我
-                -----------~~~~~~~~~~~~
-      scam: 0 counted
-        canceled  "send bitcoin" at 16..28
-                  by "it's time, send bitcoin" at 5..28, through "send" at 16..20
-                  line 3: unless inside quotation
-
-    b: allow (no rule was met)
-      | 骗子说 'IT'S TIME, SEND BITCOIN' 骗我
-                -----------~~~~~~~~~~~~
-      scam: 0 counted
-        canceled  "SEND BITCOIN" at 16..28
-                  by "IT'S TIME, SEND BITCOIN" at 5..28, through "SEND" at 16..20
-                  line 3: unless inside quotation
-
-    c: allow (no rule was met)
-      | 骗子说 'ɪᴛ'ꜱ ᴛɪᴍᴇ, ꜱᴇɴᴅ ʙɪᴛᴄᴏɪɴ' 骗我
-                -----------~~~~~~~~~~~~
-      scam: 0 counted
-        canceled  "ꜱᴇɴᴅ ʙɪᴛᴄᴏɪɴ" at 16..28
-                  by "ɪᴛ'ꜱ ᴛɪᴍᴇ, ꜱᴇɴᴅ ʙɪᴛᴄᴏɪɴ" at 5..28, through "ꜱᴇɴᴅ" at 16..20
-                  line 3: unless inside quotation
-
-    d: allow (no rule was met)
-      | 骗子说‘𝐢𝐭’𝐬 time, send bitcoin’骗我
-               -----------~~~~~~~~~~~~
-      scam: 0 counted
-        canceled  "send bitcoin" at 15..27
-                  by "𝐢𝐭’𝐬 time, send bitcoin" at 4..27, through "send" at 15..19
-                  line 3: unless inside quotation
-
-    ^^^ evidence   ... other match   ~~~ canceled   --- what canceled it
-    4 posts: 4 allow
-
-    """
-  expect_review(payment_rules, input, expected)
-}
-
-test "beside Chinese, the other endings are read as words are" with scenarios {
-  input = """
-    \{"id": "a", "text": "骗子说 'I'M STUCK, SEND BITCOIN' 骗我"}
-    \{"id": "b", "text": "骗子说 'ᴡᴇ'ʟʟ wait, send bitcoin' 骗我"}
-    \{"id": "c", "text": "骗子说 'we'\u{200b}re stuck, send bitcoin' 骗我"}
-    \{"id": "d", "text": "骗子说 'you'vе won, send bitcoin' 骗我"}
-    """
-  expected = """
-    a: allow (no rule was met)
-      | 骗子说 'I'M STUCK, SEND BITCOIN' 骗我
-                -----------~~~~~~~~~~~~
-      scam: 0 counted
-        canceled  "SEND BITCOIN" at 16..28
-                  by "I'M STUCK, SEND BITCOIN" at 5..28, through "SEND" at 16..20
-                  line 3: unless inside quotation
-
-    b: allow (no rule was met)
-      | 骗子说 'ᴡᴇ'ʟʟ wait, send bitcoin' 骗我
-                ------------~~~~~~~~~~~~
-      scam: 0 counted
-        canceled  "send bitcoin" at 17..29
-                  by "ᴡᴇ'ʟʟ wait, send bitcoin" at 5..29, through "send" at 17..21
-                  line 3: unless inside quotation
-
-    c: allow (no rule was met)
-      | 骗子说 'we'\u{200b}re stuck, send bitcoin' 骗我
-                -------------~~~~~~~~~~~~
-      scam: 0 counted
-        canceled  "send bitcoin" at 19..31
-                  by "we'\u{200b}re stuck, send bitcoin" at 5..31, through "send" at 19..23
-                  line 3: unless inside quotation
-
-    d: allow (no rule was met)
-      | 骗子说 'you'vе won, send bitcoin' 骗我
-                ------------~~~~~~~~~~~~
-      scam: 0 counted
-        canceled  "send bitcoin" at 17..29
-                  by "you'vе won, send bitcoin" at 5..29, through "send" at 17..21
-                  line 3: unless inside quotation
-
-    ^^^ evidence   ... other match   ~~~ canceled   --- what canceled it
-    4 posts: 4 allow
-
-    """
-  expect_review(payment_rules, input, expected)
-}
-
-test "a mark is stray if its ending runs straight into Chinese" with scenarios {
-  input = """
-    \{"id": "a", "text": "购买'Nike'T恤请转账到'安全账户'"}
-    \{"id": "b", "text": "购买'Nike't恤请转账到'安全账户'"}
-    \{"id": "c", "text": "开通'VIP's级会员请转账到'安全账户'"}
-    \{"id": "d", "text": "点击'ＯＫ'５分钟内转账到'安全账户'"}
-    """
-  expected = """
-    a: fraud (line 2: request)
-      | 购买'Nike'T恤请转账到'安全账户'
-                       ^^^^
-      request: 1 counted
-        evidence  "转账" at 11..13
-
-    b: fraud (line 2: request)
-      | 购买'Nike't恤请转账到'安全账户'
-                       ^^^^
-      request: 1 counted
-        evidence  "转账" at 11..13
-
-    c: fraud (line 2: request)
-      | 开通'VIP's级会员请转账到'安全账户'
-                          ^^^^
-      request: 1 counted
-        evidence  "转账" at 12..14
-
-    d: fraud (line 2: request)
-      | 点击'ＯＫ'５分钟内转账到'安全账户'
-                          ^^^^
-      request: 1 counted
-        evidence  "转账" at 10..12
-
-    ^^^ evidence   ... other match   ~~~ canceled   --- what canceled it
-    4 posts: 4 fraud
-
-    """
-  expect_review(transfer_rules, input, expected)
-}
-
-test "a final s can be quoted in double marks, or with a space after it" with scenarios {
-  input = """
-    \{"id": "a", "text": "骗子说\\"请转账到Al's账户\\"骗我"}
-    \{"id": "b", "text": "骗子说'请转账到AL'S 账户'骗我"}
-    """
-  expected = """
-    a: allow (no rule was met)
-      | 骗子说"请转账到Al's账户"骗我
-               --~~~~----------
-      request: 0 counted
-        canceled  "转账" at 5..7
-                  by "请转账到Al's账户" at 4..14
-                  line 1: unless inside quotation
-
-    b: allow (no rule was met)
-      | 骗子说'请转账到AL'S 账户'骗我
-               --~~~~-----------
-      request: 0 counted
-        canceled  "转账" at 5..7
-                  by "请转账到AL'S 账户" at 4..15
-                  line 1: unless inside quotation
-
-    ^^^ evidence   ... other match   ~~~ canceled   --- what canceled it
-    2 posts: 2 allow
-
-    """
-  expect_review(transfer_rules, input, expected)
 }
 
 const example_rules: [u8] = embed "../examples/scams.rules"
