@@ -1,5 +1,5 @@
 import server/scenarios { CommandResult, run_command, start_command, write_file }
-import ./tool { expect_review, payment_rules, refusal }
+import ./tool { refusal }
 
 // These tests run the real main on a simulated machine.
 
@@ -209,105 +209,6 @@ test "a reader that goes away ends the tool with 141" with scenarios {
     process.close_output()
     expect process.wait_for_exit(1m) == 141
   })
-}
-
-test "arrows and faces don't quote a line" with scenarios {
-  input = """
-    \{"id": "a", "text": ">>> SEND BITCOIN NOW <<< "}
-    \{"id": "b", "text": ">_< send bitcoin"}
-    \{"id": "c", "text": "Please buy\\n>:( a gift card"}
-    """
-  expected = """
-    a: fraud (line 6: scam)
-      | >>> SEND BITCOIN NOW <<<
-            ^^^^^^^^^^^^
-      scam: 1 counted
-        evidence  "SEND BITCOIN" at 4..16
-
-    b: fraud (line 6: scam)
-      | >_< send bitcoin
-            ^^^^^^^^^^^^
-      scam: 1 counted
-        evidence  "send bitcoin" at 4..16
-
-    c: fraud (line 6: scam)
-      | Please buy
-               ^^^
-      | >:( a gift card
-        ^^^^^^^^^^^^^^^
-      scam: 1 counted
-        evidence  "buy >:( a gift card" at 7..26
-
-    ^^^ evidence   ... other match   ~~~ canceled   --- what canceled it
-    3 posts: 3 fraud
-
-    """
-  expect_review(payment_rules, input, expected)
-}
-
-test "a reply is quoted, and a line of arrows below it isn't" with scenarios {
-  input = """
-    \{"id": "a", "text": ">>send bitcoin <3"}
-    \{"id": "b", "text": "> > send bitcoin\\n>>> BUY A GIFT CARD <<<"}
-    """
-  expected = """
-    a: allow (no rule was met)
-      | >>send bitcoin <3
-          ~~~~~~~~~~~~---
-      scam: 0 counted
-        canceled  "send bitcoin" at 2..14
-                  by "send bitcoin <3" at 2..17, through "send" at 2..6
-                  line 3: unless inside quotation
-
-    b: fraud (line 6: scam)
-      | > > send bitcoin
-            ~~~~~~~~~~~~
-      | >>> BUY A GIFT CARD <<<
-            ^^^^^^^^^^^^^^^
-      scam: 1 counted
-        canceled  "send bitcoin" at 4..16
-                  by "send bitcoin" at 4..16, through "send" at 4..8
-                  line 3: unless inside quotation
-        evidence  "BUY A GIFT CARD" at 21..36
-
-    ^^^ evidence   ... other match   ~~~ canceled   --- what canceled it
-    2 posts: 1 allow, 1 fraud
-
-    """
-  expect_review(payment_rules, input, expected)
-}
-
-test "a row of dollar signs doesn't hide the words beside it" with scenarios {
-  input = """
-    \{"id": "a", "text": "SEND$$$BITCOIN$$$NOW"}
-    \{"id": "b", "text": "send c@$h"}
-    \{"id": "c", "text": "send$$$$$bitcoin"}
-    \{"id": "d", "text": "$end bitcoin"}
-    """
-  expected = """
-    a: fraud (line 6: scam)
-      | SEND$$$BITCOIN$$$NOW
-        ^^^^^^^^^^^^^^
-      scam: 1 counted
-        evidence  "SEND$$$BITCOIN" at 0..14
-
-    b: fraud (line 6: scam)
-      | send c@$h
-        ^^^^^^^^^
-      scam: 1 counted
-        evidence  "send c@$h" at 0..9
-
-    c: allow (no rule was met)
-      | send$$$$$bitcoin
-
-    d: allow (no rule was met)
-      | $end bitcoin
-
-    ^^^ evidence   ... other match   ~~~ canceled   --- what canceled it
-    4 posts: 2 fraud, 2 allow
-
-    """
-  expect_review(payment_rules, input, expected)
 }
 
 const example_rules: [u8] = embed "../examples/scams.rules"

@@ -1,5 +1,7 @@
 import unicode
+import server/scenarios
 import ./characters { characters_with }
+import ./tool { expect_review, payment_rules }
 
 fn spellings(text: Str) -> Text { split(text).words.map(word => word.spelling).join(" ") }
 
@@ -143,4 +145,37 @@ test "in any text, words are in order, and both of their offsets agree" (text: T
     expect text[..word.end.byte].char_count() == word.end.character
     done = word.end.byte
   }
+}
+
+test "a row of dollar signs doesn't hide the words beside it" with scenarios {
+  input = """
+    \{"id": "a", "text": "SEND$$$BITCOIN$$$NOW"}
+    \{"id": "b", "text": "send c@$h"}
+    \{"id": "c", "text": "send$$$$$bitcoin"}
+    \{"id": "d", "text": "$end bitcoin"}
+    """
+  expected = """
+    a: fraud (line 6: scam)
+      | SEND$$$BITCOIN$$$NOW
+        ^^^^^^^^^^^^^^
+      scam: 1 counted
+        evidence  "SEND$$$BITCOIN" at 0..14
+
+    b: fraud (line 6: scam)
+      | send c@$h
+        ^^^^^^^^^
+      scam: 1 counted
+        evidence  "send c@$h" at 0..9
+
+    c: allow (no rule was met)
+      | send$$$$$bitcoin
+
+    d: allow (no rule was met)
+      | $end bitcoin
+
+    ^^^ evidence   ... other match   ~~~ canceled   --- what canceled it
+    4 posts: 2 fraud, 2 allow
+
+    """
+  expect_review(payment_rules, input, expected)
 }
