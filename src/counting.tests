@@ -1,4 +1,4 @@
-fn span(start: Size, end: Size) -> Span { Span { start, end } }
+import ./spans { span }
 
 expect separate([]).is_empty()
 expect separate([span(2, 4), span(2, 4)]) == [span(2, 4)]

@@ -1,4 +1,4 @@
-fn span(start: Size, end: Size) -> Span { Span { start, end } }
+import ./spans { span }
 
 const inside = Relation { placement: :inside }
 const just_after = Relation { placement: :after, reach: Reach { max_gap: 0 } }

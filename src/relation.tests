@@ -1,4 +1,4 @@
-fn span(start: Size, end: Size) -> Span { Span { start, end } }
+import ./spans { span }
 
 // The post has two sentences, and the second begins at word 10.
 fn find(subject: Span, relation: Relation, others: [Span]) -> Span? {

@@ -1,8 +1,7 @@
 import server/scenarios { CommandResult, run_command, write_file }
+import ./spans { span }
 import ./spelling
 import ./tool { expect_explanation, expect_review, with_policy }
-
-fn span(start: Size, end: Size) -> Span { Span { start, end } }
 
 fn said(text: Str) -> Text {
   post = Post(text)

@@ -1,0 +1,4 @@
+// For tests that write out many passages.
+import ./span { Span }
+
+pub fn span(start: Size, end: Size) -> Span { Span { start, end } }
