@@ -1,5 +1,5 @@
 import server/scenarios { run_command }
-import ./tool { expect_review, payment_rules, refusal, with_policy }
+import ./tool { expect_review, payment_rules, refusal, sample_posts, with_policy }
 
 // What an export may write in a string, and how each reads by itself.
 table Unit     | written: Str | alone: Str {
@@ -113,5 +113,24 @@ test "half of an emoji in an id refuses the batch" with scenarios {
   with_policy(payment_rules, () => {
     expect run_command("review rules -", input: input)
       == refusal(1, `-:2: "*": has half of a surrogate pair`)
+  })
+}
+
+test "one bad line refuses the batch, whichever command reads it" with scenarios {
+  command = each("review rules -", "compare rules rules -")
+  line =
+    each(`{"id": "", "text": "a"}`, `{"id": 7, "text": "a"}`, `{"id": "a", "text": "a"} x`, "[]")
+  with_policy(payment_rules, () => {
+    result = run_command(command, input: sample_posts.replace("\n", "\r\n") + "\r\n" + line)
+    expect result.exit_code == 1 and result.stdout == ""
+    expect result.stderr.starts_with("passages: -:4: ")
+  })
+}
+
+test "a byte-order mark makes no difference to a batch" with scenarios {
+  batch = each("", "\r\n", sample_posts, "\r\n" + sample_posts)
+  with_policy(payment_rules, () => {
+    expect run_command("review rules -", input: "\u{feff}" + batch)
+      == run_command("review rules -", input: batch)
   })
 }

@@ -1,7 +1,7 @@
+// Tests the commands themselves, and the examples. A rule's own tests are in the file that's named
+// for it, even those that run a command.
 import server/scenarios { CommandResult, run_command, start_command, write_file }
-import ./tool { refusal }
-
-// These tests run the real main on a simulated machine.
+import ./tool { refusal, sample_posts }
 
 const rules = """
   let request = "send" or "buy" unless after "never" within 1 word
@@ -12,14 +12,8 @@ const rules = """
   otherwise allow
   """
 
-const posts = """
-  \{"id": "mixed", "text": "Néver send a gift card. Buy, send a Ｇ1ft card now", "likes": 3}
-
-  \{"id": "quoted", "text": "He said “buy a gift card”"}
-  """
-
 fn with_tool(scene: fn()) {
-  scenarios.run(main, autostart: false, files: [("rules", rules), ("posts", posts)], scene)
+  scenarios.run(main, autostart: false, files: [("rules", rules), ("posts", sample_posts)], scene)
 }
 
 test "a review shows each post's queue, evidence and canceled matches" with scenarios {
@@ -50,7 +44,7 @@ test "a review shows each post's queue, evidence and canceled matches" with scen
     """
   with_tool(() => {
     expect run_command("review rules posts") == CommandResult { stdout: expected }
-    expect run_command("review rules -", input: posts) == CommandResult { stdout: expected }
+    expect run_command("review rules -", input: sample_posts) == CommandResult { stdout: expected }
     expect run_command("review rules -") == CommandResult { stdout: "0 posts\n" }
   })
 }
@@ -168,31 +162,12 @@ test "a decision gives each threshold of its rule" with scenarios {
   })
 }
 
-test "one bad line refuses the batch, whichever command reads it" with scenarios {
-  command = each("review rules -", "compare rules rules -")
-  line =
-    each(`{"id": "", "text": "a"}`, `{"id": 7, "text": "a"}`, `{"id": "a", "text": "a"} x`, "[]")
-  with_tool(() => {
-    result = run_command(command, input: posts.replace("\n", "\r\n") + "\r\n" + line)
-    expect result.exit_code == 1 and result.stdout == ""
-    expect result.stderr.starts_with("passages: -:4: ")
-  })
-}
-
-test "a byte-order mark makes no difference to a batch" with scenarios {
-  batch = each("", "\r\n", posts, "\r\n" + posts)
-  with_tool(() => {
-    expect run_command("review rules -", input: "\u{feff}" + batch)
-      == run_command("review rules -", input: batch)
-  })
-}
-
 test "a bad file is refused with its line, and nothing is reviewed" with scenarios {
   with_tool(() => {
     write_file("bad", "\u{feff}let a = \"é\"\nlet b = \"é\" or c")
     expect run_command("review bad posts")
       == refusal(1, "bad:2:16: no passage named 'c' is defined above")
-    expect run_command("review rules -", input: posts + "\n" + `{"id": "mixed", "text": ""}`)
+    expect run_command("review rules -", input: sample_posts + "\n" + `{"id": "mixed", "text": ""}`)
       == refusal(1, "-:4: line 1 has the same id")
     expect run_command("review rules -", input: `{"id": "a"}`)
       == refusal(1, `-:1: "text": is needed`)

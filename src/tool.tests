@@ -48,3 +48,9 @@ pub const payment_rules = """
   queue spam when phone
   otherwise allow
   """
+
+pub const sample_posts = """
+  \{"id": "mixed", "text": "Néver send a gift card. Buy, send a Ｇ1ft card now", "likes": 3}
+
+  \{"id": "quoted", "text": "He said “buy a gift card”"}
+  """
