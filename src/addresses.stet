@@ -7,14 +7,12 @@ import ./words
 pub fn email_at(reading: Reading, start: Size) -> Attempt {
   claim begins_at(result, reading.pieces, start)
 
-  if reading.kind_at(start) != :letter or is_before_item(reading, start) {
-    return :none_before(start + 1)
-  }
+  if reading.kind_at(start) != :letter { return :none_before(start + 1) }
 
-  var end = reading.typed_end(start)
+  var end = word_end(reading, start)
   while reading.mark_at(end) is some('.' | '_' | '-' | '+')
       and reading.kind_at(end + 1) == :letter {
-    end = reading.typed_end(end + 1)
+    end = word_end(reading, end + 1)
   }
 
   if reading.mark_at(end) == '@' and parts_at(reading, end + 1).host_end is some(host_end) {
@@ -24,13 +22,19 @@ pub fn email_at(reading: Reading, start: Size) -> Attempt {
   :none_before(end)
 }
 
+fn word_end(reading: Reading, start: Size) -> Size {
+  claim result > start
+
+  var end = start + 1
+  while reading.is_in_word(end) { end += 1 }
+  end
+}
+
 pub fn link_at(reading: Reading, start: Size) -> Attempt {
   claim begins_at(result, reading.pieces, start)
 
   if scheme_end(reading, start) is not none { return :found(start, link_end(reading, start)) }
-  if reading.plain_word_at(start) is none or is_before_item(reading, start) {
-    return :none_before(start + 1)
-  }
+  if reading.plain_word_at(start) is none { return :none_before(start + 1) }
 
   parts = parts_at(reading, start)
   if is_link_host(reading, start, parts) { return :found(start, link_end(reading, start)) }
@@ -39,12 +43,6 @@ pub fn link_at(reading: Reading, start: Size) -> Attempt {
   var next = if is_www(reading, start) { parts.end - 1 } else { start + 1 }
   while next < parts.end - 1 and not is_www(reading, next) { next += 1 }
   :none_before(next)
-}
-
-// A list's number isn't part of an address that it's in front of. But after "@" or "_" it could
-// begin a handle, which would take the start of that address.
-fn is_before_item(reading: Reading, at: Size) -> Bool {
-  reading.is_list_number(at) and reading.mark_at(at - 1) is not some('@' | '_')
 }
 
 // `word` is the handle's first word, so its "@" comes before it.
@@ -173,11 +171,9 @@ pub fn is_link_mark(mark: Char) -> Bool {
 
 fn link_end(reading: Reading, start: Size) -> Size {
   var end = start + 1, at = start + 1
-  while reading.mark_at(at) is some(mark)
-      and (reading.kind_at(at) == :letter or is_link_mark(mark)) {
-    can_end = reading.pieces[at].is_word() or mark == '/'
-    at = reading.typed_end(at)
-    if can_end { end = at }
+  while reading.mark_at(at) is some(mark) and (reading.is_in_word(at) or is_link_mark(mark)) {
+    if reading.is_word(at) or mark == '/' { end = at + 1 }
+    at += 1
   }
 
   end

@@ -62,6 +62,8 @@ pub spec fn begins_at(attempt: Attempt, pieces: [Piece], word: Int) -> Bool {
 fn attempt(kind: Kind, reading: Reading, at: Size) -> Attempt {
   claim begins_at(result, reading.pieces, at)
 
+  if kind.is_address() and numbers_a_list(reading, at) { return :none_before(at + 1) }
+
   match kind {
     :email => addresses.email_at(reading, at)
     :link => addresses.link_at(reading, at)
@@ -69,6 +71,12 @@ fn attempt(kind: Kind, reading: Reading, at: Size) -> Attempt {
     :phone => numbers.phone_at(reading, at)
     :handle => addresses.handle_at(reading, at)
   }
+}
+
+// An address begins after a list's number. But after "@" or "_" the number could begin a handle,
+// which would take the start of that address.
+fn numbers_a_list(reading: Reading, at: Size) -> Bool {
+  reading.pieces[at].is_list_number and reading.mark_at(at - 1) is not some('@' | '_')
 }
 
 // An item as the pieces `start..end`, of which `word` is the first word.

@@ -24,12 +24,16 @@ fn is_currency_sign(reading: Reading, at: Size) -> Bool {
 // Returns where a number such as "1,000.50" or "2.5k" ends, if one begins here.
 fn number_end(reading: Reading, start: Size) -> Size? {
   var end: Size? = none, at = start
-  while reading.plain_word_at(at) is some(word) and is_digits(word.trim_suffix("k")) {
-    if reading.is_list_number(at) and reading.plain_word_at(at + 1) == "k" { return at + 2 }
+  while reading.plain_word_at(at) is some(word) {
+    if not is_digits(word) {
+      // A final k has to touch a digit, in its own piece or in the one before.
+      digits = word.strip_suffix("k") else break
+      if is_digits(digits) or (digits.is_empty() and end == at) { end = at + 1 }
+      break
+    }
 
     end = at + 1
-    if word.ends_with("k") or reading.mark_at(at + 1) is not some(',' | '.') { break }
-    at += 2
+    at += if reading.mark_at(at + 1) is some(',' | '.') { 2 } else { 1 }
   }
 
   end

@@ -10,6 +10,9 @@ pub data Piece {
   base: Char,
   is_plain: Bool,        // It's a word of letters and digits alone, unlike "don't" or "c@$h".
   is_list_number: Bool,  // It's the ① of "①Send", which was split off the word after it.
+  // It was typed as a word or as part of one, as each piece of "①'Send" was. Only there do two such
+  // pieces touch, so an item reads a typed word as a run of them.
+  is_in_word: Bool,
   words_before: Size,
   start: Offset,
   end: Offset,
@@ -36,6 +39,8 @@ pub fn Reading.part(self, start: Size, end: Size) -> Reading {
 pub fn Reading.is_gap(self, at: Int) -> Bool { @kind_at(at) is none | some(:space | :line_break) }
 
 pub fn Reading.is_word(self, at: Int) -> Bool { @pieces.get(at)?.is_word() == true }
+
+pub fn Reading.is_in_word(self, at: Int) -> Bool { @pieces.get(at)?.is_in_word == true }
 
 pub fn Reading.has_punctuation(self, at: Int, mark: Char) -> Bool {
   @pieces.get(at) is some(piece) and piece.kind is :punctuation and piece.base == mark
@@ -64,16 +69,4 @@ pub fn Reading.plain_word_at(self, at: Int) -> Str? {
 pub fn Reading.typed_at(self, at: Size) -> Str {
   piece = @pieces[at]
   @text[piece.start.byte..piece.end.byte]
-}
-
-pub fn Reading.is_list_number(self, at: Int) -> Bool { @pieces.get(at)?.is_list_number == true }
-
-// Returns where the piece ends as it was typed. A list's number takes in the word after it.
-pub fn Reading.typed_end(self, at: Size) -> Size {
-  claim result > at
-
-  if not @is_list_number(at) { return at + 1 }
-
-  word = @pieces[at + 1..].find_where(piece => piece.kind is :letter) else panic("a word follows")
-  at + word + 2
 }

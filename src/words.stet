@@ -57,6 +57,7 @@ pub fn split(text: Str) -> Split {
 
   all = glyphs.split(text)
   var words = List<Word>(), pieces = List<Piece>(), at = 0
+  var numbered_word = 0  // Where the word after the latest list's number begins.
   pieces.reserve(all.size)
   while at < all.size {
     invariant are_placed(text, words)
@@ -67,8 +68,10 @@ pub fn split(text: Str) -> Split {
 
     first = all[at]
     var is_plain = first.kind is :letter
-    number = list_number_size(all[at..])
-    at += number else 1
+    is_in_word = first.kind is :letter or at < numbered_word
+    number = list_number(all[at..])
+    if number is some(found) { numbered_word = at + found.letter }
+    at += number?.size else 1
     while first.kind is :letter and number is none and next_in_word(all[at..]) is some(letter) {
       if letter > 0 { is_plain = false }
       at += letter + 1
@@ -80,6 +83,7 @@ pub fn split(text: Str) -> Split {
       base: first.base,
       is_plain,
       is_list_number: number is not none,
+      is_in_word,
       words_before: words.size,
       start: first.start,
       end,
@@ -94,15 +98,18 @@ pub fn split(text: Str) -> Split {
   Split { words, pieces }
 }
 
-// These glyphs begin a word. Returns how many are a list's number, if a letter follows it.
-fn list_number_size(word: [Glyph]) -> Size? {
-  claim if result is some(size) { 0 < size < word.size }
+// A list's number has `size` glyphs. `letter` is where the word goes on, past any "'", "$" or "@".
+data ListNumber { size: Size, letter: Size }
+
+// These glyphs begin a word. Returns the list's number at their start, if a letter follows it.
+fn list_number(word: [Glyph]) -> ListNumber? {
+  claim if result is some(number) { 0 < number.size < word.size }
 
   if not word[0].is_list_digit { return none }
 
   size = try word.find_where(glyph => not glyph.is_list_digit)
-  next = size + try next_in_word(word[size..])
-  if unicode.is_letter(word[next].base) { size } else { none }
+  letter = size + try next_in_word(word[size..])
+  if unicode.is_letter(word[letter].base) { ListNumber { size, letter } } else { none }
 }
 
 // These glyphs come just after a letter. Returns where its word's next letter is, if it has one.
