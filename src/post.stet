@@ -2,9 +2,9 @@
 import ./glyphs { Offset, is_range }
 import ./items { Item }
 import ./layout { Layout }
-import ./property { Property }
+import ./paragraphs
 import ./quotations
-import ./reading { Piece, Reading }
+import ./sentences
 import ./sites { Sites, is_under }
 import ./span { Span }
 import ./spelling
@@ -35,30 +35,11 @@ pub fn Post.new(text: Str, finds_items: Bool = true) -> Post {
   split = words.split(text)
   reading = split.reading(text)
   found = if finds_items { items.find(reading) } else { List<Item>() }
-  (breaks, quoted) = breaks_and_quotations(reading, found)
+  all_paragraphs = paragraphs.find(reading)
+  breaks = sentences.breaks(reading, all_paragraphs, found)
+  quoted = quotations.find(reading, all_paragraphs)
   layout = Layout { breaks, joins: joins_of(found) }
   Post { text, words: split.words, layout, quotations: quoted, items: found }
-}
-
-fn breaks_and_quotations(reading: Reading, all_items: [Item]) -> (List<Size>, List<Span>) {
-  var breaks = List<Size>(), quoted = List<Span>()
-  for paragraph in paragraphs(reading.pieces) {
-    pieces = reading.pieces[paragraph.start..paragraph.end]
-    breaks.push(pieces[0].words_before)
-    for at, piece in pieces {
-      if ends_sentence(pieces, at, reading.words) and not is_in_item(piece, all_items) {
-        breaks.push(piece.words_before)
-      }
-    }
-
-    quoted.append(
-      quotations.find(reading.part(paragraph.start, paragraph.end), paragraph.is_quoted)
-    )
-  }
-
-  breaks.retain(position => 0 < position < reading.words.size)
-  breaks.dedup()
-  (breaks, quoted)
 }
 
 // The word is in an item, and isn't its first.
@@ -80,14 +61,14 @@ fn joins_of(all: [Item]) -> List<Size> {
 pub fn Post.sentences(self) -> List<Span> {
   if @words.is_empty() { return [] }
 
-  var sentences = List<Span>(), start: Size = 0
+  var found = List<Span>(), start: Size = 0
   for end in @layout.breaks {
-    sentences.push(Span { start, end })
+    found.push(Span { start, end })
     start = end
   }
 
-  sentences.push(Span { start, end: @words.size })
-  sentences
+  found.push(Span { start, end: @words.size })
+  found
 }
 
 pub fn Post.items_of(self, kind: items.Kind) -> List<Span> {
@@ -164,67 +145,4 @@ pub fn Post.typed(self, span: Span) -> Str {
 
   (start, end) = @offsets(span)
   @text[start.byte..end.byte]
-}
-
-// A range of pieces, which begins with a visible one.
-data Paragraph { start: Size, end: Size, is_quoted: Bool }
-
-// A paragraph ends at a blank line, and where quoted lines meet ordinary ones.
-fn paragraphs(pieces: [Piece]) -> List<Paragraph> {
-  var found = List<Paragraph>(), line_breaks = 0
-  for at, piece in pieces {
-    if piece.kind is :line_break { line_breaks += 1 }
-    if piece.kind is :line_break | :space { continue }
-
-    begins_line = found.is_empty() or line_breaks > 0
-    is_quoted = begins_line and is_quoted_line(pieces[at..])
-    if edit found.last() is some(current)
-        and (line_breaks == 0 or (line_breaks == 1 and current.is_quoted == is_quoted)) {
-      current.end = at + 1
-    } else {
-      found.push(Paragraph { start: at, end: at + 1, is_quoted })
-    }
-
-    line_breaks = 0
-  }
-
-  found
-}
-
-// A reply marks the lines that it quotes with ">", but the face in ">_< oh" and the arrows in
-// ">>> BUY <<<" quote nobody. `rest` runs from a line's first visible piece to the end of the post.
-fn is_quoted_line(rest: [Piece]) -> Bool {
-  if rest[0].base != '>' { return false }
-
-  line = rest[..(rest.find_where(piece => piece.kind is :line_break) else rest.size)]
-  line.first_where(piece => piece.base != '>')?.kind != :punctuation
-    and line.last_where(piece => piece.kind is not :space)?.base != '<'
-}
-
-const sentence_endings = Property("Sentence_Terminal")
-
-fn ends_sentence(pieces: [Piece], at: Size, all_words: [Word]) -> Bool {
-  if pieces[at].kind is not :punctuation { return false }
-  match pieces[at].base {
-    '.' => pieces.get(at + 1)?.kind != :letter  // As in "3.50" or "example.com".
-      and not ends_with_abbreviation(pieces[..at], all_words)
-    '…' | '︙' => true
-    mark => sentence_endings.has(mark)
-  }
-}
-
-fn is_in_item(piece: Piece, all: [Item]) -> Bool {
-  begun = all.partition_point(item => item.start.byte <= piece.start.byte)
-  all[..begun].last() is some(item) and piece.start.byte < item.end.byte
-}
-
-fn ends_with_abbreviation(before: [Piece], all_words: [Word]) -> Bool {
-  match before.last_items(3).map(piece => spelling_of(piece, all_words))[..] {
-    [.., "mr" | "mrs" | "ms" | "dr" | "prof" | "vs"] | ["e", ".", "g"] | ["i", ".", "e"] => true
-    else => false
-  }
-}
-
-fn spelling_of(piece: Piece, all_words: [Word]) -> Text {
-  if piece.kind is :letter { all_words[piece.words_before].spelling } else { "{piece.base}" }
 }

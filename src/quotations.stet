@@ -2,6 +2,7 @@
 // doubtful one doesn't count: a mark that's never closed quotes nothing.
 import ./doubt { Doubt }
 import ./marks { Mark, Pair, kind_of }
+import ./paragraphs { Paragraph }
 import ./reading { Reading }
 import ./span { Span }
 
@@ -14,8 +15,21 @@ data Pairing { found: List<Span> = [], open: List<Open> = [], doubt: Doubt }
 // What a mark does. One that closes has the position of its quotation among the open ones.
 type Role = opens(Pair) | closes(depth: Size) | strays | idle
 
-// Returns the quotations of one paragraph, which may nest. `is_quoted` says that its lines are.
-pub fn find(paragraph: Reading, is_quoted: Bool) -> List<Span> {
+// Returns a post's quotations, which may nest. A paragraph of quoted lines is one too.
+pub fn find(reading: Reading, all_paragraphs: [Paragraph]) -> List<Span> {
+  var found = List<Span>()
+  for paragraph in all_paragraphs {
+    found.append(between_marks(reading.part(paragraph.start, paragraph.end)))
+
+    start = reading.pieces[paragraph.start].words_before
+    end = reading.pieces[paragraph.end - 1].words_so_far()
+    if paragraph.is_quoted and start < end { found.push(Span { start, end }) }
+  }
+
+  found
+}
+
+fn between_marks(paragraph: Reading) -> List<Span> {
   var pairing = Pairing { doubt: Doubt() }
   marks.each_clue(paragraph, clue => match clue {
     :mark(mark) => pairing.read_mark(mark)
@@ -24,12 +38,6 @@ pub fn find(paragraph: Reading, is_quoted: Bool) -> List<Span> {
   })
 
   if not pairing.open.any(each => each.pair is :single) { pairing.release_held() }
-  if is_quoted
-      and paragraph.pieces is [first, .., last]
-      and first.words_before < last.words_so_far() {
-    pairing.found.push(Span { start: first.words_before, end: last.words_so_far() })
-  }
-
   pairing.found
 }
 

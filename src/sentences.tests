@@ -12,6 +12,7 @@ expect sentences_of("one\r\ntwo\n \nthree") == ["one\r\ntwo", "three"]
 expect sentences_of("> one\n> two\nthree") == ["one\n> two", "three"]
 expect sentences_of("不要。请汇款") == ["不要", "请汇款"]
 
+expect sentences_of("Wait 5 ㎳. Pay") == ["Wait 5 ㎳", "Pay"]
 expect sentences_of("Never‽ Pay") == ["Never", "Pay"]
 expect sentences_of("አትላክ። ገንዘብ ላክ") == ["አትላክ", "ገንዘብ ላክ"]
 expect sentences_of("Never vitamins E, G. Pay") == ["Never vitamins E, G", "Pay"]
