@@ -325,7 +325,7 @@ fn Matches.then_from(self, start: Size, later: Matches, reach: Reach, layout: La
 
   seconds = later.starting_between(@all[0].span.end, @all[@all.size - 1].span.end, reach, layout)
   firsts = @partners_of(seconds, Relation { placement: :after, reach }, layout)
-  proof gaps_only_grow(layout.joins)
+  proof gaps_only_grow(layout.continuations)
   prove every first in @all {
     every second in later.all {
       if leads_to(first.span, second.span, reach, layout) { seconds.has(second) }
@@ -373,7 +373,7 @@ fn Matches.starting_between(
   }
 
   // Once one match is out of reach, so is every later one.
-  proof gaps_only_grow(layout.joins)
+  proof gaps_only_grow(layout.continuations)
   following = @all[@all.partition_point(each => each.span.start < earliest)..]
   following[..following.partition_point(each => reach.bridges(layout, latest, each.span.start))]
 }

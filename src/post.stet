@@ -22,7 +22,7 @@ pub type Post {
 
   // The words that count as one toward a distance are just those of one item.
   claim every position: Size {
-    @layout.joins.has(position) == continues_item(@items, position)
+    @layout.continuations.has(position) == continues_item(@items, position)
   }
 
 pub fn Post.new(text: Str, finds_items: Bool = true) -> Post {
@@ -38,7 +38,7 @@ pub fn Post.new(text: Str, finds_items: Bool = true) -> Post {
   all_paragraphs = paragraphs.find(reading)
   breaks = sentences.breaks(reading, all_paragraphs, found)
   quoted = quotations.find(reading, all_paragraphs)
-  layout = Layout { breaks, joins: joins_of(found) }
+  layout = Layout { breaks, continuations: continuations_of(found) }
   Post { text, words: split.words, layout, quotations: quoted, items: found }
 }
 
@@ -47,15 +47,15 @@ spec fn continues_item(all: [Item], position: Int) -> Bool {
   any item in all { item.span.start < position < item.span.end }
 }
 
-fn joins_of(all: [Item]) -> List<Size> {
+fn continuations_of(all: [Item]) -> List<Size> {
   claim every position: Size { result.has(position) == continues_item(all, position) }
 
-  var joins = List<Size>()
+  var continuations = List<Size>()
   for item in all {
-    for position in item.span.start + 1..item.span.end { joins.push(position) }
+    for position in item.span.start + 1..item.span.end { continuations.push(position) }
   }
 
-  joins
+  continuations
 }
 
 pub fn Post.sentences(self) -> List<Span> {

@@ -11,7 +11,7 @@ pub data Relation { placement: Placement, reach: Reach = Reach {} }
 
 // The gap from the `end` of one passage to the `start` of a later one is within reach.
 pub spec fn is_in_reach(reach: Reach, layout: Layout, end: Int, start: Int) -> Bool {
-  (if reach.max_gap is some(max_gap) { gap(layout.joins, end, start) <= max_gap })
+  (if reach.max_gap is some(max_gap) { gap(layout.continuations, end, start) <= max_gap })
     and (if reach.same_sentence {
       every position in layout.breaks { not end <= position <= start }
     })
@@ -137,7 +137,7 @@ pub fn Finder.find(self, subject: Span, layout: Layout) -> Span? {
     every other in @others { not relates(subject, @relation, other, layout) }
   }
 
-  proof gaps_only_grow(layout.joins)
+  proof gaps_only_grow(layout.continuations)
   affordable = @steps.partition_point(step => @relation.can_afford(subject, step, layout))
   best = try @steps[..affordable].last()
   if @relation.is_worth_enough(subject, best, layout) { best } else { none }
