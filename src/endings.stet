@@ -35,8 +35,8 @@ fn after_apostrophe(paragraph: Reading, at: Size) -> (Str, Size)? {
     return (letters, at)
   }
 
-  is_between_words = paragraph.kind_at(at - 1) == :letter and paragraph.is_word(at + 1)
-  if is_between_words and kind_of(paragraph.pieces[at].base) == :single {
+  if kind_of(paragraph.pieces[at].base) != :single { return none }
+  if paragraph.kind_at(at - 1) == :letter and paragraph.is_word(at + 1) {
     (paragraph.typed_at(at + 1), at + 1)
   } else {
     none

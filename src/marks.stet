@@ -17,6 +17,9 @@ pub table Pair | opening: Char | closing: Char | other_closing: Char? {
   white_corner | '『'          | '』'          | none
 }
 
+// Each `other_closing` is some pair's own closing mark.
+const all_marks: List<Char> = Pair.all.flat_map(pair => [pair.opening, pair.closing])
+
 // A kind is a straight mark, and the curly ones that it can be mistaken for.
 pub type Kind = single | double
 
@@ -40,7 +43,9 @@ pub data Mark {
 
 pub fn Mark.is_straight(self) -> Bool { is_straight(@base) }
 
-pub fn Mark.closes(self, pair: Pair) -> Bool { @can_close and pair.is_closed_by(@base) }
+pub fn Mark.closes(self, pair: Pair) -> Bool {
+  @can_close and (@base == pair.closing or @base == pair.other_closing)
+}
 
 // Something that bears on how the marks pair. Apostrophes only do in a paragraph that has a script
 // with no spaces.
@@ -64,7 +69,7 @@ pub fn each_clue(paragraph: Reading, handle: fn(Clue)) {
     if piece.kind is not :punctuation { continue }
     if paragraph.kind_at(at - 1) != :punctuation { side = side_of_run(paragraph, at) }
     if faces.tears_end(paragraph, at) is some(end) { tears_end = end }
-    if at < tears_end or not is_in_pair(piece.base) { continue }
+    if at < tears_end or not all_marks.has(piece.base) { continue }
 
     can_stray = if is_unspaced { not is_ending } else { is_double_between_words(paragraph, at) }
     handle(:mark(mark_of(paragraph, at, side, can_stray)))
@@ -80,7 +85,7 @@ fn mark_of(paragraph: Reading, at: Size, side: Side, can_stray: Bool) -> Mark {
     base: piece.base,
     at,
     words_before: piece.words_before,
-    can_open: Pair.all.first_where(pair => can_open(pair, paragraph, at, side)),
+    can_open: pair_opened(paragraph, at, side),
     can_close: can_close(paragraph, at, side),
     can_stray,
     ends_phrase,
@@ -89,12 +94,6 @@ fn mark_of(paragraph: Reading, at: Size, side: Side, can_stray: Bool) -> Mark {
 }
 
 fn is_straight(mark: Char) -> Bool { mark is '"' | '\'' }
-
-fn Pair.is_closed_by(self, mark: Char) -> Bool { mark == @closing or mark == @other_closing }
-
-fn is_in_pair(mark: Char) -> Bool {
-  Pair.all.any(pair => mark == pair.opening or pair.is_closed_by(mark))
-}
 
 // Where a run of punctuation is. It leads a word if it touches only the one after it, trails if it
 // touches only the one before, and is squeezed if it touches both.
@@ -120,16 +119,21 @@ fn is_double_between_words(paragraph: Reading, at: Size) -> Bool {
 // The other marks open a quotation in one language and close it in another, as in «a» and »a«.
 fn has_one_use(mark: Char) -> Bool { mark is '„' | '「' | '」' | '『' | '』' }
 
-fn can_open(pair: Pair, paragraph: Reading, at: Size, side: Side) -> Bool {
-  if paragraph.pieces[at].base != pair.opening { return false }
-  if has_one_use(pair.opening) { return true }
+fn pair_opened(paragraph: Reading, at: Size, side: Side) -> Pair? {
+  mark = paragraph.pieces[at].base
+  pair = try Pair.all.first_where(each => each.opening == mark)
+  if can_open(paragraph, at, side) { pair } else { none }
+}
+
+fn can_open(paragraph: Reading, at: Size, side: Side) -> Bool {
+  mark = paragraph.pieces[at].base
+  if has_one_use(mark) { return true }
   if paragraph.mark_at(at + 1) == ')' { return false }  // As in the face (^^').
   if side is :trailing and not introduces(paragraph.pieces[at - 1].base) { return false }
-  if kind_of(pair.opening) == :single and begins_elision(paragraph, at) { return false }
+  if kind_of(mark) == :single and begins_elision(paragraph, at) { return false }
 
   // A straight mark faces neither way, so its neighbors have to show that it opens.
-  not is_straight(pair.opening)
-    or (paragraph.kind_at(at - 1) != :letter and not paragraph.is_gap(at + 1))
+  not is_straight(mark) or (paragraph.kind_at(at - 1) != :letter and not paragraph.is_gap(at + 1))
 }
 
 // A quotation can follow one of these with no gap, as in l’« avis ».
