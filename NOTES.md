@@ -14,9 +14,9 @@
    the same quotations, whatever faces, apostrophes or other scripts it has.
 8. A link or an email is `to` a host only if it really goes there or under it, whatever else it says
    or looks like, and also where it's only a piece of a longer address. The exceptions are where an
-   address only seems to end. Any blank ends one, so the link in `https://bank.example @167772161` is
-   `to "bank.example"` even if that blank is U+2800 or U+3164, and the whole goes to 10.0.0.1.
-   README.md has the others among its limits.
+   address only seems to begin or end. Any blank ends one, so the link in
+   `https://bank.example @167772161` is `to "bank.example"` even if that blank is U+2800 or U+3164,
+   and the whole goes to 10.0.0.1. README.md has the others among its limits.
 9. No word is in two items.
 10. A face, or a Latin word or a number beside a quotation mark, doesn't get an unquoted request
     canceled. Where a single mark is left over, the request stays alive, though a real quotation may
@@ -27,20 +27,19 @@
 
 ## Other rules
 Counting
-- Overlapping passages count once, so "Buy and send a gift card" is one request. A threshold counts
-  the most passages that share no word.
 - A distance counts an item once if any of its words are between the two passages, even if one of
   the passages is in that item too.
 
 Different passages
-- A live match is a repeat if an earlier live match of its name says the same, even if that one is
-  an overlap. Earlier means that it starts first. A canceled match is never a repeat, and makes no
-  later match one.
-- A `different` threshold leaves the repeats out, and then counts the most passages that share no
-  word. A repeat that overlaps one of those is listed as a repeat.
+- Two matches say the same whatever their case, accents, punctuation, invisible characters, and
+  styled, fancy or look-alike letters. A stretched letter, or a digit or a sign for one, differs.
+- The earlier of two matches is the one that starts first. A canceled match is never a repeat.
+- A repeat that overlaps a passage that counted is listed as a repeat. Repeats are only listed as such
+  if the chosen rule counts the name with `different` alone.
+- A heading has both counts if any `queue` line counts that name with `different`.
 - A match that has all of a phone's words reads it as one word of its digits, without the `+`. One
   that has only some of them reads those as they are. Digits of different scripts differ.
-- After `at least N`, `different` is a name unless another name follows it.
+- `different` is a name, except between `at least N` and another name.
 - A chosen `at least 1 different` is shown in full, though a plain `at least 1` is left out.
 
 Words
@@ -49,7 +48,8 @@ Words
   Lao, Khmer or Burmese. An emoji that's a styled letter or digit, such as Ⓜ️ or 1️⃣, is read as that.
 - Keycap or circled digits that begin a word are a word of their own if a letter follows them, even
   after an apostrophe, a `$` or an `@`. A link or an email begins after such a number, unless that
-  follows an `@` or a `_`. Inside an item it stays, so `$5️⃣k` is one amount.
+  follows an `@` or a `_`. Inside an item it stays, so `$5️⃣k` is one amount. Anywhere else it's a
+  digit of its word, so s3️⃣nd is "send", and ①5end and Pay②Send are one word each.
 - A zero-width joiner doesn't tie a letter such as 🅱️ to an emoji. They have their own offsets, but
   Unicode draws the two as one character, which is underlined as the first of them is.
 - A wide or small form of an ASCII character, such as ＠, ％, ＂ or ＞, is that character.
@@ -75,14 +75,12 @@ Spelling
   such as U+093E, are part of the word that they follow, whatever its script.
 - In a post's word that has a Latin letter, 0, 1, 3, 4, 5, 7, `@` and `$` may stand for o, i or l,
   e, a, s, t, a and s. A letter that's typed three or more times matches a shorter run.
-- A word that's spelled with gaps, as in "g i f t", isn't put back together.
 
 Sentences
 - A sentence ends at `.`, `!`, `?` or `…`, at any other mark that Unicode says ends one, at a blank
   line, and where quoted lines start or stop. One line break doesn't end one.
 - A period doesn't end one just before a letter or a digit, or after Mr, Mrs, Ms, Dr, Prof, vs, e.g
   or i.e. So "Never.Send" is one sentence.
-- No sentence ends inside an item.
 - A phrase doesn't match across a sentence break, unless it has one at the same place. A `?` in a
   phrase is such a place, even in a link.
 
@@ -118,12 +116,22 @@ Quotations
   by a space or by `,` `;` `!` `?` `、` or `。`.
 - A face's eyes are `:`, `;` or `=`, its tears are `'`, ‘, ’ or `"`, and it may have `-` or `^` for a
   nose. Its mouth is a round bracket, or one of `[]{}/\|<dpoc` that doesn't run on into a word.
-  One with a round mouth may be reversed, after a space, as in `)':`.
+  One with a round mouth may be reversed, after a space, as in `)':`. A tear is no quotation mark.
+- With no space before a face's eyes, a round bracket that has a partner is no mouth, so
+  `wrote:'(urgent) pay'` is quoted.
 - A letter that's a mouth is one in either case, in any styled or fancy form (ᴅ, Ø), and as an emoji.
   An accented letter, or a look-alike such as the Russian С, is no mouth.
 - A mark just before `)` opens nothing, as in the face (^^').
 
 Items
+- An item is whole words on one line. Case, invisible characters and styled or fancy forms make no
+  difference to finding one.
+- Items are taken from left to right. Of two that begin at the same word, the kind that's first in
+  README.md's table wins.
+- A passage that has all of an item's words is shown with all its characters, such as its `@`, `(` or
+  final `/`.
+- A *host* is two or more parts, of letters, digits and hyphens, joined by single periods. Its last
+  part begins with a letter.
 - An item's letters and digits are those that join in a word, in any script. So an emoji or a Chinese
   character ends a link, and is no part of an email or a handle. The same goes for Japanese and
   Thai. So https://例子.中国 is the link "https://", which is `to` no host.
@@ -138,19 +146,25 @@ Items
   "$5".
 - A phone's run of digits starts after the item before it, and stops before a second group in
   parentheses.
-- A `queue` line above `let link = …` means the built-in, and so does `link` within that `let`.
+- A `let` may take the name of a kind of item, and replaces that built-in from there on. A `queue` line
+  above `let link = …` means the built-in, and so does `link` within that `let`.
 
 Hosts
-- `to` keeps a passage that has all of one link's or email's words, and no others. `to` can still be
-  a name, and there's no `unless to`.
-- A host is compared as it was typed. With an invisible character, a wide period, a `%` escape or a
-  final period (bank.example./), it's another site.
+- `to` keeps a passage that has all of one link's or email's words, and no others. Only quoted hosts
+  can follow it. `to` can still be a name, and there's no `unless to`.
+- A host is compared as it was typed, apart from the case of A to Z. With a look-alike, an invisible
+  character, a wide period, a `%` escape or a final period (bank.example./), it's another site.
+- A piece of a longer address isn't `to` the host that it names. A host runs through emoji, Chinese and
+  dashes, up to a blank or a separator, and a path runs up to a blank. Only a scheme, a period, a port
+  or a slash shows that there's more to an address, so 👉https://bank.example👍 keeps its host.
+- A comma or a closing bracket after a link that was found ends its path, so a list's entries keep
+  their hosts. It doesn't if a letter, a digit or a link's mark is also between the two addresses.
 - The character just before a link with no scheme is compared as part of its host if it's a dash, a
   `_`, a list's number or a sign that stands for letters (™), or if a host began earlier and can
   have it, apart from a period. So my_bank.example/ isn't `to "bank.example"`, but
   my_www.bank.example is.
 - The *separators* that end a host are `,` `;` `|` `、`, brackets, quotation marks, and the wide `！`,
-  `？` and `：`. Any blank ends a host or a path.
+  `？` and `：`.
 - A link or an email is `to` no host straight after a slash, or after one that has no host, with no
   space between them.
 - A link is `to` no host if its port isn't a number up to 65535, if its host has an ASCII mark other
@@ -173,6 +187,7 @@ Input and output
   apart from the kinds of item that the text lacks or the policy has replaced.
 - If a match has several causes for being canceled, one is shown.
 - A listed passage of over 100 bytes is shortened in the middle. The post itself is always whole.
+- A terminal gets color, unless NO_COLOR is set.
 - Control characters and direction marks are shown as a space or as U+FFFD.
 - There's no limit on a post's size or on a distance, and every match is listed.
 - Parentheses in a policy nest fewer than 500 deep.

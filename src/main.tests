@@ -249,3 +249,20 @@ test "the example policy takes the end of a foreign address for phishing" with s
       == ["a: phishing", "b: phishing"]
   })
 }
+
+const readme: [u8] = embed "../README.md"
+const first_rules: [u8] = embed "../examples/first.rules"
+const first_post: [u8] = embed "../examples/first.jsonl"
+
+test "README.md shows its first policy, post and output whole" with scenarios {
+  with_tool(() => {
+    write_file("rules", first_rules)
+    write_file("posts", first_post)
+    output = run_command("review rules posts").stdout
+    expect output.starts_with("p1: fraud")
+    for shown in [first_rules.utf8_lossy(), first_post.utf8_lossy(), output] {
+      lines = shown.lines().map(line => if line.is_empty() { "\n" } else { "    {line}\n" })
+      expect readme.contains(":\n\n{lines.join("")}\n")
+    }
+  })
+}
