@@ -48,8 +48,9 @@ Words
   Lao, Khmer or Burmese. An emoji that's a styled letter or digit, such as Ⓜ️ or 1️⃣, is read as that.
 - Keycap or circled digits that begin a word are a word of their own if a letter follows them, even
   after an apostrophe, a `$` or an `@`. A link or an email begins after such a number, unless that
-  follows an `@` or a `_`. Inside an item it stays, so `$5️⃣k` is one amount. Anywhere else it's a
-  digit of its word, so s3️⃣nd is "send", and ①5end and Pay②Send are one word each.
+  follows an `@` or a `_`. Inside an item it stays, so `$5️⃣k` is one amount.
+- Any other keycap or circled digit is part of its word, so s3️⃣nd is "send", and ①5end and Pay②Send
+  are one word each.
 - A zero-width joiner doesn't tie a letter such as 🅱️ to an emoji. They have their own offsets, but
   Unicode draws the two as one character, which is underlined as the first of them is.
 - A wide or small form of an ASCII character, such as ＠, ％, ＂ or ＞, is that character.

@@ -23,8 +23,11 @@ pub fn is_at(paragraph: Reading, at: Size) -> Bool {
   (letters, word) = after_apostrophe(paragraph, at) else return false
 
   // What seems to be an ending may begin the next word, as in 'Nike'T恤.
-  runs_on = paragraph.pieces.get(word + 1)?.is_unspaced_letter() == true
-  not runs_on and Ending.read(letters)?.is_own_word == (word > at)
+  if paragraph.pieces.get(word + 1)?.is_unspaced_letter() == true { return false }
+
+  // The t of ①'t is in a later piece too, but only because a list's number was split off it.
+  is_split_off = word > at
+  Ending.read(letters)?.is_own_word == is_split_off
 }
 
 // Returns what follows a single mark that comes after a letter, and the piece that it's in. The

@@ -10,8 +10,8 @@ pub data Piece {
   base: Char,
   is_plain: Bool,        // It's a word of letters and digits alone, unlike "don't" or "c@$h".
   is_list_number: Bool,  // It's the ① of "①Send", which was split off the word after it.
-  // It was typed as a word or as part of one, as each piece of "①'Send" was. Only there do two such
-  // pieces touch, so an item reads a typed word as a run of them.
+  // It's letters or digits, or a mark between a list's number and its word, as in "①'Send". A run
+  // of such pieces is what was typed as one word.
   is_in_word: Bool,
   words_before: Size,
   start: Offset,
@@ -28,6 +28,7 @@ pub fn Piece.words_so_far(self) -> Size {
   @words_before + if @is_word() { 1 } else { 0 }
 }
 
+// A method that takes an Int may be asked about a position beyond either end of the pieces.
 pub data Reading { text: Str, words: [Word], pieces: [Piece] }
 
 // Returns the pieces `start..end` as if there were no others. Words keep their positions.
@@ -46,7 +47,6 @@ pub fn Reading.has_punctuation(self, at: Int, mark: Char) -> Bool {
   @pieces.get(at) is some(piece) and piece.kind is :punctuation and piece.base == mark
 }
 
-// Each of these that returns an optional returns none beyond either end of the pieces.
 pub fn Reading.kind_at(self, at: Int) -> glyphs.Kind? { @pieces.get(at)?.kind }
 
 // Returns the piece's base, with every hyphen as the ASCII one.
